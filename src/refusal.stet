@@ -1,0 +1,7 @@
+// Why a call was refused. The shard gets "ERR" and the case's name, and nothing is changed. A fatal
+// refusal also closes the connection, since the lines that follow can't be trusted to be commands.
+pub table Refusal | is_fatal: Bool {
+  malformed       | true  // A line isn't part of the protocol, or a value is out of range.
+  denied          | true  // The connection didn't begin with a shard's token.
+  busy            | true  // The server has no room for the call, or the address has guessed too often.
+}

@@ -1,0 +1,68 @@
+// Handles one connection: it signs the shard in, and then answers its calls in order.
+import net
+import shared_state
+import server/auth_throttle
+import server/config
+import server/listener { Connection, EndReason }
+import ./finder { Shared }
+import ./protocol
+import ./refusal { Refusal }
+import ./waits { Session }
+
+const max_line_size = 512
+
+pub const options: listener.Options = listener.Options {
+  files_per_connection: 0,
+  request_read_timeout: 30s,
+  shutdown_timeout: 4s,
+}
+
+pub fn handle_connection(edit connection: Connection, tokens: config.Tokens) {
+  shard = sign_in(edit connection, tokens) catch Refusal(refusal) {
+    return connection.send("ERR {refusal.name}\n")
+  }
+
+  connection.send("OK {shard}\n")
+  loop {
+    connection.mark_idle()  // A shutdown doesn't wait for a connection that is between calls.
+    reply = answer_call(edit connection, shard) catch Refusal(refusal) {
+      connection.send("ERR {refusal.name}\n")
+      if refusal.is_fatal { return }
+      continue
+    }
+
+    connection.send(reply)
+  }
+}
+
+// Returns the name of the shard whose token the first line has.
+fn sign_in(edit connection: Connection, tokens: config.Tokens) -> Text {
+  connection.mark_idle()
+  :hello(token) =
+    protocol.parse_command(connection.read_line(max_line_size)) else fail Refusal.denied
+  match auth_throttle.verify_token_text(connection.socket, token, tokens) {
+    :valid(shard) => shard
+    :invalid => fail Refusal.denied
+    :try_later => fail Refusal.busy
+  }
+}
+
+fn answer_call(edit connection: Connection, shard: Str) -> Text {
+  match protocol.parse_command(connection.read_line(max_line_size)) {
+    :hello(_) => fail Refusal.malformed
+    :join => {
+      // It's random so that a session from before a restart isn't taken for one from after it.
+      session = Session(Random.below(Int.max_value()))
+      shared_state.change(Shared, (finder, _) => finder.join(shard, session))
+      "OK {session}\n"
+    }
+  }
+}
+
+pub fn send_goodbye(socket: net.Conn, reason: EndReason) {
+  match reason {
+    :full => _ = Net.write(socket, "ERR {Refusal.busy.name}\n")
+    :too_long => _ = Net.write(socket, "ERR {Refusal.malformed.name}\n")
+    :draining | :idle | :stopped(_) | :closed | :aborted => {}
+  }
+}
