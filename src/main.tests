@@ -1,5 +1,5 @@
 // These tests run the real main on a simulated network and clock.
-import server/scenarios { checkpoint, send_sigterm, start, write_bytes }
+import server/scenarios { checkpoint, close, kill, send_sigterm, start, write_bytes }
 
 with scenarios
 
@@ -48,6 +48,55 @@ test "a line that isn't a command closes the connection" {
     reply = write_bytes("east", "{line}\nJOIN\n", 1s)
     expect reply.bytes() == "ERR malformed\n"
     expect reply.is_closed()
+  })
+}
+
+test "a late report is refused, even on another connection, and the next one is accepted" {
+  with_server(() => {
+    sign_in("east")
+    session = join("east")
+    expect send("east", "REPORT {session} 2\nEND") == "OK"
+
+    expect send("spare", "HELLO east-0123456789abcdef") == "OK east"
+    expect send("spare", "REPORT {session} 1\nWAIT 1 a/1 b/1\nEND") == "ERR late"
+    expect send("spare", "REPORT {session} 3\nWAIT 2 a/1 b/1\nWORK a/1 5\nEND") == "OK"
+  })
+}
+
+test "a report from before the shard or the server restarted is refused" {
+  with_server(() => {
+    sign_in("east")
+    session = join("east")
+    if each(false, true) {
+      kill()
+      close("east")
+      start(["--listen", "127.0.0.1:8090"])
+      sign_in("east")
+      expect send("east", "REPORT {session} 1\nWAIT 1 a/1 b/1\nEND") == "ERR session"
+    }
+
+    _ = join("east")
+    expect send("east", "REPORT {session} 1\nWAIT 1 a/1 b/1\nEND") == "ERR session"
+  })
+}
+
+test "a shard can't report in another's session" {
+  with_server(() => {
+    for shard in ["east", "west"] { sign_in(shard) }
+    session = join("east")
+    _ = join("west")
+    expect send("west", "REPORT {session} 1\nEND") == "ERR session"
+  })
+}
+
+test "a report that's cut off counts for nothing" {
+  with_server(() => {
+    sign_in("east")
+    session = join("east")
+    expect send("east", "REPORT {session} 1\nWAIT 1 a/1 b/1") == ""
+    close("east")
+    sign_in("east")
+    expect send("east", "REPORT {session} 1\nEND") == "OK"
   })
 }
 

@@ -1,14 +1,56 @@
 // Parses the lines of the protocol, which README.md describes.
 import ./refusal { Refusal }
+import ./waits { Attempt, Name, Report, Session, Transaction, Wait, WaitId, Work }
 
-pub type Command = hello(token: Text) | join
+pub const max_waits = 10_000  // In one report.
+pub const max_work_lines = 2 * max_waits
+
+// A report is empty at first, and `add_line` fills it from the lines that follow.
+pub type Command = hello(token: Text) | join | report(Report)
 
 pub fn parse_command(line: [u8]) -> Command {
   match words_of(line) {
     ["HELLO", token] => :hello(token)
     ["JOIN"] => :join
+    ["REPORT", session, number] =>
+      :report(Report { session: Session(parse_number(session)), number: parse_number(number) })
     else => fail Refusal.malformed
   }
 }
 
+// Adds one of a report's lines to it, and returns whether there are more to come.
+pub fn add_line(edit report: Report, line: [u8]) -> Bool {
+  match words_of(line) {
+    ["WAIT", id, waiter, holder] => {
+      wait_id = WaitId.of(parse_number(id)) else fail Refusal.malformed
+      if report.waits.has(wait_id) { fail Refusal.malformed }
+      if report.waits.size >= max_waits { fail Refusal.too_large }
+      report.waits[wait_id] = Wait {
+        waiter: parse_transaction(waiter),
+        holder: parse_transaction(holder),
+      }
+    }
+    ["WORK", name, amount] => {
+      transaction = parse_transaction(name)
+      if report.work.has(transaction) { fail Refusal.malformed }
+      if report.work.size >= max_work_lines { fail Refusal.too_large }
+      report.work[transaction] = Work.of(parse_number(amount)) else fail Refusal.malformed
+    }
+    ["END"] => return false
+    else => fail Refusal.malformed
+  }
+
+  true
+}
+
 fn words_of(line: [u8]) -> List<Str> { (line.utf8() else fail Refusal.malformed).words().list() }
+
+fn parse_number(word: Str) -> Int { word.parse_digits(10) else fail Refusal.malformed }
+
+fn parse_transaction(word: Str) -> Transaction {
+  (name, some(attempt)) = word.cut('/') else fail Refusal.malformed
+  Transaction {
+    name: Name.of(name) else fail Refusal.malformed,
+    attempt: Attempt.of(parse_number(attempt)) else fail Refusal.malformed,
+  }
+}

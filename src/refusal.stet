@@ -4,4 +4,8 @@ pub table Refusal | is_fatal: Bool {
   malformed       | true  // A line isn't part of the protocol, or a value is out of range.
   denied          | true  // The connection didn't begin with a shard's token.
   busy            | true  // The server has no room for the call, or the address has guessed too often.
+  too_large       | true  // The report has too many lines.
+  session         | false  // The session has ended, so the shard has to join again.
+  late            | false  // A report with this number or a higher one was accepted already.
+  reused          | false  // A wait's id belongs to another wait, or to one that has ended.
 }

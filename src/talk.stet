@@ -1,6 +1,7 @@
 // Handles one connection: it signs the shard in, and then answers its calls in order.
 import net
 import shared_state
+import tasks
 import server/auth_throttle
 import server/config
 import server/listener { Connection, EndReason }
@@ -15,6 +16,7 @@ pub const options: listener.Options = listener.Options {
   files_per_connection: 0,
   request_read_timeout: 30s,
   shutdown_timeout: 4s,
+  limits: tasks.Limits { cpu: :per_slice(10s), memory: 64 << 20 },
 }
 
 pub fn handle_connection(edit connection: Connection, tokens: config.Tokens) {
@@ -55,6 +57,13 @@ fn answer_call(edit connection: Connection, shard: Str) -> Text {
       session = Session(Random.below(Int.max_value()))
       shared_state.change(Shared, (finder, _) => finder.join(shard, session))
       "OK {session}\n"
+    }
+    :report(heading) => {
+      var report = heading
+      while protocol.add_line(edit report, connection.read_line(max_line_size)) {}
+      if not report.waits.is_empty() and not config.has_memory_for_growth() { fail Refusal.busy }
+      shared_state.change(Shared, (finder, _) => finder.accept(shard, report))
+      "OK\n"
     }
   }
 }

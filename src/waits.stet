@@ -10,3 +10,30 @@ fn is_name(text: Str) -> Bool {
 
 // Tells one run of a shard's reports from another.
 pub type Session = distinct Int
+
+pub type Attempt = Int where 1 <= it <= 1_000_000
+
+// One attempt at a transaction. A retry keeps the name, but is another Transaction.
+pub data Transaction { name: Name, attempt: Attempt }
+
+pub Transaction is Shown {
+  fn text(self) -> Text { "{@name}/{@attempt}" }
+}
+
+// The waiter can't go on until the holder ends.
+pub data Wait { waiter: Transaction, holder: Transaction }
+
+// A shard numbers its waits in the order that they begin, so a wait that ends and begins again has
+// a new id.
+pub type WaitId = Int where it >= 1
+
+// What a transaction has done on one shard, in any unit that the shards share.
+pub type Work = Int where 0 <= it <= 1_000_000_000_000
+
+// A shard's whole waiting list. Its number is higher than that of any list that was taken earlier.
+pub data Report {
+  session: Session,
+  number: Int,
+  waits: Map<WaitId, Wait> = Map(),
+  work: Map<Transaction, Work> = Map(),
+}

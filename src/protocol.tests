@@ -1,0 +1,46 @@
+import ./samples { report_of, transaction_of }
+
+test "a report's lines are read up to END" {
+  var report = report_of(1, [])
+  expect add_line(edit report, "WAIT 4 pay/2 ship/1")
+  expect add_line(edit report, "WORK pay/2 30")
+  expect not add_line(edit report, "END")
+  expect report.waits == report_of(1, ["4 pay/2 ship/1"]).waits
+  expect report.work == Map.of_pairs([(transaction_of("pay/2"), 30)])
+}
+
+test "whatever a wait is, it's read as it was written" (id: WaitId, wait: Wait) {
+  var report = report_of(1, [])
+  expect add_line(edit report, "WAIT {id} {wait.waiter} {wait.holder}")
+  expect report.waits.get(id) == wait
+}
+
+test "a line that's out of range, misspelled or repeated is refused" {
+  var report = report_of(1, ["1 a b"])
+  expect add_line(edit report, "WORK a/1 1000000000000")
+  line = each(
+    "WAIT 0 a/1 b/1",
+    "WAIT -2 a/1 b/1",
+    "WAIT 9223372036854775808 a/1 b/1",
+    "WAIT 2 a b/1",
+    "WAIT 2 a/0 b/1",
+    "WAIT 2 a/1 b/1000001",
+    "WAIT 2 /1 b/1",
+    "WAIT 2 é/1 b/1",
+    "WAIT 2 {"a".repeat(65)}/1 b/1",
+    "WAIT 2 a/1",
+    "WAIT 1 c/1 d/1",
+    "WORK a/1 5",
+    "WORK b/1 1000000000001",
+    "JOIN",
+  )
+  expect add_line(edit report, line) fails :malformed
+}
+
+test "a report holds just as many lines as its limits say" {
+  var report = report_of(1, [])
+  for id in 1..=10_000 { expect add_line(edit report, "WAIT {id} a/1 b/1") }
+  expect add_line(edit report, "WAIT 10001 a/1 b/1") fails :too_large
+  for n in 1..=20_000 { expect add_line(edit report, "WORK t{n}/1 1") }
+  expect add_line(edit report, "WORK t0/1 1") fails :too_large
+}
