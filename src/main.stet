@@ -8,6 +8,7 @@ import tasks
 import server/config
 import server/listener
 import ./finder { Shared }
+import ./rounds
 import ./talk
 import ./waits { Name }
 
@@ -31,6 +32,7 @@ fn main() {
       port => Console.line("listening on {address.line_with_port(port)}"),
       connection => talk.handle_connection(edit connection, tokens),
       talk.send_goodbye,
+      background: rounds.run,
     )
     if not has_listened { tasks.quit(1) }
   }

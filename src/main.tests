@@ -24,6 +24,43 @@ fn join(shard: Str) -> Text {
   send(shard, "JOIN").strip_prefix("OK ") else panic("the shard couldn't join")
 }
 
+// A shard's end of the protocol.
+type Client { name: Text, session: Text, number: Int = 0 }
+
+fn Client.new(name: Str) -> Client {
+  sign_in(name)
+  Client { name, session: join(name) }
+}
+
+fn Client.report(edit self, lines: Str, ticket: Int = 0) -> Text {
+  @number += 1
+  send(@name, "REPORT {@session} {@number} {ticket}\n{lines}\nEND".replace("\n\n", "\n"))
+}
+
+test "the shards of a cycle are asked about its waits on their next call, and no others are" {
+  with_server(() => {
+    var east = Client("east"), west = Client("west"), north = Client("north")
+    expect east.report("WAIT 1 x/1 a/1\nWAIT 2 a/1 b/1") == "OK"
+    expect north.report("WAIT 1 y/1 b/1") == "OK"
+    expect west.report("WAIT 5 b/1 a/1") == "OK"
+
+    expect east.report("WAIT 1 x/1 a/1\nWAIT 2 a/1 b/1") == "CONFIRM 1 2\nOK"
+    expect west.report("WAIT 5 b/1 a/1") == "CONFIRM 1 5\nOK"
+    expect north.report("WAIT 1 y/1 b/1") == "OK"
+    expect north.report("WAIT 1 y/1 b/1", ticket: 1) == "ERR ticket"
+  })
+}
+
+test "a late report doesn't complete a cycle" {
+  with_server(() => {
+    var east = Client("east"), west = Client("west")
+    east.number = 1
+    expect east.report("") == "OK"
+    expect send("east", "REPORT {east.session} 1\nWAIT 1 a/1 b/1\nEND") == "ERR late"
+    for _ in 0..3 { expect west.report("WAIT 1 b/1 a/1") == "OK" }
+  })
+}
+
 test "a shard signs in by its token, and gets a new session each time that it joins" {
   with_server(() => {
     sign_in("east")

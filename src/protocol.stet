@@ -1,4 +1,5 @@
-// Parses the lines of the protocol, which README.md describes.
+// Reads and writes the lines of the protocol, which README.md describes.
+import ./finder { Reply }
 import ./refusal { Refusal }
 import ./waits { Attempt, Name, Report, Session, Transaction, Wait, WaitId, Work }
 
@@ -12,9 +13,17 @@ pub fn parse_command(line: [u8]) -> Command {
   match words_of(line) {
     ["HELLO", token] => :hello(token)
     ["JOIN"] => :join
-    ["REPORT", session, number] =>
-      :report(Report { session: Session(parse_number(session)), number: parse_number(number) })
+    ["REPORT", session, number] => :report(parse_heading(session, number, "0"))
+    ["REPORT", session, number, ticket] => :report(parse_heading(session, number, ticket))
     else => fail Refusal.malformed
+  }
+}
+
+fn parse_heading(session: Str, number: Str, ticket: Str) -> Report {
+  Report {
+    session: Session(parse_number(session)),
+    number: parse_number(number),
+    ticket: parse_number(ticket),
   }
 }
 
@@ -53,4 +62,13 @@ fn parse_transaction(word: Str) -> Transaction {
     name: Name.of(name) else fail Refusal.malformed,
     attempt: Attempt.of(parse_number(attempt)) else fail Refusal.malformed,
   }
+}
+
+pub fn format_reply(reply: Reply) -> Text {
+  var text = ""
+  if reply.request is some(request) {
+    text.add("CONFIRM {request.ticket} {request.waits.map(id => "{id}").join(" ")}\n")
+  }
+
+  text + "OK\n"
 }

@@ -1,5 +1,5 @@
 // Short ways for tests to write transactions, waits and reports.
-import ./waits { Attempt, Name, Report, Session, Transaction, Wait, WaitId }
+import ./waits { Attempt, Link, Name, Report, Session, Transaction, Wait, WaitId }
 
 pub const session = Session(7)
 
@@ -25,4 +25,12 @@ pub fn report_of(number: Int, listed: [Str]) -> Report {
   }
 
   report
+}
+
+// Each pair is written "WAITER HOLDER". They're all on one shard, with ids that count from 1.
+pub fn links_of(pairs: [Str]) -> List<Link> {
+  List.filled_by(pairs.size, at => {
+    [waiter, holder] = pairs[at].words().list() else panic("bad pair")
+    Link { shard: "east", session, id: at + 1, wait: wait_of(waiter, holder) }
+  })
 }

@@ -8,7 +8,14 @@ pub type Shard {
   pub readonly waits: Map<WaitId, Wait> = Map(),
   pub readonly work: Map<Transaction, Work> = Map(),
   pub readonly highest_wait: Int = 0,  // The highest id that any accepted report has had.
+
+  // Tickets count up from 1. A report that quotes one was taken after the shard received it.
+  pub readonly ticket_issued: Int = 0,
+  pub readonly ticket_sent: Int = 0,
+  pub readonly ticket_quoted: Int = 0,
+  unconfirmed: Map<WaitId, Int> = Map(),  // The ticket that each wait in question needs.
 }
+  claim @ticket_quoted <= @ticket_sent <= @ticket_issued
   claim every id, _ in @waits { id <= @highest_wait }
 
   // **No revival.** A wait that has ended stays ended, whatever reports arrive.
@@ -17,6 +24,9 @@ pub type Shard {
       if (old self).has_ended(id) { @has_ended(id) }
     }
   }
+
+// Asks a shard to send a fresh list, which confirms those of these waits that it still has.
+pub data Request { ticket: Int, waits: List<WaitId> }
 
 pub fn Shard.new(session: Session) -> Shard { Shard { session } }
 
@@ -27,24 +37,48 @@ pub spec fn Shard.has_ended(self, id: WaitId) -> Bool { id <= @highest_wait and 
 pub fn Shard.accept(edit self, report: Report) {
   // **Late reports.** One that was overtaken, or is from another session, changes nothing.
   spec is_newer = report.session == old @session and report.number > old @report_number
-  claim succeeds == (is_newer and (old self).agrees_with(report))
+  claim succeeds
+    == (is_newer and report.ticket <= old @ticket_sent and (old self).agrees_with(report))
   claim if fails { identical(self, old self) }
   claim if succeeds { @waits == report.waits and @report_number == report.number }
+  claim if succeeds { @ticket_quoted == max(old @ticket_quoted, report.ticket) }
 
   // An id never comes to stand for another wait.
   claim every id, wait in old @waits { @waits.get(id) is none or @waits.get(id) == wait }
 
   if report.session != @session { fail Refusal.session }
   if report.number <= @report_number { fail Refusal.late }
+  if report.ticket > @ticket_sent { fail Refusal.ticket }
   if not @agrees_with(report) { fail Refusal.reused }
 
   @highest_wait = max(@highest_wait, report.waits.keys().max() else 0)
   @report_number = report.number
   @waits = report.waits
   @work = report.work
+  @ticket_quoted = max(@ticket_quoted, report.ticket)
+  @unconfirmed.retain((id, ticket) => ticket > @ticket_quoted and report.waits.has(id))
 }
 
 // Whether each of a report's waits is either new or just as it was in the last one.
 fn Shard.agrees_with(self, report: Report) -> Bool {
   report.waits.all((id, wait) => id > @highest_wait or @waits.get(id) == wait)
+}
+
+// Returns the ticket that a report has to quote to confirm this wait.
+pub fn Shard.ask_about(edit self, id: WaitId) -> Int {
+  // **Fresh tickets.** The shard hasn't been sent it, so no list that it has taken can quote it.
+  claim result > @ticket_sent and @ticket_sent == old @ticket_sent
+
+  @ticket_issued += 1
+  @unconfirmed[id] = @ticket_issued
+  @ticket_issued
+}
+
+// Returns what the next reply has to ask. It's asked until it's answered, as a reply can be lost.
+pub fn Shard.make_request(edit self) -> Request? {
+  claim @ticket_sent == (result?.ticket else old @ticket_sent)
+
+  if @unconfirmed.is_empty() { return none }
+  @ticket_sent = @ticket_issued
+  Request { ticket: @ticket_sent, waits: @unconfirmed.keys().sorted() }
 }

@@ -36,3 +36,31 @@ test "a wait's id can't be used again, or for other transactions" {
   expect shard.accept(report_of(3, [each("1 a b", "2 c e", "2 c/2 d")])) fails :reused
   shard.accept(report_of(3, ["2 c d", "3 a b"]))
 }
+
+test "a request is repeated until a report quotes its ticket" {
+  var shard = new_shard()
+  shard.accept(report_of(1, ["1 a b", "2 c d"]))
+  expect shard.make_request() is none
+  ticket = shard.ask_about(2)
+  expect shard.make_request() == Request { ticket, waits: [2] }
+
+  shard.accept(report_of(2, ["1 a b", "2 c d"]))
+  expect shard.make_request() == Request { ticket, waits: [2] }
+  shard.accept(Report { ..report_of(3, ["1 a b", "2 c d"]), ticket })
+  expect shard.make_request() is none
+}
+
+test "a ticket can't be quoted before it's sent" {
+  var shard = new_shard()
+  shard.accept(report_of(1, ["1 a b"]))
+  ticket = shard.ask_about(1)
+  expect shard.accept(Report { ..report_of(2, ["1 a b"]), ticket }) fails :ticket
+}
+
+test "a shard isn't asked about a wait that has ended" {
+  var shard = new_shard()
+  shard.accept(report_of(1, ["1 a b"]))
+  _ = shard.ask_about(1)
+  shard.accept(report_of(2, []))
+  expect shard.make_request() is none
+}

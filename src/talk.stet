@@ -62,8 +62,8 @@ fn answer_call(edit connection: Connection, shard: Str) -> Text {
       var report = heading
       while protocol.add_line(edit report, connection.read_line(max_line_size)) {}
       if not report.waits.is_empty() and not config.has_memory_for_growth() { fail Refusal.busy }
-      shared_state.change(Shared, (finder, _) => finder.accept(shard, report))
-      "OK\n"
+      reply = shared_state.change(Shared, (finder, _) => finder.accept(shard, report))
+      protocol.format_reply(reply)
     }
   }
 }

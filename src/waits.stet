@@ -34,6 +34,10 @@ pub type Work = Int where 0 <= it <= 1_000_000_000_000
 pub data Report {
   session: Session,
   number: Int,
+  ticket: Int = 0,  // The latest one that the shard had received before it took this list.
   waits: Map<WaitId, Wait> = Map(),
   work: Map<Transaction, Work> = Map(),
 }
+
+// A wait, and where it was reported.
+pub data Link { shard: Text, session: Session, id: WaitId, wait: Wait }

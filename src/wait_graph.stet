@@ -1,0 +1,36 @@
+// The graph of who waits for whom, across all shards.
+import graph { Graph }
+import ./waits { Link, Transaction }
+
+pub type WaitGraph {
+  pub readonly transactions: List<Transaction>,  // Each node's transaction.
+  pub readonly edges: List<(Int, Int)>,  // Each link's waiter and holder, in the links' order.
+  pub readonly graph: Graph,
+}
+
+pub fn WaitGraph.new(links: [Link]) -> WaitGraph {
+  var nodes = Map<Transaction, Int>(), edges = List<(Int, Int)>()
+  for link in links {
+    waiter = copy nodes.get_or_insert(link.wait.waiter, nodes.size)
+    holder = copy nodes.get_or_insert(link.wait.holder, nodes.size)
+    edges.push((waiter, holder))
+  }
+
+  joined = Graph.from_edges(nodes.size, edges) else panic("the waits fit in a graph")
+  WaitGraph { transactions: nodes.keys(), edges, graph: joined }
+}
+
+// Returns the links that lie on cycles, in groups. Cycles that share a transaction are in the same
+// group, which is called a knot.
+pub fn find_knots(links: [Link]) -> List<List<Link>> {
+  joined = WaitGraph(links)
+  component_of = joined.graph.strongly_connected_components().labels
+  var knots = Map<u32, List<Link>>()
+  for at, (waiter, holder) in joined.edges {
+    if component_of[waiter] == component_of[holder] {
+      knots.get_or_insert(component_of[waiter], []).push(links[at])
+    }
+  }
+
+  knots.values()
+}
