@@ -1,0 +1,66 @@
+// Chooses the victims that break a knot's cycles.
+//
+// Transactions are spared from the dearest to the cheapest, and one is a victim only if it would
+// close a cycle among those already spared. So a victim is the cheapest in a cycle that no other
+// victim breaks. Taking the cheapest first could abort it for nothing, when a dearer one that has
+// to go anyway is in the same cycle.
+import graph { Graph }
+import ./verdict { cost_of, Step, Verdict }
+import ./wait_graph { WaitGraph }
+import ./waits { Link, Transaction }
+
+// These bound the time and memory that a huge knot takes at once. Once either is reached, the rest
+// of its cycles are left for the next search to find.
+const max_victims = 64
+const max_steps = 10_000
+
+// `work` has what each transaction has done. One that's missing has done none.
+pub fn choose(links: [Link], work: Map<Transaction, Int>) -> List<Verdict> {
+  claim every verdict in result {
+    every step in verdict.cycle { links.has(step.link) }
+  }
+
+  var verdicts = List<Verdict>()
+  for positions in find_cycles(WaitGraph(links), work) {
+    cycle =
+      positions.map(at => Step { link: links[at], work: work.get(links[at].wait.waiter) else 0 })
+    verdicts.push(Verdict.of(cycle) else panic("a victim is the cheapest in its cycle"))
+  }
+
+  verdicts
+}
+
+// Returns a cycle for each victim, as positions among the links, beginning with the victim's wait.
+fn find_cycles(joined: WaitGraph, work: Map<Transaction, Int>) -> List<List<Int>> {
+  order = dearest_first(joined.transactions, work)
+  var rank_of = List.filled(order.size, 0), link_at = Map<(Int, Int), Int>()
+  for rank, node in order { rank_of[node] = rank }
+  for at, edge in joined.edges { _ = link_at.get_or_insert(edge, at) }
+
+  var remaining = joined.graph, cycles = List<List<Int>>()
+  while cycles.size < max_victims and cycles.sum(cycle => cycle.size) < max_steps {
+    spared = order.partition_point(node => not has_cycle(down_to(node, remaining, rank_of)))
+    victim = order.get(spared) else break
+    path = down_to(victim, remaining, rank_of).shortest_path(victim, node => node == victim)
+      else panic("the victim closes a cycle")
+    cycles.push(List.filled_by(path.size - 1, at => link_at[(path[at], path[at + 1])]))
+    remaining = remaining.filter_edges((waiter, _) => waiter != victim)
+  }
+
+  cycles
+}
+
+// Returns the nodes in the order that they're spared. Equal costs go by name.
+fn dearest_first(transactions: [Transaction], work: Map<Transaction, Int>) -> List<Int> {
+  costs = transactions.map(transaction => cost_of(transaction, work.get(transaction) else 0))
+  List
+    .filled_by(transactions.size, node => node)
+    .sorted_by(node => (-costs[node], transactions[node].name[..], -transactions[node].attempt))
+}
+
+// Keeps the waits of `last`, and of the nodes that are spared before it.
+fn down_to(last: Int, waits: Graph, rank_of: [Int]) -> Graph {
+  waits.filter_edges((waiter, _) => rank_of[waiter] <= rank_of[last])
+}
+
+fn has_cycle(waits: Graph) -> Bool { waits.cycles().any(cycle => cycle is not none) }
