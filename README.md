@@ -1,3 +1,3 @@
 # Cross Shard Deadlock Finder
 
-A TCP server that joins the waiting lists of many database shards, confirms that a cycle is real and chooses a cheap transaction to abort. So far, shards report their waits, and are asked to confirm those that form cycles.
+A TCP server that joins the waiting lists of many database shards, confirms that a cycle is real and chooses a cheap transaction to abort.

@@ -1,18 +1,30 @@
-// The state that all connections share, and the rounds in which cycles are found. A change runs on
-// a draft, so if it fails or panics, the state stays as it was.
+// The state that all connections share, and the rounds in which cycles are found and broken. A
+// change runs on a draft, so if it fails or panics, the state stays as it was.
 import shared_state { SharedState, Table, Visitor }
 import ./refusal { Refusal }
 import ./shard { Request, Shard }
+import ./verdict { Verdict }
+import ./victims
 import ./wait_graph
-import ./waits { Link, Report, Session, WaitId }
+import ./waits { Link, Report, Session, Transaction, WaitId }
+
+const max_aborts_per_reply = 100  // Any others follow as these are carried out.
 
 pub shared port Shared = SharedState<Finder>
 
 pub type Finder {
+  timeout: Duration,
   shards: Table<Text, Shard> = Table(),
   knots: Table<Int, Knot> = Table(),  // Those that have been found, and await confirmation.
   knots_found: Int = 0,
   needs_search: Bool = false,  // Whether a cycle may have appeared since the last search.
+
+  // Each shard's orders to abort, which stand until a wait in their cycle ends.
+  orders: Table<Text, List<Frozen<Verdict>>> = Table(),
+
+  // When each victim's order last stood. Other shards may list a victim's waits until they hear of
+  // the abort, so those are ignored for a while, or a second victim could be named for nothing.
+  set_aside: Table<Transaction, MonotonicTime> = Table(),
 }
 
 // The waits of some cycles that share transactions. A wait is in one knot at most.
@@ -22,14 +34,18 @@ data Knot { questions: List<Question> }
 data Question { link: Link, ticket: Int }
 
 // What a shard is told in reply to a report.
-pub data Reply { request: Request? }
+pub data Reply { request: Request?, aborts: List<Frozen<Verdict>> }
 
 fn Finder.visit_tables(edit self, edit visitor: Visitor) {
   @shards.visit(edit visitor)
   @knots.visit(edit visitor)
+  @orders.visit(edit visitor)
+  @set_aside.visit(edit visitor)
 }
 
-pub fn new() -> SharedState<Finder> { shared_state.new(Finder {}, Finder.visit_tables) }
+pub fn new(timeout: Duration) -> SharedState<Finder> {
+  shared_state.new(Finder { timeout }, Finder.visit_tables)
+}
 
 // ## Calls from shards
 
@@ -41,14 +57,46 @@ pub fn Finder.accept(edit self, name: Str, report: Report) -> Reply {
   highest_before = shard.highest_wait
   shard.accept(report)
   if shard.highest_wait > highest_before { @needs_search = true }
-  Reply { request: shard.make_request() }
+  Reply { request: shard.make_request(), aborts: @orders_for(name) }
+}
+
+fn Finder.orders_for(self, name: Str) -> List<Frozen<Verdict>> {
+  // Nobody is told to abort for a cycle that's known to have come apart.
+  claim every verdict in result {
+    every step in verdict.cycle { @is_listed(step.link) }
+  }
+
+  var standing = List<Frozen<Verdict>>()
+  for verdict in @orders.get(name) else return [] {
+    if standing.size == max_aborts_per_reply { break }
+    if @still_stands(verdict) { standing.push(verdict) }
+  }
+
+  standing
+}
+
+fn Finder.still_stands(self, verdict: Verdict) -> Bool {
+  verdict.cycle.all(step => @is_listed(step.link))
+}
+
+// Whether the latest list of a link's shard still has it.
+fn Finder.is_listed(self, link: Link) -> Bool {
+  @shards.get(link.shard) is some(shard)
+    and shard.session == link.session
+    and shard.waits.get(link.id) == link.wait
 }
 
 // ## Rounds
 
-pub fn Finder.run_round(edit self) {
+// Returns the verdicts that were reached.
+pub fn Finder.run_round(edit self, now: MonotonicTime) -> List<Verdict> {
+  @retire_victims(now)
+  verdicts = @settle_knots(now)
   if @needs_search { @search() }
+  verdicts
 }
+
+// ## Finding cycles
 
 // Finds the cycles among the waits that aren't in a knot yet, and asks their shards about them.
 fn Finder.search(edit self) {
@@ -62,6 +110,10 @@ fn Finder.search(edit self) {
 }
 
 fn Finder.ask_about(edit self, link: Link) -> Question {
+  // The question needs a ticket that the shard can only get after the cycle was found.
+  claim result.link == link
+  claim (old @shards).get(link.shard) is some(shard) and result.ticket > shard.ticket_sent
+
   Question { link, ticket: @shards.at_to_edit(link.shard).ask_about(link.id) }
 }
 
@@ -74,11 +126,93 @@ fn Finder.free_links(self) -> List<Link> {
   for name in @shards.keys().sorted() {
     shard = @shards.at(name)
     for id, wait in shard.waits {
-      if not in_knots.has((shard.session, id)) {
+      if not in_knots.has((shard.session, id)) and not @set_aside.has(wait.waiter) {
         links.push(Link { shard: name, session: shard.session, id, wait })
       }
     }
   }
 
   links
+}
+
+// ## Naming victims
+
+// Closes each knot whose waits have all been confirmed or have ended, and breaks what's left of its
+// cycles. Waiting for the whole knot lets one victim serve for several of them.
+fn Finder.settle_knots(edit self, now: MonotonicTime) -> List<Verdict> {
+  answered = @knots.keys_where((_, knot) => {
+    knot.questions.all(question => @is_confirmed(question) or not @is_listed(question.link))
+  })
+
+  if answered.is_empty() { return [] }
+
+  work = @total_work()
+  var verdicts = List<Verdict>()
+  for id in answered.sorted() {
+    knot = copy @knots.at(id)
+    @knots.remove(id)
+    verdicts.append(@settle(knot, work, now))
+  }
+
+  @needs_search = true  // The knots' waits may be on other cycles too.
+  verdicts
+}
+
+fn Finder.settle(
+  edit self,
+  knot: Knot,
+  work: Map<Transaction, Int>,
+  now: MonotonicTime,
+) -> List<Verdict> {
+  confirmed = knot.questions
+    .filter(question => @is_confirmed(question) and not @set_aside.has(question.link.wait.waiter))
+    .map(question => question.link)
+  verdicts = victims.choose(confirmed, work)
+  for verdict in verdicts { @order_abort(verdict, knot, now) }
+  verdicts
+}
+
+fn Finder.is_confirmed(self, question: Question) -> Bool {
+  @is_listed(question.link) and @shards.at(question.link.shard).ticket_quoted >= question.ticket
+}
+
+// What each transaction has done, on all shards together.
+fn Finder.total_work(self) -> Map<Transaction, Int> {
+  var totals = Map<Transaction, Int>()
+  @shards.each((_, shard) => {
+    for transaction, work in shard.work { totals.get_or_insert(transaction, 0) += work }
+  })
+
+  totals
+}
+
+// This is the only place where an order is made. It goes to the shard where the victim waits.
+fn Finder.order_abort(edit self, verdict: Verdict, knot: Knot, now: MonotonicTime) {
+  // **Confirmed.** Each wait was asked about when the cycle was found. The same session of its
+  // shard has quoted that ticket since, and still lists that very wait.
+  proved require every step in verdict.cycle {
+    @shards.get(step.link.shard) is some(shard)
+      and shard.session == step.link.session
+      and shard.waits.get(step.link.id) == step.link.wait
+      and any question in knot.questions {
+        question.link == step.link and shard.ticket_quoted >= question.ticket
+      }
+  }
+
+  @orders.get_or_insert(verdict.link().shard, []).push(Frozen.of(verdict))
+  @set_aside.put(verdict.link().wait.waiter, now)
+}
+
+// Drops the orders that no longer stand, and forgets the victims that have had time to go.
+fn Finder.retire_victims(edit self, now: MonotonicTime) {
+  for name in @orders.keys() {
+    standing = @orders.at(name).filter(verdict => @still_stands(verdict))
+    for verdict in standing { @set_aside.put(verdict.link().wait.waiter, now) }
+    if standing.is_empty() { @orders.remove(name) } else { @orders.put(name, standing) }
+  }
+
+  for victim in @set_aside.keys_where((_, since) => now - since > @timeout) {
+    @set_aside.remove(victim)
+    @needs_search = true  // If it's still waiting, it was never aborted.
+  }
 }

@@ -1,4 +1,4 @@
-// deadlock-finder --listen HOST:PORT
+// deadlock-finder --listen HOST:PORT [--timeout 10s]
 //
 // Finds deadlocks that span database shards. TOKENS names the shards, as `name:token,name:token`.
 // README.md describes the protocol.
@@ -12,19 +12,22 @@ import ./rounds
 import ./talk
 import ./waits { Name }
 
+type Timeout = Duration where it > 0s
+
 data Options is cli.Cli {
-  listen: net.Address,  // where shards connect
+  listen: net.Address,     // where shards connect
+  timeout: Timeout = 10s,  // how long shards get to hear of an abort
 }
 
 // The exit code is 2 for a bad option or setting, and 1 for any other failure.
 fn main() {
-  Options { listen: address } = cli.read<Options>("deadlock-finder")
+  Options { listen: address, timeout } = cli.read<Options>("deadlock-finder")
   tokens = config.tokens_from_env("TOKENS")
   if tokens.names().first_where(name => Name.of(name) is none) is some(name) {
     fail config.exit_error(2, "TOKENS has {name}, which can't be a shard's name")
   }
 
-  with Shared = finder.new() {
+  with Shared = finder.new(timeout) {
     has_listened = listener.serve(
       address.host,
       address.port,

@@ -1,4 +1,5 @@
 // These tests run the real main on a simulated network and clock.
+import tasks
 import server/scenarios { checkpoint, close, kill, send_sigterm, start, write_bytes }
 
 with scenarios
@@ -48,6 +49,51 @@ test "the shards of a cycle are asked about its waits on their next call, and no
     expect west.report("WAIT 5 b/1 a/1") == "CONFIRM 1 5\nOK"
     expect north.report("WAIT 1 y/1 b/1") == "OK"
     expect north.report("WAIT 1 y/1 b/1", ticket: 1) == "ERR ticket"
+  })
+}
+
+const east_list = "WAIT 1 pay/1 ship/2\nWAIT 2 audit/1 pay/1\nWORK pay/1 30\nWORK ship/2 4"
+const west_list = "WAIT 1 ship/2 pay/1\nWORK pay/1 10\nWORK ship/2 5"
+
+test "a confirmed cycle's victim is named and explained, until its wait is gone" {
+  with_server(() => {
+    since = checkpoint()
+    var east = Client("east"), west = Client("west")
+    expect east.report(east_list) == "OK"
+    expect west.report(west_list) == "OK"
+    expect east.report(east_list) == "CONFIRM 1 1\nOK"
+    expect east.report(east_list, ticket: 1) == "OK"
+    expect west.report(west_list) == "CONFIRM 1 1\nOK"
+    expect west.report(west_list, ticket: 1) == "OK"
+
+    order = """
+      ABORT ship/2 1 2
+      BECAUSE ship/2 work 9 aborts 1 cost 40 waits for pay/1 on west
+      BECAUSE pay/1 work 40 aborts 0 cost 41 waits for ship/2 on east
+      OK
+      """
+    for _ in 0..2 { expect west.report(west_list, ticket: 1) == order }
+    expect east.report(east_list, ticket: 1) == "OK"
+    expect west.report("", ticket: 1) == "OK"
+    expect since.was_logged("the victim is ship/2")
+  })
+}
+
+test "shards that report and confirm at the same time get one victim between them" {
+  with_server(() => {
+    var clients = [Client("east"), Client("west"), Client("north")], orders = List<Text>()
+    lists = ["WAIT 1 a/1 b/1", "WAIT 1 b/1 c/1", "WAIT 1 c/1 a/1"]
+    simulate(only: [], () => tasks.each(edit clients, (at, client) => {
+      expect client.report(lists[at]) == "OK"
+      expect client.report(lists[at]) == "CONFIRM 1 1\nOK"
+      expect client.report(lists[at], ticket: 1) == "OK"
+    }))
+
+    for at in 0..3 {
+      orders.push(clients[at].report(lists[at], ticket: 1).lines()[0])
+    }
+
+    expect orders == ["OK", "OK", "ABORT c/1 1 3"]
   })
 }
 

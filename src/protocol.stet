@@ -1,10 +1,12 @@
 // Reads and writes the lines of the protocol, which README.md describes.
 import ./finder { Reply }
 import ./refusal { Refusal }
+import ./verdict { Verdict }
 import ./waits { Attempt, Name, Report, Session, Transaction, Wait, WaitId, Work }
 
 pub const max_waits = 10_000  // In one report.
 pub const max_work_lines = 2 * max_waits
+const max_explained_waits = 100  // Of one cycle.
 
 // A report is empty at first, and `add_line` fills it from the lines that follow.
 pub type Command = hello(token: Text) | join | report(Report)
@@ -70,5 +72,19 @@ pub fn format_reply(reply: Reply) -> Text {
     text.add("CONFIRM {request.ticket} {request.waits.map(id => "{id}").join(" ")}\n")
   }
 
+  for verdict in reply.aborts {
+    text.add("ABORT {verdict.link().wait.waiter} {verdict.link().id} {verdict.cycle.size}\n")
+    for reason in explain(verdict) { text.add("BECAUSE {reason}\n") }
+  }
+
   text + "OK\n"
+}
+
+// Describes each wait around the cycle, with what aborting its waiter would cost.
+pub fn explain(verdict: Verdict) -> List<Text> {
+  verdict.cycle.first_items(max_explained_waits).map(step => {
+    Wait { waiter, holder } = step.link.wait
+    weights = "work {step.work} aborts {waiter.attempt - 1} cost {step.cost()}"
+    "{waiter} {weights} waits for {holder} on {step.link.shard}"
+  })
 }

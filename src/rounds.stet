@@ -2,22 +2,30 @@
 import shared_state
 import tasks
 import ./finder { Shared }
+import ./protocol
 
 const shortest_pause = 20ms
 const pause_after_failure = 1s
 
 pub fn run() {
   var pause = shortest_pause
-  while tasks.sleep(pause) is :woke { pause = run_one() }
+  while tasks.sleep(pause) is :woke { pause = run_isolated() }
 }
 
 // Returns how long to pause. Calls wait during a round, so they get at least as long as it took.
-fn run_one() -> Duration {
+fn run_isolated() -> Duration {
   began = Clock.monotonic()
-  tasks.isolated(() => shared_state.change(Shared, (finder, _) => finder.run_round())) catch why {
+  tasks.isolated(() => run_one(began)) catch why {
     Log.line("a round failed, so deadlocks may go unnoticed: {why}")
     return pause_after_failure
   }
 
   max(shortest_pause, Clock.monotonic() - began)
+}
+
+fn run_one(now: MonotonicTime) {
+  for verdict in shared_state.change(Shared, (finder, _) => finder.run_round(now)) {
+    reasons = protocol.explain(verdict).join("; ")
+    Log.line("the victim is {verdict.link().wait.waiter}: {reasons}")
+  }
 }

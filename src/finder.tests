@@ -1,0 +1,138 @@
+import ./samples { report_of }
+
+// A finder with a clock, and shards that send the same list again until they're given another.
+type Scene {
+  finder: Finder = Finder { timeout: 10s },
+  now: MonotonicTime = MonotonicTime.distant_past(),
+  lists: Map<Text, Report> = Map(),
+  sessions: Int = 0,
+}
+
+fn Scene.join(edit self, shard: Str) {
+  @sessions += 1
+  @finder.join(shard, Session(@sessions))
+  @lists[shard] = Report { session: Session(@sessions), number: 0 }
+}
+
+// Reports a new list, and then runs a round.
+fn Scene.list(edit self, shard: Str, listed: [Str]) {
+  if not @lists.has(shard) { @join(shard) }
+  @lists[shard].waits = report_of(0, listed).waits
+  _ = @call(shard)
+}
+
+// Reports the last list again, and then runs a round.
+fn Scene.call(edit self, shard: Str) -> Reply {
+  @lists[shard].number += 1
+  reply = @finder.accept(shard, @lists[shard])
+  _ = @finder.run_round(@now)
+  reply
+}
+
+// Has each shard fetch its request and answer it.
+fn Scene.confirm(edit self, shards: [Str]) {
+  for shard in shards {
+    if @call(shard).request is some(request) { @lists[shard].ticket = request.ticket }
+    _ = @call(shard)
+  }
+}
+
+// The victims that all shards are told of.
+fn Scene.victims(edit self) -> List<Text> {
+  var named = List<Text>()
+  for shard in @lists.keys() {
+    for verdict in @call(shard).aborts { named.push(verdict.link().wait.waiter.name) }
+  }
+
+  named
+}
+
+fn with_cycle() -> Scene {
+  var scene = Scene {}
+  scene.list("east", ["1 a b"])
+  scene.list("west", ["1 b a"])
+  scene
+}
+
+test "nobody is aborted until every shard has confirmed, however often the waits are reported" {
+  var scene = with_cycle()
+  scene.confirm(["east"])
+  for _ in 0..3 { expect scene.victims().is_empty() }
+  scene.confirm(["west"])
+  expect scene.victims() == ["b"]
+}
+
+test "a cycle that only stale lists made is dropped" {
+  var scene = with_cycle()
+  scene.confirm(["west"])
+  scene.list("east", [])
+  expect scene.victims().is_empty() and scene.finder.knots.is_empty()
+}
+
+test "a wait that was confirmed and then ended doesn't count" {
+  var scene = with_cycle()
+  scene.confirm(["east"])
+  scene.list("east", [])
+  scene.confirm(["west"])
+  expect scene.victims().is_empty()
+}
+
+test "a wait that ended and began again makes a new cycle, which all have to confirm again" {
+  var scene = with_cycle()
+  scene.confirm(["west"])
+  if each(false, true) {
+    scene.list("east", ["2 a b"])
+  } else {
+    scene.join("east")
+    scene.list("east", ["1 a b"])
+  }
+
+  scene.confirm(["east"])
+  expect scene.victims().is_empty()
+  scene.confirm(["west"])
+  expect scene.victims() == ["b"]
+}
+
+test "an order is withdrawn as soon as its cycle is known to have come apart" {
+  var scene = with_cycle()
+  scene.confirm(["east", "west"])
+  scene.lists["east"].waits.clear()
+  expect scene.victims().is_empty()
+}
+
+test "a victim's other cycle doesn't get a victim of its own" {
+  var scene = with_cycle()
+  scene.list("north", ["1 b c", "2 c b"])
+  scene.confirm(["east", "west", "north"])
+  expect scene.victims() == ["b"]
+
+  // West has aborted it, but north hasn't heard yet.
+  scene.list("west", [])
+  scene.confirm(["north"])
+  expect scene.victims().is_empty()
+}
+
+test "a victim that was never aborted is looked at again after the timeout" {
+  var scene = with_cycle()
+  scene.confirm(["east", "west"])
+  scene.list("west", ["2 b a"])
+  for _ in 0..10 {
+    scene.now += 1s
+    scene.confirm(["east", "west"])
+    expect scene.victims().is_empty()
+  }
+
+  scene.now += 1s
+  for _ in 0..2 { scene.confirm(["east", "west"]) }
+  expect scene.victims() == ["b"]
+}
+
+test "a cycle that shares a wait with an open knot is found once that closes" {
+  var scene = with_cycle()
+  scene.list("north", ["1 b c", "2 c a"])
+  scene.list("west", [])
+  scene.confirm(["east", "north"])
+  expect scene.victims().is_empty()  // East's confirmation came before this cycle was found.
+  scene.confirm(["east"])
+  expect scene.victims() == ["c"]
+}
