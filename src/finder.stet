@@ -50,12 +50,14 @@ pub fn new(timeout: Duration) -> SharedState<Finder> {
 // ## Calls from shards
 
 // Starts a session, and forgets all that the shard said in any earlier one.
-pub fn Finder.join(edit self, name: Str, session: Session) { @shards.put(name, Shard(session)) }
+pub fn Finder.join(edit self, name: Str, session: Session, now: MonotonicTime) {
+  @shards.put(name, Shard(session, now))
+}
 
-pub fn Finder.accept(edit self, name: Str, report: Report) -> Reply {
+pub fn Finder.accept(edit self, name: Str, report: Report, now: MonotonicTime) -> Reply {
   edit shard = @shards.get_to_edit(name) else fail Refusal.session
   highest_before = shard.highest_wait
-  shard.accept(report)
+  shard.accept(report, now)
   if shard.highest_wait > highest_before { @needs_search = true }
   Reply { request: shard.make_request(), aborts: @orders_for(name) }
 }
@@ -87,6 +89,14 @@ fn Finder.is_listed(self, link: Link) -> Bool {
 }
 
 // ## Rounds
+
+// Ends the sessions of shards that have stopped answering, so that their waits don't hold up the
+// other cycles in their knots. Returns their names.
+pub fn Finder.drop_silent_shards(edit self, now: MonotonicTime) -> List<Text> {
+  silent = @shards.keys_where((_, shard) => now - shard.last_heard > @timeout)
+  for name in silent { @shards.remove(name) }
+  silent
+}
 
 // Returns the verdicts that were reached.
 pub fn Finder.run_round(edit self, now: MonotonicTime) -> List<Verdict> {

@@ -10,7 +10,7 @@ type Scene {
 
 fn Scene.join(edit self, shard: Str) {
   @sessions += 1
-  @finder.join(shard, Session(@sessions))
+  @finder.join(shard, Session(@sessions), @now)
   @lists[shard] = Report { session: Session(@sessions), number: 0 }
 }
 
@@ -24,7 +24,7 @@ fn Scene.list(edit self, shard: Str, listed: [Str]) {
 // Reports the last list again, and then runs a round.
 fn Scene.call(edit self, shard: Str) -> Reply {
   @lists[shard].number += 1
-  reply = @finder.accept(shard, @lists[shard])
+  reply = @finder.accept(shard, @lists[shard], @now)
   _ = @finder.run_round(@now)
   reply
 }

@@ -16,7 +16,7 @@ type Timeout = Duration where it > 0s
 
 data Options is cli.Cli {
   listen: net.Address,     // where shards connect
-  timeout: Timeout = 10s,  // how long shards get to hear of an abort
+  timeout: Timeout = 10s,  // how long shards get to answer, or to hear of an abort
 }
 
 // The exit code is 2 for a bad option or setting, and 1 for any other failure.

@@ -1,6 +1,6 @@
 // These tests run the real main on a simulated network and clock.
 import tasks
-import server/scenarios { checkpoint, close, kill, send_sigterm, start, write_bytes }
+import server/scenarios { checkpoint, close, kill, send_sigterm, start, wait, write_bytes }
 
 with scenarios
 
@@ -94,6 +94,26 @@ test "shards that report and confirm at the same time get one victim between the
     }
 
     expect orders == ["OK", "OK", "ABORT c/1 1 3"]
+  })
+}
+
+test "a shard that stops answering holds up the others only until the timeout" {
+  with_server(() => {
+    keeps_calling = each(false, true)
+    var north = Client("north"), east = Client("east")
+    east_waits = "WAIT 1 a/1 b/1\nWAIT 2 b/1 a/1\nWAIT 3 b/1 c/1"
+    expect north.report("WAIT 1 c/1 a/1") == "OK"
+    expect east.report(east_waits) == "OK"
+    expect east.report(east_waits) == "CONFIRM 3 1 2 3\nOK"
+    for _ in 0..2 {
+      expect east.report(east_waits, ticket: 3) == "OK"
+      if keeps_calling { expect north.report("WAIT 1 c/1 a/1") == "CONFIRM 1 1\nOK" }
+      wait(4s)
+    }
+
+    wait(3s)
+    expect east.report(east_waits, ticket: 3).starts_with("ABORT b/1 2 2\n")
+    expect north.report("WAIT 1 c/1 a/1", ticket: 1) == "ERR session"
   })
 }
 

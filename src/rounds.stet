@@ -24,6 +24,10 @@ fn run_isolated() -> Duration {
 }
 
 fn run_one(now: MonotonicTime) {
+  for shard in shared_state.change(Shared, (finder, _) => finder.drop_silent_shards(now)) {
+    Log.line("shard {shard} has stopped answering, so its waits are dropped")
+  }
+
   for verdict in shared_state.change(Shared, (finder, _) => finder.run_round(now)) {
     reasons = protocol.explain(verdict).join("; ")
     Log.line("the victim is {verdict.link().wait.waiter}: {reasons}")

@@ -4,6 +4,7 @@ import ./waits { Report, Session, Transaction, Wait, WaitId, Work }
 
 pub type Shard {
   pub readonly session: Session,
+  pub readonly last_heard: MonotonicTime,  // When it joined, or last reported as it was asked to.
   pub readonly report_number: Int = 0,
   pub readonly waits: Map<WaitId, Wait> = Map(),
   pub readonly work: Map<Transaction, Work> = Map(),
@@ -28,13 +29,15 @@ pub type Shard {
 // Asks a shard to send a fresh list, which confirms those of these waits that it still has.
 pub data Request { ticket: Int, waits: List<WaitId> }
 
-pub fn Shard.new(session: Session) -> Shard { Shard { session } }
+pub fn Shard.new(session: Session, now: MonotonicTime) -> Shard {
+  Shard { session, last_heard: now }
+}
 
 // This includes a wait that began and ended without being in any report that arrived in time.
 pub spec fn Shard.has_ended(self, id: WaitId) -> Bool { id <= @highest_wait and not @waits.has(id) }
 
 // Replaces the waiting list with a newer one.
-pub fn Shard.accept(edit self, report: Report) {
+pub fn Shard.accept(edit self, report: Report, now: MonotonicTime) {
   // **Late reports.** One that was overtaken, or is from another session, changes nothing.
   spec is_newer = report.session == old @session and report.number > old @report_number
   claim succeeds
@@ -51,12 +54,17 @@ pub fn Shard.accept(edit self, report: Report) {
   if report.ticket > @ticket_sent { fail Refusal.ticket }
   if not @agrees_with(report) { fail Refusal.reused }
 
+  has_answered = report.ticket > @ticket_quoted
   @highest_wait = max(@highest_wait, report.waits.keys().max() else 0)
   @report_number = report.number
   @waits = report.waits
   @work = report.work
   @ticket_quoted = max(@ticket_quoted, report.ticket)
   @unconfirmed.retain((id, ticket) => ticket > @ticket_quoted and report.waits.has(id))
+
+  // A shard that calls but never confirms would hold up its knots just as a silent one does.
+  owes_answer = @unconfirmed.any((_, ticket) => ticket <= @ticket_sent)
+  if has_answered or not owes_answer { @last_heard = now }
 }
 
 // Whether each of a report's waits is either new or just as it was in the last one.

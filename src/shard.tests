@@ -1,66 +1,87 @@
 import ./samples { report_of, wait_of }
 
-fn new_shard() -> Shard { Shard(samples.session) }
+const start = MonotonicTime.distant_past()
+
+fn new_shard() -> Shard { Shard(samples.session, start) }
 
 test "a report replaces the waiting list" {
   var shard = new_shard()
-  shard.accept(report_of(1, ["1 a b", "2 b c"]))
-  shard.accept(report_of(2, ["2 b c", "3 c d"]))
+  shard.accept(report_of(1, ["1 a b", "2 b c"]), start)
+  shard.accept(report_of(2, ["2 b c", "3 c d"]), start)
   expect shard.waits == Map.of_pairs([(2, wait_of("b", "c")), (3, wait_of("c", "d"))])
 }
 
 test "a late or repeated report doesn't revive a wait" {
   var shard = new_shard()
-  shard.accept(report_of(1, ["1 a b"]))
-  shard.accept(report_of(3, []))
-  expect shard.accept(report_of(each(1, 2, 3), ["1 a b"])) fails :late
+  shard.accept(report_of(1, ["1 a b"]), start)
+  shard.accept(report_of(3, []), start)
+  expect shard.accept(report_of(each(1, 2, 3), ["1 a b"]), start) fails :late
   expect shard.waits.is_empty()
 }
 
 test "a late report doesn't bring in a wait that the server never saw" {
   var shard = new_shard()
-  shard.accept(report_of(2, []))
-  expect shard.accept(report_of(1, ["1 a b"])) fails :late
+  shard.accept(report_of(2, []), start)
+  expect shard.accept(report_of(1, ["1 a b"]), start) fails :late
   expect shard.waits.is_empty()
 }
 
 test "a report from another session is refused, however high its number" {
   var shard = new_shard()
-  expect shard.accept(Report { ..report_of(99, ["1 a b"]), session: Session(5) }) fails :session
+  expect shard.accept(
+    Report { ..report_of(99, ["1 a b"]), session: Session(5) },
+    start,
+  ) fails :session
 }
 
 test "a wait's id can't be used again, or for other transactions" {
   var shard = new_shard()
-  shard.accept(report_of(1, ["1 a b", "2 c d"]))
-  shard.accept(report_of(2, ["2 c d"]))
-  expect shard.accept(report_of(3, [each("1 a b", "2 c e", "2 c/2 d")])) fails :reused
-  shard.accept(report_of(3, ["2 c d", "3 a b"]))
+  shard.accept(report_of(1, ["1 a b", "2 c d"]), start)
+  shard.accept(report_of(2, ["2 c d"]), start)
+  expect shard.accept(report_of(3, [each("1 a b", "2 c e", "2 c/2 d")]), start) fails :reused
+  shard.accept(report_of(3, ["2 c d", "3 a b"]), start)
 }
 
 test "a request is repeated until a report quotes its ticket" {
   var shard = new_shard()
-  shard.accept(report_of(1, ["1 a b", "2 c d"]))
+  shard.accept(report_of(1, ["1 a b", "2 c d"]), start)
   expect shard.make_request() is none
   ticket = shard.ask_about(2)
   expect shard.make_request() == Request { ticket, waits: [2] }
 
-  shard.accept(report_of(2, ["1 a b", "2 c d"]))
+  shard.accept(report_of(2, ["1 a b", "2 c d"]), start)
   expect shard.make_request() == Request { ticket, waits: [2] }
-  shard.accept(Report { ..report_of(3, ["1 a b", "2 c d"]), ticket })
+  shard.accept(Report { ..report_of(3, ["1 a b", "2 c d"]), ticket }, start)
   expect shard.make_request() is none
 }
 
 test "a ticket can't be quoted before it's sent" {
   var shard = new_shard()
-  shard.accept(report_of(1, ["1 a b"]))
+  shard.accept(report_of(1, ["1 a b"]), start)
   ticket = shard.ask_about(1)
-  expect shard.accept(Report { ..report_of(2, ["1 a b"]), ticket }) fails :ticket
+  expect shard.accept(Report { ..report_of(2, ["1 a b"]), ticket }, start) fails :ticket
 }
 
 test "a shard isn't asked about a wait that has ended" {
   var shard = new_shard()
-  shard.accept(report_of(1, ["1 a b"]))
+  shard.accept(report_of(1, ["1 a b"]), start)
   _ = shard.ask_about(1)
-  shard.accept(report_of(2, []))
+  shard.accept(report_of(2, []), start)
   expect shard.make_request() is none
+}
+
+test "a shard counts as heard from unless its report ignores a request" {
+  var shard = new_shard()
+  shard.accept(report_of(1, ["1 a b", "2 c d"]), start)
+  ticket = shard.ask_about(1)
+  shard.accept(report_of(2, ["1 a b", "2 c d"]), start + 1s)
+  _ = shard.make_request()
+  shard.accept(report_of(3, ["1 a b", "2 c d"]), start + 2s)
+  expect shard.last_heard == start + 1s
+
+  // It may be a request behind.
+  _ = shard.ask_about(2)
+  _ = shard.make_request()
+  shard.accept(Report { ..report_of(4, ["1 a b", "2 c d"]), ticket }, start + 3s)
+  expect shard.last_heard == start + 3s
 }

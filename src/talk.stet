@@ -55,14 +55,15 @@ fn answer_call(edit connection: Connection, shard: Str) -> Text {
     :join => {
       // It's random so that a session from before a restart isn't taken for one from after it.
       session = Session(Random.below(Int.max_value()))
-      shared_state.change(Shared, (finder, _) => finder.join(shard, session))
+      shared_state.change(Shared, (finder, _) => finder.join(shard, session, Clock.monotonic()))
       "OK {session}\n"
     }
     :report(heading) => {
       var report = heading
       while protocol.add_line(edit report, connection.read_line(max_line_size)) {}
       if not report.waits.is_empty() and not config.has_memory_for_growth() { fail Refusal.busy }
-      reply = shared_state.change(Shared, (finder, _) => finder.accept(shard, report))
+      reply =
+        shared_state.change(Shared, (finder, _) => finder.accept(shard, report, Clock.monotonic()))
       protocol.format_reply(reply)
     }
   }
