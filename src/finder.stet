@@ -36,6 +36,8 @@ data Question { link: Link, ticket: Int }
 // What a shard is told in reply to a report.
 pub data Reply { request: Request?, aborts: List<Frozen<Verdict>> }
 
+pub fn Finder.new(timeout: Duration) -> Finder { Finder { timeout } }
+
 fn Finder.visit_tables(edit self, edit visitor: Visitor) {
   @shards.visit(edit visitor)
   @knots.visit(edit visitor)
@@ -44,7 +46,7 @@ fn Finder.visit_tables(edit self, edit visitor: Visitor) {
 }
 
 pub fn new(timeout: Duration) -> SharedState<Finder> {
-  shared_state.new(Finder { timeout }, Finder.visit_tables)
+  shared_state.new(Finder(timeout), Finder.visit_tables)
 }
 
 // ## Calls from shards

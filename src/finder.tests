@@ -2,7 +2,7 @@ import ./samples { report_of }
 
 // A finder with a clock, and shards that send the same list again until they're given another.
 type Scene {
-  finder: Finder = Finder { timeout: 10s },
+  finder: Finder = Finder(10s),
   now: MonotonicTime = MonotonicTime.distant_past(),
   lists: Map<Text, Report> = Map(),
   sessions: Int = 0,

@@ -1,0 +1,178 @@
+// Runs the finder against a pretend database, whose true waits the test knows. Its network loses,
+// repeats and reorders both reports and replies. The checks don't look at tickets, only at when
+// things really happened.
+import random
+import ./finder { Finder, Reply }
+import ./samples { transaction_of }
+import ./verdict { Verdict }
+import ./waits { Report, Session, Transaction, Wait, WaitId }
+
+const shard_names: List<Text> = ["east", "west", "north"]
+const transaction_count = 5
+
+// Times are counted in steps.
+data Letter { shard: Int, report: Report, taken_at: Int }
+data Answer { shard: Int, session: Session, reply: Reply }
+
+type Cluster {
+  rng: random.Rng,
+  finder: Finder = Finder(10s),
+  step: Int = 0,
+  attempts: List<Int> = List.filled(transaction_count, 1),
+  truth: List<Report> = [],  // What each shard would report now.
+  letters: List<Letter> = [],
+  answers: List<Answer> = [],
+  arrived_at: Map<(Session, WaitId), Int> = Map(),  // When the finder first had each wait.
+  newest: Map<Session, Letter> = Map(),  // The last taken of the lists that have arrived.
+  victims: Int = 0,
+}
+
+fn Cluster.new(seed: Int) -> Cluster {
+  var cluster = Cluster { rng: random.new(seed) }
+  for shard in 0..shard_names.size {
+    cluster.truth.push(Report { session: Session(0), number: 0 })
+    cluster.restart(shard)
+  }
+
+  cluster
+}
+
+fn Cluster.now(self) -> MonotonicTime { MonotonicTime.distant_past() + 10ms * @step }
+
+// ## The database
+
+fn Cluster.restart(edit self, shard: Int) {
+  @step += 1
+  @truth[shard] = Report { session: Session(@step), number: 0 }
+  @finder.join(shard_names[shard], Session(@step), @now())
+}
+
+fn Cluster.begin_wait(edit self, shard: Int) {
+  waiter = @rng.below(transaction_count)
+  holder = (waiter + 1 + @rng.below(transaction_count - 1)) % transaction_count
+  wait = Wait { waiter: @transaction(waiter), holder: @transaction(holder) }
+  @truth[shard].waits[@step] = wait
+  @truth[shard].work[wait.waiter] = @rng.below(20)
+}
+
+fn Cluster.transaction(self, index: Int) -> Transaction {
+  transaction_of("t{index}/{@attempts[index]}")
+}
+
+// Commits or aborts a transaction, which begins again as its next attempt.
+fn Cluster.end(edit self, ended: Transaction) {
+  for index in 0..transaction_count {
+    if @transaction(index) == ended { @attempts[index] += 1 }
+  }
+
+  for edit list in @truth {
+    list.waits.retain((_, wait) => wait.waiter != ended and wait.holder != ended)
+    list.work.swap_remove(ended)
+  }
+}
+
+// Whether any wait is left after all those that can end have ended.
+fn Cluster.is_deadlocked(self) -> Bool {
+  var left = @truth.flat_map(list => list.waits.values())
+  for _ in 0..transaction_count {
+    left = left.filter(wait => left.any(next => next.waiter == wait.holder))
+  }
+
+  not left.is_empty()
+}
+
+// ## The network
+
+fn Cluster.take_list(edit self, shard: Int) -> Letter {
+  @step += 1
+  @truth[shard].number += 1
+  Letter { shard, report: @truth[shard], taken_at: @step }
+}
+
+fn Cluster.deliver(edit self, letter: Letter) -> Answer? {
+  session = letter.report.session
+  is_fresh = session == @truth[letter.shard].session
+    and letter.taken_at > (@newest.get(session)?.taken_at else 0)
+  reply = @finder.accept(shard_names[letter.shard], letter.report, @now()) catch refusal {
+    expect not is_fresh and refusal is :late | :session
+    return none
+  }
+
+  expect is_fresh
+  @newest[session] = letter
+  for id, _ in letter.report.waits { _ = @arrived_at.get_or_insert((session, id), @step) }
+  Answer { shard: letter.shard, session, reply }
+}
+
+fn Cluster.obey(edit self, answer: Answer) {
+  edit list = @truth[answer.shard]
+  if answer.session != list.session { return }
+  list.ticket = max(list.ticket, answer.reply.request?.ticket else 0)
+  for verdict in answer.reply.aborts { @end(verdict.link().wait.waiter) }
+}
+
+// ## The checks
+
+fn Cluster.run_round(edit self) {
+  @step += 1
+  for verdict in @finder.run_round(@now()) {
+    @check(verdict)
+    @victims += 1
+  }
+}
+
+// Each wait is in a list that was taken after the finder had the whole cycle. So they all stood at
+// that one moment, and the deadlock was real.
+fn Cluster.check(self, verdict: Verdict) {
+  links = verdict.cycle.map(step => step.link)
+  for at, link in links {
+    list = @newest[link.session]
+    expect list.report.waits.get(link.id) == link.wait
+    expect links.all(other => list.taken_at > @arrived_at[(other.session, other.id)])
+    expect link.wait.holder == links[(at + 1) % links.size].wait.waiter
+  }
+}
+
+fn Cluster.take_random_step(edit self) {
+  @step += 1
+  shard = @rng.below(shard_names.size)
+  match @rng.below(200) {
+    0 => @restart(shard)
+    1..=3 => @end(@transaction(@rng.below(transaction_count)))
+    4..=6 => _ = @truth[shard].waits.swap_remove(@truth[shard].waits.keys().first() else return)
+    7..=21 => @begin_wait(shard)
+    22..=66 => @letters.push(@take_list(shard))
+    67..=121 if not @letters.is_empty() => {
+      letter = @letters.swap_remove(@rng.below(@letters.size))
+      if @rng.below(8) == 0 { @letters.push(letter) }
+      if @rng.below(8) > 0 and @deliver(letter) is some(answer) { @answers.push(answer) }
+    }
+    122..=166 if not @answers.is_empty() => {
+      answer = @answers.swap_remove(@rng.below(@answers.size))
+      if @rng.below(8) > 0 { @obey(answer) }
+    }
+    else => @run_round()
+  }
+}
+
+test "on a bad network every victim was really deadlocked, and on a good one no deadlock lasts" {
+  var victims = 0
+  for seed in 0..300 {
+    var cluster = Cluster(seed)
+    for _ in 0..2_000 { cluster.take_random_step() }
+    victims += cluster.victims
+
+    // This lasts for over two timeouts.
+    for _ in 0..40 {
+      cluster.step += 50
+      for shard in 0..shard_names.size {
+        cluster.obey(cluster.deliver(cluster.take_list(shard)) else panic("it's the newest list"))
+        cluster.run_round()
+      }
+    }
+
+    expect not cluster.is_deadlocked()
+  }
+
+  expect victims > 1_000  // So the checks weren't idle.
+}
