@@ -1,10 +1,16 @@
 #!/usr/bin/env python3
-"""Runs the built server on real sockets. PROGRAM is its path, and PORT is a free port."""
+"""Runs the built server on real sockets, with many shards at once and the largest reports.
+
+PROGRAM is its path, and PORT is a free port. WAITS may raise each shard's share, up to 10000.
+"""
 import os
 import socket
 import subprocess
+import time
+from concurrent.futures import ThreadPoolExecutor
 
 PORT = int(os.environ["PORT"])
+WAITS = int(os.environ.get("WAITS", 1000))
 NAMES = [f"shard-{i}" for i in range(100)]
 
 
@@ -13,7 +19,12 @@ def token_of(name):
 
 
 class Shard:
-    def __init__(self, name):
+    """One session, whose waits are (waiter, holder) pairs. It aborts whoever it's told to."""
+
+    def __init__(self, name, waits, work):
+        self.waits = dict(enumerate(waits, 1))
+        self.work = work
+        self.number = self.ticket = 0
         self.stream = socket.create_connection(("127.0.0.1", PORT), timeout=60).makefile("rw")
         assert self.call([f"HELLO {token_of(name)}"]) == [f"OK {name}"]
         self.session = self.call(["JOIN"])[0].removeprefix("OK ")
@@ -28,19 +39,91 @@ class Shard:
             reply.append(line.rstrip("\n"))
         return reply
 
+    def report(self):
+        """Returns the victims that the reply names."""
+        self.number += 1
+        reply = self.call(
+            [f"REPORT {self.session} {self.number} {self.ticket}"]
+            + [f"WAIT {id} {waiter} {holder}" for id, (waiter, holder) in self.waits.items()]
+            + [f"WORK {transaction} {amount}" for transaction, amount in self.work.items()]
+            + ["END"]
+        )
+        assert reply[-1] == "OK", reply[-1]
+        victims = []
+        for words in map(str.split, reply):
+            if words[0] == "CONFIRM":
+                self.ticket = int(words[1])
+            elif words[0] == "ABORT":
+                victims.append(words[1])
+        return victims
+
+    def forget(self, aborted):
+        self.waits = {id: wait for id, wait in self.waits.items() if aborted.isdisjoint(wait)}
+
+
+def expect_victims(title, shard_count, waits, work, expected):
+    """Deals the waits out to the shards, which all report at once until the victims are gone."""
+    began = time.monotonic()
+    shards = [
+        Shard(name, waits[i::shard_count], work if i == 0 else {})
+        for i, name in enumerate(NAMES[:shard_count])
+    ]
+    aborted = set()
+    with ThreadPoolExecutor(shard_count) as pool:
+        calls_left = 4  # A few more, in which a needless victim would show.
+        while calls_left:
+            assert time.monotonic() - began < 300, f"{title}: only {len(aborted)} victims"
+            for victims in pool.map(Shard.report, shards):
+                aborted.update(victims)
+            assert aborted <= expected, f"{title}: {sorted(aborted - expected)[:5]} were aborted"
+            for shard in shards:
+                shard.forget(aborted)
+            calls_left -= aborted == expected
+            time.sleep(0.03)
+
+    for shard in shards:
+        shard.call(["JOIN"])  # This drops its waits.
+        shard.stream.close()
+    print(f"{title}: {len(waits)} waits, {len(aborted)} victims, {time.monotonic() - began:.1f} s")
+
+
+def check_loads():
+    total = WAITS * len(NAMES)
+    ring = [(f"ring{i}/2", f"ring{(i + 1) % total}/2") for i in range(total)]
+    work = {f"ring{i}/2": 1 for i in range(1000)}
+    expect_victims("one long cycle", 100, ring, work, {max({a for a, _ in ring} - set(work))})
+
+    pairs = [(f"{a}{i}/1", f"{b}{i}/1") for i in range(total // 2) for a, b in ("ab", "ba")]
+    expect_victims("many short cycles", 100, pairs, {}, {f"b{i}/1" for i in range(total // 2)})
+
+    crowd = [f"crowd{i:03}/1" for i in range(300)]
+    everyone = [(a, b) for a in crowd for b in crowd if a != b]
+    expect_victims("everyone waits for everyone", 100, everyone, {}, set(crowd[1:]))
+
+    readers = {f"reader{i}/1" for i in range(2000)}
+    star = [wait for reader in readers for wait in (("hub/1", reader), (reader, "hub/1"))]
+    expect_victims("one dear transaction in many cycles", 10, star, {"hub/1": 9}, readers)
+
+    # The longest names and numbers, on as many lines as one report may have.
+    big = [f"{i:064}/1000000" for i in range(20_000)]
+    queue = [(big[0], big[1]), (big[1], big[0])] + [(behind, big[0]) for behind in big[2:10_000]]
+    work = {transaction: 10**12 for transaction in big} | {big[0]: 5, big[2]: 0}
+    expect_victims("the largest report", 1, queue, work, {big[0]})
+
 
 def main():
     server = subprocess.Popen(
-        [os.environ["PROGRAM"], "--listen", f"127.0.0.1:{PORT}"],
+        [os.environ["PROGRAM"], "--listen", f"127.0.0.1:{PORT}", "--timeout", "2m"],
         env={**os.environ, "TOKENS": ",".join(f"{name}:{token_of(name)}" for name in NAMES)},
         stdout=subprocess.PIPE,
+        stderr=open("server.log", "w"),
     )
     try:
         assert server.stdout.readline().startswith(b"listening on")
-        shards = [Shard(name) for name in NAMES]
-        assert len({shard.session for shard in shards}) == len(shards)
+        check_loads()
         server.terminate()
         assert server.wait(timeout=10) == 0
+        assert "a round failed" not in open("server.log").read()
     finally:
         server.kill()
 
