@@ -64,6 +64,14 @@ pub fn Finder.accept(edit self, name: Str, report: Report, now: MonotonicTime) -
   Reply { request: shard.make_request(), aborts: @orders_for(name) }
 }
 
+// How many lines a shard's latest list has.
+pub fn Finder.lines_of(self, name: Str) -> Int {
+  shard = @shards.get(name) else return 0
+  shard.waits.size + shard.work.size
+}
+
+pub fn Finder.total_lines(self) -> Int { @shards.keys().sum(name => @lines_of(name)) }
+
 fn Finder.orders_for(self, name: Str) -> List<Frozen<Verdict>> {
   // Nobody is told to abort for a cycle that's known to have come apart.
   claim every verdict in result {

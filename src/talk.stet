@@ -8,12 +8,14 @@ import server/listener { Connection, EndReason }
 import ./finder { Shared }
 import ./protocol
 import ./refusal { Refusal }
-import ./waits { Session }
+import ./waits { Report, Session }
 
 const max_line_size = 512
+const round_memory_per_line = 2_000  // What a round may need, with the longest names.
 
 pub const options: listener.Options = listener.Options {
   files_per_connection: 0,
+  memory_per_connection: 1 << 20,  // For a report of a few thousand lines, while it's being read.
   request_read_timeout: 30s,
   shutdown_timeout: 4s,
   limits: tasks.Limits { cpu: :per_slice(10s), memory: 64 << 20 },
@@ -61,12 +63,20 @@ fn answer_call(edit connection: Connection, shard: Str) -> Text {
     :report(heading) => {
       var report = heading
       while protocol.add_line(edit report, connection.read_line(max_line_size)) {}
-      if not report.waits.is_empty() and not config.has_memory_for_growth() { fail Refusal.busy }
+      if not has_room_for(shard, report) { fail Refusal.busy }
       reply =
         shared_state.change(Shared, (finder, _) => finder.accept(shard, report, Clock.monotonic()))
       protocol.format_reply(reply)
     }
   }
+}
+
+// A list may only grow if that leaves room for a round over all the lists, or no deadlock could be
+// found. One that doesn't grow is always let in, since it may be a confirmation.
+fn has_room_for(shard: Str, report: Report) -> Bool {
+  (own, total) = shared_state.read(Shared, finder => (finder.lines_of(shard), finder.total_lines()))
+  growth = report.waits.size + report.work.size - own
+  growth <= 0 or config.has_memory_for_growth((total + growth) * round_memory_per_line)
 }
 
 pub fn send_goodbye(socket: net.Conn, reason: EndReason) {

@@ -18,6 +18,10 @@ def token_of(name):
     return f"{name}-0123456789abcdef"
 
 
+class Busy(Exception):
+    pass
+
+
 class Shard:
     """One session, whose waits are (waiter, holder) pairs. It aborts whoever it's told to."""
 
@@ -48,6 +52,8 @@ class Shard:
             + [f"WORK {transaction} {amount}" for transaction, amount in self.work.items()]
             + ["END"]
         )
+        if reply == ["ERR busy"]:
+            raise Busy
         assert reply[-1] == "OK", reply[-1]
         victims = []
         for words in map(str.split, reply):
@@ -111,16 +117,36 @@ def check_loads():
     expect_victims("the largest report", 1, queue, work, {big[0]})
 
 
-def main():
+def check_full_memory():
+    """Fills the server with the longest cycles, all of which it must still be able to break."""
+    shards = []
+    try:
+        for name in NAMES:
+            ring = [f"{name}-{i:050}/1" for i in range(10_000)]
+            shard = Shard(name, zip(ring, ring[1:] + ring[:1]), {})
+            shard.report()
+            shards.append(shard)
+    except Busy:
+        pass
+
+    assert 1 < len(shards) < len(NAMES)
+    deadline = time.monotonic() + 60
+    while shards:
+        assert time.monotonic() < deadline
+        shards = [shard for shard in shards if not shard.report()]
+
+
+def with_server(check, **settings):
+    tokens = ",".join(f"{name}:{token_of(name)}" for name in NAMES)
     server = subprocess.Popen(
         [os.environ["PROGRAM"], "--listen", f"127.0.0.1:{PORT}", "--timeout", "2m"],
-        env={**os.environ, "TOKENS": ",".join(f"{name}:{token_of(name)}" for name in NAMES)},
+        env={**os.environ, "TOKENS": tokens, **settings},
         stdout=subprocess.PIPE,
         stderr=open("server.log", "w"),
     )
     try:
         assert server.stdout.readline().startswith(b"listening on")
-        check_loads()
+        check()
         server.terminate()
         assert server.wait(timeout=10) == 0
         assert "a round failed" not in open("server.log").read()
@@ -128,4 +154,5 @@ def main():
         server.kill()
 
 
-main()
+with_server(check_loads)
+with_server(check_full_memory, STET_MEMORY=str(300 << 20))
