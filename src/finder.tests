@@ -136,3 +136,14 @@ test "a cycle that shares a wait with an open knot is found once that closes" {
   scene.confirm(["east"])
   expect scene.victims() == ["c"]
 }
+
+test "a reply has a hundred orders at most, and the rest follow" {
+  var scene = Scene {}
+  lines = List.filled_by(101, n => "{n + 1} t{n} t{n}")
+  scene.list("east", lines.map(line => line[..]))
+  scene.confirm(["east"])
+  first = scene.call("east").aborts
+  expect first.size == 100
+  for verdict in first { scene.lists["east"].waits.swap_remove(verdict.link().id) }
+  expect scene.victims().size == 1
+}

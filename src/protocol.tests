@@ -1,4 +1,5 @@
-import ./samples { report_of, transaction_of }
+import ./samples { links_of, report_of, transaction_of }
+import ./verdict { Step }
 
 test "a report's lines are read up to END" {
   var report = report_of(1, [])
@@ -43,4 +44,12 @@ test "a report holds just as many lines as its limits say" {
   expect add_line(edit report, "WAIT 10001 a/1 b/1") fails :too_large
   for n in 1..=20_000 { expect add_line(edit report, "WORK t{n}/1 1") }
   expect add_line(edit report, "WORK t0/1 1") fails :too_large
+}
+
+test "an order gives a long cycle's length, and explains its first hundred waits" {
+  pairs = List.filled_by(150, n => "t{n} t{(n + 1) % 150}")
+  cycle = links_of(pairs.map(pair => pair[..])).map(link => Step { link, work: 0 })
+  verdict = Verdict.of(cycle) else panic("it's a cycle")
+  text = format_reply(Reply { request: none, aborts: [Frozen.of(verdict)] })
+  expect text.starts_with("ABORT t0/1 1 150\n") and text.count("BECAUSE") == 100
 }
