@@ -12,3 +12,17 @@
 4. The victim is the cheapest transaction in its cycle, weighing work lost and earlier aborts.
 5. Nobody is aborted for a cycle that another victim already breaks.
 6. Every real deadlock is broken, as long as its shards keep calling.
+
+## Other rules
+- Cycles are looked for every 20 ms or so, in the background. So the report that completes or confirms a cycle never gets the news in its own reply.
+- Cycles that share a transaction are confirmed together, so a slow shard holds up all of them until it answers or is dropped.
+- A shard is dropped after the timeout if it's silent, or if it keeps calling without answering a `CONFIRM`.
+- Among equal costs, the victim is the name that sorts last, and then the lower attempt.
+- The dearest transactions are spared first. So several cheap ones may be aborted to spare one, even if together they cost more.
+- At most 64 victims are named at once among cycles that share transactions, and fewer if the cycles are very long. The rest are confirmed again first.
+- An order to abort is withdrawn once any wait in its cycle has ended.
+- A victim's waits are ignored while its order stands, and for the timeout after that, while other shards hear of the abort. So if it never was aborted, its next deadlock may take that much longer to break.
+- A transaction that waits for itself is a cycle of one.
+- A reply has at most 100 orders, and explains the first 100 waits of each cycle.
+- When memory is short, a report that's longer than the shard's last one gets `ERR busy`. The server keeps 2 KB free for each line of all the lists.
+- A connection that's silent for a minute is closed.

@@ -1,3 +1,109 @@
 # Cross Shard Deadlock Finder
 
-A TCP server that joins the waiting lists of many database shards, confirms that a cycle is real and chooses a cheap transaction to abort.
+Transactions that span database shards can wait on each other in a circle that no single shard sees. This TCP server joins the shards' waiting lists, finds the cycles, has the shards confirm them, and then names a cheap victim and explains why.
+
+    stet build
+    TOKENS=east:east-0123456789abcdef,west:west-0123456789abcdef tmp/main --listen 127.0.0.1:7400
+
+`TOKENS` gives each shard's name and secret, which should be random. There's no TLS, so keep it on a private network. Nothing is saved, and after a restart the shards just join again. A shard that doesn't answer for 10 seconds is dropped, so to type by hand, add `--timeout 10m`.
+
+## An example
+`pay` waits for `ship` on one shard, and `ship` for `pay` on another. `audit` is only stuck behind them. Lines with `>` are sent on the named connection. Use the sessions that your own `JOIN`s return.
+
+    east> HELLO east-0123456789abcdef
+          OK east
+    east> JOIN
+          OK 4711
+    east> REPORT 4711 1
+    east> WAIT 1 pay/1 ship/1
+    east> WAIT 2 audit/1 pay/1
+    east> END
+          OK
+    west> HELLO west-0123456789abcdef
+          OK west
+    west> JOIN
+          OK 815
+    west> REPORT 815 1
+    west> WAIT 1 ship/1 pay/1
+    west> END
+          OK
+
+The server now sees a cycle. Each shard gets a ticket on its next call, and quotes it with a fresh list.
+
+    west> REPORT 815 2
+    west> WAIT 1 ship/1 pay/1
+    west> END
+          CONFIRM 1 1
+          OK
+    west> REPORT 815 3 1
+    west> WAIT 1 ship/1 pay/1
+    west> WORK ship/1 9
+    west> END
+          OK
+    east> REPORT 4711 2
+    east> WAIT 1 pay/1 ship/1
+    east> WAIT 2 audit/1 pay/1
+    east> END
+          CONFIRM 1 1
+          OK
+    east> REPORT 4711 3 1
+    east> WAIT 1 pay/1 ship/1
+    east> WAIT 2 audit/1 pay/1
+    east> WORK pay/1 40
+    east> END
+          OK
+
+The shard where the victim waits is told to abort it. The same explanation goes in the server's log.
+
+    west> REPORT 815 4 1
+    west> WAIT 1 ship/1 pay/1
+    west> WORK ship/1 9
+    west> END
+          ABORT ship/1 1 2
+          BECAUSE ship/1 work 9 aborts 0 cost 10 waits for pay/1 on west
+          BECAUSE pay/1 work 40 aborts 0 cost 41 waits for ship/1 on east
+          OK
+
+## The protocol
+Calls and replies are lines of words. A reply's last line begins with `OK` or `ERR`.
+
+| A shard sends | To |
+|-|-|
+| `HELLO token` | Sign in, first thing on each connection. |
+| `JOIN` | Start a session, which ends its last one and drops that one's waits. A session can go on over other connections. |
+| `REPORT session number [ticket]`, more lines, `END` | Replace its whole list. Send one regularly, such as every 100 ms, even if it's empty. `number` counts up from 1 in the order that the lists were taken. `ticket` is the highest that this session had received **before it took the list**. |
+| `WAIT id waiter holder` | List a wait, up to 10,000 in a report. A wait keeps its id, and a new one gets an id above all those in the session's earlier lists, even between the same two transactions. |
+| `WORK transaction amount` | Say how much a transaction has done on this shard, up to 10^12, and on up to 20,000 lines. The shards' amounts are added up, and a missing one is 0. |
+
+A transaction is `name/attempt`, and is written the same on every shard. A name has up to 64 letters, digits and `-_.:`. The attempt counts from 1, up to a million, and goes up with each abort. Aborting a transaction costs `(work + 1) × attempt²`.
+
+| A report's reply may have | Which means |
+|-|-|
+| `CONFIRM ticket id…` | These waits are on a cycle. Take a fresh list, and report it with this ticket. The waits that it still has are confirmed. |
+| `ABORT transaction id length` | Abort this attempt on all shards. `id` is its wait here, and `length` is the number of waits in its cycle. |
+| `BECAUSE …` | One wait of that cycle, in order, starting with the victim's. |
+
+`CONFIRM` and `ABORT` are repeated while they apply, so a lost reply does no harm. A refused call changes nothing.
+
+| `ERR` | Why |
+|-|-|
+| `late` | A report with this number or a higher one has been accepted. |
+| `session` | The session has ended. Join again. |
+| `ticket`, `reused` | The shard quoted a ticket that it wasn't sent, or gave a wait an old id. |
+| `denied`, `malformed`, `too_large`, `busy` | A wrong token, a bad line, too many lines, or no room in the server. These close the connection. |
+
+## What's proved, and what's tested
+**Proved**
+- A report that's late, or from another session, changes nothing about its shard. Within a session, a wait that has ended never comes back.
+- An abort is ordered only if each wait in its cycle is still listed, by a shard that has quoted that wait's ticket. A shard can't quote a ticket before the server has put it in a reply, and asking about a wait always takes a new one. That the asking follows the finding of the cycle is only tested, and the server has to trust a shard to take its list after it gets the ticket.
+- No reply orders an abort for a cycle that the latest lists show to have come apart.
+- More work, or more earlier aborts, always makes a transaction dearer.
+
+**Checked each time that a victim is named,** by a check that's proved to hold of every order
+- The victim is in the cycle itself, and not behind it.
+- Nobody in that cycle is cheaper. Adding up the work is only tested.
+
+**Only tested**
+- That every deadlock is found and broken, and that nobody is aborted for a cycle that another victim already breaks. The choice of victims is compared with a plain model, and the whole finder runs against a pretend database whose network loses, repeats and reorders messages.
+- The protocol's text, signing in, timeouts, restarts and running short of memory.
+- Size. With 100 shards and 100,000 waits, one long cycle or 50,000 short ones are reported and broken in a few seconds. A million waits were tried by hand: that took about 1 GB, and 16 seconds for one long cycle. Calls wait while a search runs, so raise `--timeout` at such sizes.
