@@ -45,6 +45,10 @@ pub fn Shard.accept(edit self, report: Report, now: MonotonicTime) {
   claim if fails { identical(self, old self) }
   claim if succeeds { @waits == report.waits and @report_number == report.number }
   claim if succeeds { @ticket_quoted == max(old @ticket_quoted, report.ticket) }
+  claim @ticket_sent == old @ticket_sent
+
+  // A wait that the new list leaves out has ended for good.
+  claim every id, _ in old @waits { @waits.has(id) or @has_ended(id) }
 
   // An id never comes to stand for another wait.
   claim every id, wait in old @waits { @waits.get(id) is none or @waits.get(id) == wait }
@@ -84,6 +88,7 @@ pub fn Shard.ask_about(edit self, id: WaitId) -> Int {
 
 // Returns what the next reply has to ask. It's asked until it's answered, as a reply can be lost.
 pub fn Shard.make_request(edit self) -> Request? {
+  claim (result is none) == (old @unconfirmed).is_empty()
   claim @ticket_sent == (result?.ticket else old @ticket_sent)
 
   if @unconfirmed.is_empty() { return none }
