@@ -20,8 +20,9 @@
 - Among equal costs, the victim is the name that sorts last, and then the lower attempt.
 - The dearest transactions are spared first. So several cheap ones may be aborted to spare one, even if together they cost more.
 - At most 64 victims are named at once among cycles that share transactions, and fewer if the cycles are very long. The rest are confirmed again first.
-- An order to abort is withdrawn once any wait in its cycle has ended.
-- A victim's waits are ignored while its order stands, and for the timeout after that, while other shards hear of the abort. So if it never was aborted, its next deadlock may take that much longer to break.
+- An order to abort is withdrawn once any wait in its cycle has ended, or another transaction in that cycle becomes a victim. A reply that has already gone out can't be called back, so then both may be aborted.
+- A victim's waits are ignored while its order stands, and for the timeout after that, while other shards hear of the abort. So if it never was aborted, its next deadlock may take that much longer to break. There's no such delay if its order gave way to another victim before any reply had it.
+- A victim is logged when it's chosen, even if its order is withdrawn before its shard calls.
 - A transaction that waits for itself is a cycle of one.
 - A reply has at most 100 orders, and explains the first 100 waits of each cycle.
 - When memory is short, a report that's longer than the shard's last one gets `ERR busy`. The server keeps 2 KB free for each line of all the lists.

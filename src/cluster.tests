@@ -9,6 +9,7 @@ import ./waits { Report, Session, Transaction, Wait, WaitId }
 
 const shard_names: List<Text> = ["east", "west", "north"]
 const transaction_count = 5
+const timeout = 10s
 
 // Times are counted in steps.
 data Letter { shard: Int, report: Report, taken_at: Int }
@@ -16,7 +17,7 @@ data Answer { shard: Int, session: Session, reply: Reply }
 
 type Cluster {
   rng: random.Rng,
-  finder: Finder = Finder(10s),
+  finder: Finder = Finder(timeout),
   step: Int = 0,
   attempts: List<Int> = List.filled(transaction_count, 1),
   truth: List<Report> = [],  // What each shard would report now.
@@ -24,6 +25,7 @@ type Cluster {
   answers: List<Answer> = [],
   arrived_at: Map<(Session, WaitId), Int> = Map(),  // When the finder first had each wait.
   newest: Map<Session, Letter> = Map(),  // The last taken of the lists that have arrived.
+  told_at: Map<Transaction, MonotonicTime> = Map(),  // When a reply last named each victim.
   victims: Int = 0,
 }
 
@@ -101,6 +103,7 @@ fn Cluster.deliver(edit self, letter: Letter) -> Answer? {
   expect is_fresh
   @newest[session] = letter
   for id, _ in letter.report.waits { _ = @arrived_at.get_or_insert((session, id), @step) }
+  @check_reply(reply)
   Answer { shard: letter.shard, session, reply }
 }
 
@@ -130,6 +133,17 @@ fn Cluster.check(self, verdict: Verdict) {
     expect list.report.waits.get(link.id) == link.wait
     expect links.all(other => list.taken_at > @arrived_at[(other.session, other.id)])
     expect link.wait.holder == links[(at + 1) % links.size].wait.waiter
+  }
+}
+
+// Any reply may be the one that gets through. So none, not even a repeat, may order an abort for a
+// cycle that holds another victim, until that one has had the timeout in which to go.
+fn Cluster.check_reply(edit self, reply: Reply) {
+  for verdict in reply.aborts { @told_at[verdict.cycle[0].link.wait.waiter] = @now() }
+  for verdict in reply.aborts {
+    for step in verdict.cycle[1..] {
+      if @told_at.get(step.link.wait.waiter) is some(told) { expect @now() - told > timeout }
+    }
   }
 }
 

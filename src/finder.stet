@@ -19,12 +19,17 @@ pub type Finder {
   knots_found: Int = 0,
   needs_search: Bool = false,  // Whether a cycle may have appeared since the last search.
 
-  // Each shard's orders to abort, which stand until a wait in their cycle ends.
+  // Each shard's orders to abort, which stand until their cycle comes apart or gets another victim.
   orders: Table<Text, List<Frozen<Verdict>>> = Table(),
 
-  // When each victim's order last stood. Other shards may list a victim's waits until they hear of
-  // the abort, so those are ignored for a while, or a second victim could be named for nothing.
-  set_aside: Table<Transaction, MonotonicTime> = Table(),
+  // Other shards may list a victim's waits until they hear of the abort, so those are ignored for a
+  // while, or a second victim could be named for nothing.
+  set_aside: Table<Transaction, Victim> = Table(),
+}
+
+data Victim {
+  last_wanted: MonotonicTime,  // When its order was last sent, or last seen to stand.
+  was_told: Bool = false,      // Whether any reply has had its order.
 }
 
 // The waits of some cycles that share transactions. A wait is in one knot at most.
@@ -61,7 +66,12 @@ pub fn Finder.accept(edit self, name: Str, report: Report, now: MonotonicTime) -
   highest_before = shard.highest_wait
   shard.accept(report, now)
   if shard.highest_wait > highest_before { @needs_search = true }
-  Reply { request: shard.make_request(), aborts: @orders_for(name) }
+  reply = Reply { request: shard.make_request(), aborts: @orders_for(name) }
+  for verdict in reply.aborts {
+    @set_aside.put(verdict.victim(), Victim { last_wanted: now, was_told: true })
+  }
+
+  reply
 }
 
 // How many lines a shard's latest list has.
@@ -88,7 +98,12 @@ fn Finder.orders_for(self, name: Str) -> List<Frozen<Verdict>> {
 }
 
 fn Finder.still_stands(self, verdict: Verdict) -> Bool {
-  verdict.cycle.all(step => @is_listed(step.link))
+  verdict.cycle.all(step => @is_listed(step.link)) and not @has_other_victim(verdict)
+}
+
+// A transaction that was spared in one cycle can become the victim of one that's found later.
+fn Finder.has_other_victim(self, verdict: Verdict) -> Bool {
+  verdict.cycle[1..].any(step => @set_aside.has(step.link.wait.waiter))
 }
 
 // Whether the latest list of a link's shard still has it.
@@ -220,18 +235,29 @@ fn Finder.order_abort(edit self, verdict: Verdict, knot: Knot, now: MonotonicTim
   }
 
   @orders.get_or_insert(verdict.link().shard, []).push(Frozen.of(verdict))
-  @set_aside.put(verdict.link().wait.waiter, now)
+  @set_aside.put(verdict.victim(), Victim { last_wanted: now })
 }
 
 // Drops the orders that no longer stand, and forgets the victims that have had time to go.
 fn Finder.retire_victims(edit self, now: MonotonicTime) {
+  var wanted = List<Transaction>(), spared = List<Transaction>()
   for name in @orders.keys() {
-    standing = @orders.at(name).filter(verdict => @still_stands(verdict))
-    for verdict in standing { @set_aside.put(verdict.link().wait.waiter, now) }
+    var standing = List<Frozen<Verdict>>()
+    for verdict in @orders.at(name) {
+      if @still_stands(verdict) {
+        standing.push(verdict)
+        wanted.push(verdict.victim())
+      } else if @has_other_victim(verdict) and not @set_aside.at(verdict.victim()).was_told {
+        spared.push(verdict.victim())  // No abort is on its way, so there's nothing to wait for.
+      }
+    }
+
     if standing.is_empty() { @orders.remove(name) } else { @orders.put(name, standing) }
   }
 
-  for victim in @set_aside.keys_where((_, since) => now - since > @timeout) {
+  for victim in wanted { @set_aside.at_to_edit(victim).last_wanted = now }
+  overdue = @set_aside.keys_where((_, victim) => now - victim.last_wanted > @timeout)
+  for victim in spared + overdue {
     @set_aside.remove(victim)
     @needs_search = true  // If it's still waiting, it was never aborted.
   }

@@ -1,4 +1,4 @@
-import ./samples { report_of }
+import ./samples { report_of, wait_of, work_of }
 
 // A finder with a clock, and shards that send the same list again until they're given another.
 type Scene {
@@ -37,15 +37,13 @@ fn Scene.confirm(edit self, shards: [Str]) {
   }
 }
 
-// The victims that all shards are told of.
-fn Scene.victims(edit self) -> List<Text> {
-  var named = List<Text>()
-  for shard in @lists.keys() {
-    for verdict in @call(shard).aborts { named.push(verdict.link().wait.waiter.name) }
-  }
-
-  named
+// The victims that a shard is told of on its next call.
+fn Scene.victims_on(edit self, shard: Str) -> List<Text> {
+  @call(shard).aborts.map(verdict => "{verdict.link().wait.waiter.name}")
 }
+
+// The victims that all shards are told of.
+fn Scene.victims(edit self) -> List<Text> { @lists.keys().flat_map(shard => @victims_on(shard)) }
 
 fn with_cycle() -> Scene {
   var scene = Scene {}
@@ -110,6 +108,58 @@ test "a victim's other cycle doesn't get a victim of its own" {
   scene.list("west", [])
   scene.confirm(["north"])
   expect scene.victims().is_empty()
+}
+
+// West has yet to hear that `a` is the victim of its cycle with `b`. East lists these waits too.
+fn with_order_for_a(more: [Str]) -> Scene {
+  var scene = Scene {}
+  scene.list("west", ["1 a b", "2 a d"])
+  scene.list("east", ["1 b a"] + more)
+  scene.lists["east"].work = work_of([("b", 5), ("c", 50), ("d", 50)])
+  scene.confirm(["west", "east"])
+  scene
+}
+
+// Has north told to abort `b`, for a cycle with `c`.
+fn Scene.abort_b(edit self) {
+  @list("north", ["1 b c", "2 c b"])
+  @confirm(["north"])
+  expect @victims_on("north") == ["b"]
+}
+
+test "an order is withdrawn once a later victim breaks its cycle, whether or not it was sent" {
+  var scene = with_order_for_a([])
+  if each(false, true) { expect scene.victims_on("west") == ["a"] }
+  scene.abort_b()
+  for _ in 0..3 {
+    scene.confirm(["west", "east"])
+    expect scene.victims() == ["b"]
+  }
+}
+
+test "a victim that's spared before any shard is told has its other deadlock broken at once" {
+  var scene = with_order_for_a(["2 d a"])
+  scene.abort_b()
+  for _ in 0..2 { scene.confirm(["west", "east"]) }
+  expect scene.call("west").aborts.map(verdict => verdict.link().wait) == [wait_of("a", "d")]
+}
+
+test "a victim whose shard was told stays set aside when a later victim breaks its cycle" {
+  var scene = with_order_for_a(["2 d a"])
+  expect scene.victims_on("west") == ["a"]
+  scene.abort_b()
+  scene.lists["west"].work = work_of([("a", 99)])  // So `d` would be the next victim.
+  for _ in 0..3 { scene.confirm(["west", "east"]) }
+  expect scene.victims() == ["b"]
+}
+
+test "a cycle is broken after all if the later victim that would have broken it is never aborted" {
+  var scene = with_order_for_a([])
+  scene.abort_b()
+  scene.list("north", [])
+  scene.now += 11s
+  for _ in 0..2 { scene.confirm(["west", "east"]) }
+  expect scene.victims() == ["a"]
 }
 
 test "a victim that was never aborted is looked at again after the timeout" {

@@ -79,6 +79,26 @@ test "a confirmed cycle's victim is named and explained, until its wait is gone"
   })
 }
 
+test "a shard that calls late isn't told to abort for a cycle that a later victim breaks" {
+  with_server(() => {
+    var west = Client("west"), east = Client("east"), north = Client("north")
+    east_waits = "WAIT 1 b/1 a/1\nWORK b/1 5\nWORK c/1 50"
+    expect west.report("WAIT 1 a/1 b/1") == "OK"
+    expect east.report(east_waits) == "OK"
+    expect west.report("WAIT 1 a/1 b/1") == "CONFIRM 1 1\nOK"
+    expect west.report("WAIT 1 a/1 b/1", ticket: 1) == "OK"
+    expect east.report(east_waits) == "CONFIRM 1 1\nOK"
+    expect east.report(east_waits, ticket: 1) == "OK"
+
+    north_waits = "WAIT 1 b/1 c/1\nWAIT 2 c/1 b/1"
+    expect north.report(north_waits) == "OK"
+    expect north.report(north_waits) == "CONFIRM 2 1 2\nOK"
+    expect north.report(north_waits, ticket: 2) == "OK"
+    expect north.report(north_waits, ticket: 2).starts_with("ABORT b/1 1 2\n")
+    expect west.report("WAIT 1 a/1 b/1", ticket: 1) == "OK"
+  })
+}
+
 test "shards that report and confirm at the same time get one victim between them" {
   with_server(() => {
     var clients = [Client("east"), Client("west"), Client("north")], orders = List<Text>()

@@ -73,7 +73,7 @@ pub fn format_reply(reply: Reply) -> Text {
   }
 
   for verdict in reply.aborts {
-    text.add("ABORT {verdict.link().wait.waiter} {verdict.link().id} {verdict.cycle.size}\n")
+    text.add("ABORT {verdict.victim()} {verdict.link().id} {verdict.cycle.size}\n")
     for reason in explain(verdict) { text.add("BECAUSE {reason}\n") }
   }
 

@@ -30,6 +30,6 @@ fn run_one(now: MonotonicTime) {
 
   for verdict in shared_state.change(Shared, (finder, _) => finder.run_round(now)) {
     reasons = protocol.explain(verdict).join("; ")
-    Log.line("the victim is {verdict.link().wait.waiter}: {reasons}")
+    Log.line("the victim is {verdict.victim()}: {reasons}")
   }
 }

@@ -1,5 +1,5 @@
 // Short ways for tests to write transactions, waits and reports.
-import ./waits { Attempt, Link, Name, Report, Session, Transaction, Wait, WaitId }
+import ./waits { Attempt, Link, Name, Report, Session, Transaction, Wait, WaitId, Work }
 
 pub const session = Session(7)
 
@@ -14,6 +14,10 @@ pub fn transaction_of(text: Str) -> Transaction {
 
 pub fn wait_of(waiter: Str, holder: Str) -> Wait {
   Wait { waiter: transaction_of(waiter), holder: transaction_of(holder) }
+}
+
+pub fn work_of(amounts: [(Str, Work)]) -> Map<Transaction, Work> {
+  Map.of(amounts, ((name, amount)) => (transaction_of(name), amount))
 }
 
 // Each wait is written "ID WAITER HOLDER".

@@ -30,6 +30,8 @@ pub fn Verdict.of(cycle: [Step]) -> Verdict? {
 // The victim's own wait.
 pub fn Verdict.link(self) -> read Link { @cycle[0].link }
 
+pub fn Verdict.victim(self) -> read Transaction { @link().wait.waiter }
+
 pub fn Step.cost(self) -> i128 { cost_of(@link.wait.waiter, @work) }
 
 // What it costs to abort a transaction. The 1 makes earlier aborts count even if no work was done.
