@@ -177,6 +177,44 @@ test "a victim that was never aborted is looked at again after the timeout" {
   expect scene.victims() == ["b"]
 }
 
+test "a victim stays set aside while its order stands, and for the whole timeout after that" {
+  var scene = with_cycle()
+  scene.list("north", ["1 b c", "2 c b"])
+  scene.confirm(["east", "west", "north"])
+  scene.lists["north"].work = work_of([("b", 99)])  // So `c` would be the next victim.
+
+  // West makes no call, so only the rounds can see that the order stands.
+  for _ in 0..25 {
+    scene.now += 1s
+    scene.confirm(["north"])
+    expect scene.victims_on("north").is_empty()
+  }
+
+  scene.list("west", [])
+  scene.now += 10s
+  for _ in 0..2 { scene.confirm(["north"]) }
+  expect scene.victims().is_empty()
+
+  scene.now += 1ms
+  for _ in 0..2 { scene.confirm(["north"]) }
+  expect scene.victims() == ["c"]
+}
+
+test "a victim's timeout runs from the last reply that named it, even if no round came after that" {
+  var scene = with_cycle()
+  scene.list("north", ["1 b c", "2 c b"])
+  scene.confirm(["east", "west", "north"])
+
+  scene.now += 9s
+  scene.lists["west"].number += 1
+  expect scene.finder.accept("west", scene.lists["west"], scene.now).aborts.size == 1
+  scene.list("west", [])
+
+  scene.now += 10s
+  for _ in 0..2 { scene.confirm(["north"]) }
+  expect scene.victims().is_empty()
+}
+
 test "a cycle that shares a wait with an open knot is found once that closes" {
   var scene = with_cycle()
   scene.list("north", ["1 b c", "2 c a"])
