@@ -57,6 +57,16 @@ fn Cluster.begin_wait(edit self, shard: Int) {
   @truth[shard].work[wait.waiter] = @rng.below(20)
 }
 
+// A transaction can work on a shard where nobody waits, and a shard can stop listing its work.
+fn Cluster.change_work(edit self, shard: Int) {
+  worker = @transaction(@rng.below(transaction_count))
+  if @rng.below(3) == 0 {
+    @truth[shard].work.swap_remove(worker)
+  } else {
+    @truth[shard].work[worker] = @rng.below(20)
+  }
+}
+
 fn Cluster.transaction(self, index: Int) -> Transaction {
   transaction_of("t{index}/{@attempts[index]}")
 }
@@ -120,6 +130,7 @@ fn Cluster.run_round(edit self) {
   @step += 1
   for verdict in @finder.run_round(@now()) {
     @check(verdict)
+    @check_costs(verdict)
     @victims += 1
   }
 }
@@ -136,6 +147,19 @@ fn Cluster.check(self, verdict: Verdict) {
   }
 }
 
+// The victim is the cheapest, by the newest lists of all the sessions that are going on.
+fn Cluster.check_costs(self, verdict: Verdict) {
+  lists = @truth.filter_map(list => @newest.get(list.session)?.report)
+  costs = verdict.cycle.map(step => {
+    waiter = step.link.wait.waiter
+    work = lists.sum(list => Int(list.work.get(waiter) else 0))
+    expect step.work == work
+    (work + 1) * waiter.attempt * waiter.attempt
+  })
+
+  expect costs.min() == costs[0]
+}
+
 // Any reply may be the one that gets through. So none, not even a repeat, may order an abort for a
 // cycle that holds another victim, until that one has had the timeout in which to go.
 fn Cluster.check_reply(edit self, reply: Reply) {
@@ -150,7 +174,7 @@ fn Cluster.check_reply(edit self, reply: Reply) {
 fn Cluster.take_random_step(edit self) {
   @step += 1
   shard = @rng.below(shard_names.size)
-  match @rng.below(200) {
+  match @rng.below(206) {
     0 => @restart(shard)
     1..=3 => @end(@transaction(@rng.below(transaction_count)))
     4..=6 => _ = @truth[shard].waits.swap_remove(@truth[shard].waits.keys().first() else return)
@@ -165,6 +189,7 @@ fn Cluster.take_random_step(edit self) {
       answer = @answers.swap_remove(@rng.below(@answers.size))
       if @rng.below(8) > 0 { @obey(answer) }
     }
+    167..=172 => @change_work(shard)
     else => @run_round()
   }
 }

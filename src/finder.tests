@@ -91,6 +91,20 @@ test "a wait that ended and began again makes a new cycle, which all have to con
   expect scene.victims() == ["b"]
 }
 
+test "work counts on a shard that lists no waits, for as long as its latest list has it" {
+  var scene = with_cycle()
+  scene.join("north")
+  scene.lists["north"].work = work_of([("b", 5)])
+  scene.list("north", [])
+
+  then = each("nothing", "leaves it out", "joins again")
+  if then == "leaves it out" { scene.lists["north"].work.clear() }
+  if then == "joins again" { scene.join("north") } else { scene.list("north", []) }
+
+  scene.confirm(["east", "west"])
+  expect scene.victims() == [if then == "nothing" { "a" } else { "b" }]
+}
+
 test "an order is withdrawn as soon as its cycle is known to have come apart" {
   var scene = with_cycle()
   scene.confirm(["east", "west"])

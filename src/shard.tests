@@ -1,4 +1,4 @@
-import ./samples { report_of, wait_of }
+import ./samples { report_of, wait_of, work_of }
 
 const start = MonotonicTime.distant_past()
 
@@ -9,6 +9,13 @@ test "a report replaces the waiting list" {
   shard.accept(report_of(1, ["1 a b", "2 b c"]), start)
   shard.accept(report_of(2, ["2 b c", "3 c d"]), start)
   expect shard.waits == Map.of_pairs([(2, wait_of("b", "c")), (3, wait_of("c", "d"))])
+}
+
+test "a report replaces the amounts of work, and one that it leaves out is forgotten" {
+  var shard = new_shard()
+  shard.accept(Report { ..report_of(1, []), work: work_of([("a", 5), ("b", 7)]) }, start)
+  shard.accept(Report { ..report_of(2, []), work: work_of([("b", 3)]) }, start)
+  expect shard.work == work_of([("b", 3)])
 }
 
 test "a late or repeated report doesn't revive a wait" {
