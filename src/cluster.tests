@@ -45,8 +45,7 @@ fn Cluster.now(self) -> MonotonicTime { MonotonicTime.distant_past() + 10ms * @s
 
 fn Cluster.restart(edit self, shard: Int) {
   @step += 1
-  @truth[shard] = Report { session: Session(@step), number: 0 }
-  @finder.join(shard_names[shard], Session(@step), @now())
+  @truth[shard] = Report { session: @finder.join(shard_names[shard], @now()), number: 0 }
 }
 
 fn Cluster.begin_wait(edit self, shard: Int) {

@@ -14,6 +14,7 @@ pub shared port Shared = SharedState<Finder>
 
 pub type Finder {
   timeout: Duration,
+  last_session: Int,  // Sessions count up, so none is given out twice.
   shards: Table<Text, Shard> = Table(),
   knots: Table<Int, Knot> = Table(),  // Those that have been found, and await confirmation.
   knots_found: Int = 0,
@@ -41,7 +42,9 @@ data Question { link: Link, ticket: Int }
 // What a shard is told in reply to a report.
 pub data Reply { request: Request?, aborts: List<Frozen<Verdict>> }
 
-pub fn Finder.new(timeout: Duration) -> Finder { Finder { timeout } }
+pub fn Finder.new(timeout: Duration, last_session: Int = 0) -> Finder {
+  Finder { timeout, last_session }
+}
 
 fn Finder.visit_tables(edit self, edit visitor: Visitor) {
   @shards.visit(edit visitor)
@@ -51,14 +54,21 @@ fn Finder.visit_tables(edit self, edit visitor: Visitor) {
 }
 
 pub fn new(timeout: Duration) -> SharedState<Finder> {
-  shared_state.new(Finder(timeout), Finder.visit_tables)
+  // It's random so that a session from before a restart isn't taken for one from after it.
+  last_session = Random.below(1 << 62)
+  shared_state.new(Finder(timeout, last_session), Finder.visit_tables)
 }
 
 // ## Calls from shards
 
 // Starts a session, and forgets all that the shard said in any earlier one.
-pub fn Finder.join(edit self, name: Str, session: Session, now: MonotonicTime) {
+pub fn Finder.join(edit self, name: Str, now: MonotonicTime) -> Session {
+  claim Int(result) > old @last_session and Int(result) == @last_session
+
+  @last_session += 1
+  session = Session(@last_session)
   @shards.put(name, Shard(session, now))
+  session
 }
 
 pub fn Finder.accept(edit self, name: Str, report: Report, now: MonotonicTime) -> Reply {

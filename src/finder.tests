@@ -5,13 +5,10 @@ type Scene {
   finder: Finder = Finder(10s),
   now: MonotonicTime = MonotonicTime.distant_past(),
   lists: Map<Text, Report> = Map(),
-  sessions: Int = 0,
 }
 
 fn Scene.join(edit self, shard: Str) {
-  @sessions += 1
-  @finder.join(shard, Session(@sessions), @now)
-  @lists[shard] = Report { session: Session(@sessions), number: 0 }
+  @lists[shard] = Report { session: @finder.join(shard, @now), number: 0 }
 }
 
 // Reports a new list, and then runs a round.

@@ -8,7 +8,7 @@ import server/listener { Connection, EndReason }
 import ./finder { Shared }
 import ./protocol
 import ./refusal { Refusal }
-import ./waits { Report, Session }
+import ./waits { Report }
 
 const max_line_size = 512
 const round_memory_per_line = 2_000  // What a round may need, with the longest names.
@@ -55,9 +55,7 @@ fn answer_call(edit connection: Connection, shard: Str) -> Text {
   match protocol.parse_command(connection.read_line(max_line_size)) {
     :hello(_) => fail Refusal.malformed
     :join => {
-      // It's random so that a session from before a restart isn't taken for one from after it.
-      session = Session(Random.below(Int.max_value()))
-      shared_state.change(Shared, (finder, _) => finder.join(shard, session, Clock.monotonic()))
+      session = shared_state.change(Shared, (finder, _) => finder.join(shard, Clock.monotonic()))
       "OK {session}\n"
     }
     :report(heading) => {
