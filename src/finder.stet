@@ -1,5 +1,7 @@
 // The state that all connections share, and the rounds in which cycles are found and broken. A
 // change runs on a draft, so if it fails or panics, the state stays as it was.
+part finder_terms
+
 import shared_state { SharedState, Table, Visitor }
 import ./refusal { Refusal }
 import ./shard { Request, Shard }
@@ -27,6 +29,23 @@ pub type Finder {
   // while, or a second victim could be named for nothing.
   set_aside: Table<Transaction, Victim> = Table(),
 }
+  claim every name: Text {
+    if @shards.get(name) is some(shard) { Int(shard.session) <= @last_session }
+  }
+
+  // **No revival.** A wait that's no longer listed, for whatever reason, has ended. It stays ended,
+  // and so is never listed again.
+  claim every method {
+    every link: Link {
+      if (old self).is_listed(link) { @is_listed(link) or @has_ended(link) }
+    }
+  }
+
+  claim every method {
+    every link: Link {
+      if (old self).has_ended(link) { @has_ended(link) and not @is_listed(link) }
+    }
+  }
 
 data Victim {
   last_wanted: MonotonicTime,  // When its order was last sent, or last seen to stand.
@@ -72,6 +91,15 @@ pub fn Finder.join(edit self, name: Str, now: MonotonicTime) -> Session {
 }
 
 pub fn Finder.accept(edit self, name: Str, report: Report, now: MonotonicTime) -> Reply {
+  // **Late reports.** One is refused if it was overtaken or its session has ended, and then no
+  // shard's record changes. Any other that keeps to the protocol becomes its shard's list.
+  claim succeeds == ((old @shards).get(name) is some(shard) and shard.would_accept(report))
+  claim every other: Text {
+    if fails or other != name { identical(@shards.get(other), (old @shards).get(other)) }
+  }
+
+  claim if succeeds { @shards.get(name) is some(shard) and shard.holds(report) }
+
   edit shard = @shards.get_to_edit(name) else fail Refusal.session
   highest_before = shard.highest_wait
   shard.accept(report, now)
@@ -146,7 +174,14 @@ pub fn Finder.run_round(edit self, now: MonotonicTime) -> List<Verdict> {
 // Finds the cycles among the waits that aren't in a knot yet, and asks their shards about them.
 fn Finder.search(edit self) {
   for links in wait_graph.find_knots(@free_links()) {
-    questions = links.map(link => @ask_about(link))
+    invariant @has_heard_the_same(old self)
+
+    questions = links.map(link => {
+      invariant @has_heard_the_same(old self)
+
+      @ask_about(link)
+    })
+
     @knots_found += 1
     @knots.put(@knots_found, Knot { questions })
   }
@@ -163,6 +198,9 @@ fn Finder.ask_about(edit self, link: Link) -> Question {
 }
 
 fn Finder.free_links(self) -> List<Link> {
+  // Only waits that are in the latest lists are searched.
+  claim every link in result { @is_listed(link) and not @has_ended(link) }
+
   var in_knots = Set<(Session, WaitId)>(), links = List<Link>()
   @knots.each((_, knot) => {
     for question in knot.questions { in_knots.add((question.link.session, question.link.id)) }

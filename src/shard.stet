@@ -36,14 +36,28 @@ pub fn Shard.new(session: Session, now: MonotonicTime) -> Shard {
 // This includes a wait that began and ended without being in any report that arrived in time.
 pub spec fn Shard.has_ended(self, id: WaitId) -> Bool { id <= @highest_wait and not @waits.has(id) }
 
+// Whether a report is this session's newest, quotes no ticket that wasn't sent, and reuses no id.
+pub spec fn Shard.would_accept(self, report: Report) -> Bool {
+  report.session == @session
+    and report.number > @report_number
+    and report.ticket <= @ticket_sent
+    and every id, wait in report.waits { id > @highest_wait or @waits.get(id) == wait }
+}
+
+// Whether this is the latest report, with nothing left over from an earlier one.
+pub spec fn Shard.holds(self, report: Report) -> Bool {
+  @session == report.session
+    and @report_number == report.number
+    and @waits == report.waits
+    and @work == report.work
+}
+
 // Replaces the waiting list with a newer one.
 pub fn Shard.accept(edit self, report: Report, now: MonotonicTime) {
   // **Late reports.** One that was overtaken, or is from another session, changes nothing.
-  spec is_newer = report.session == old @session and report.number > old @report_number
-  claim succeeds
-    == (is_newer and report.ticket <= old @ticket_sent and (old self).agrees_with(report))
+  claim succeeds == (old self).would_accept(report)
   claim if fails { identical(self, old self) }
-  claim if succeeds { @waits == report.waits and @report_number == report.number }
+  claim if succeeds { @holds(report) }
   claim if succeeds { @ticket_quoted == max(old @ticket_quoted, report.ticket) }
   claim @ticket_sent == old @ticket_sent
 
