@@ -47,6 +47,26 @@ pub type Finder {
     }
   }
 
+  // **Found first.** A knot is made of waits that are all listed at that moment, and each needs a
+  // ticket that its shard hasn't been sent yet. A knot never changes after that.
+  claim every pub method {
+    every id: Int {
+      if @knots.get(id) is some(knot) {
+        (old @knots).get(id) == knot or (old self).could_open(knot)
+      }
+    }
+  }
+
+  // **Then confirmed.** An order is only made for a cycle in a knot that an earlier round found,
+  // once each of its waits' tickets has been quoted.
+  claim every pub method {
+    every name: Text {
+      every verdict in @orders_of(name) {
+        (old self).orders_of(name).has(verdict) or (old self).has_confirmed(verdict)
+      }
+    }
+  }
+
 data Victim {
   last_wanted: MonotonicTime,  // When its order was last sent, or last seen to stand.
   was_told: Bool = false,      // Whether any reply has had its order.
@@ -100,6 +120,24 @@ pub fn Finder.accept(edit self, name: Str, report: Report, now: MonotonicTime) -
 
   claim if succeeds { @shards.get(name) is some(shard) and shard.holds(report) }
 
+  // **Tickets.** A shard's record has the highest that a reply has sent it, and the highest that a
+  // report has quoted, which was sent before that report arrived.
+  claim if succeeds {
+    (old @shards).get(name) is some(was)
+      and @shards.get(name) is some(shard)
+      and shard.ticket_sent == max(was.ticket_sent, result.request?.ticket else 0)
+      and shard.ticket_quoted == max(was.ticket_quoted, report.ticket)
+      and report.ticket <= was.ticket_sent
+  }
+
+  // A reply only has orders that a round has made for this shard, and whose waits are all listed.
+  claim if succeeds {
+    every verdict in result.aborts {
+      (old self).orders_of(name).has(verdict)
+        and every step in verdict.cycle { @is_listed(step.link) }
+    }
+  }
+
   edit shard = @shards.get_to_edit(name) else fail Refusal.session
   highest_before = shard.highest_wait
   shard.accept(report, now)
@@ -121,6 +159,8 @@ pub fn Finder.lines_of(self, name: Str) -> Int {
 pub fn Finder.total_lines(self) -> Int { @shards.keys().sum(name => @lines_of(name)) }
 
 fn Finder.orders_for(self, name: Str) -> List<Frozen<Verdict>> {
+  claim every verdict in result { @orders_of(name).has(verdict) }
+
   // Nobody is told to abort for a cycle that's known to have come apart.
   claim every verdict in result {
     every step in verdict.cycle { @is_listed(step.link) }
@@ -173,14 +213,27 @@ pub fn Finder.run_round(edit self, now: MonotonicTime) -> List<Verdict> {
 
 // Finds the cycles among the waits that aren't in a knot yet, and asks their shards about them.
 fn Finder.search(edit self) {
+  claim @has_heard_the_same(old self)
+  claim every id: Int {
+    if @knots.get(id) is some(knot) { (old @knots).get(id) == knot or (old self).could_open(knot) }
+  }
+
   for links in wait_graph.find_knots(@free_links()) {
     invariant @has_heard_the_same(old self)
 
-    questions = links.map(link => {
-      invariant @has_heard_the_same(old self)
+    invariant every id: Int {
+      if @knots.get(id) is some(knot) {
+        (old @knots).get(id) == knot or (old self).could_open(knot)
+      }
+    }
 
-      @ask_about(link)
-    })
+    var questions = List<Question>()
+    for link in links {
+      invariant @has_heard_the_same(old self)
+      invariant every question in questions { (old self).could_ask(question) }
+
+      questions.push(@ask_about(link))
+    }
 
     @knots_found += 1
     @knots.put(@knots_found, Knot { questions })
@@ -223,6 +276,16 @@ fn Finder.free_links(self) -> List<Link> {
 // Closes each knot whose waits have all been confirmed or have ended, and breaks what's left of its
 // cycles. Waiting for the whole knot lets one victim serve for several of them.
 fn Finder.settle_knots(edit self, now: MonotonicTime) -> List<Verdict> {
+  claim every id: Int {
+    @knots.get(id) is none or @knots.get(id) == (old @knots).get(id)
+  }
+
+  claim every name: Text {
+    every verdict in @orders_of(name) {
+      (old self).orders_of(name).has(verdict) or (old self).has_confirmed(verdict)
+    }
+  }
+
   answered = @knots.keys_where((_, knot) => {
     knot.questions.all(question => @is_confirmed(question) or not @is_listed(question.link))
   })
@@ -232,6 +295,16 @@ fn Finder.settle_knots(edit self, now: MonotonicTime) -> List<Verdict> {
   work = @total_work()
   var verdicts = List<Verdict>()
   for id in answered.sorted() {
+    invariant every other: Int {
+      @knots.get(other) is none or @knots.get(other) == (old @knots).get(other)
+    }
+
+    invariant every name: Text {
+      every verdict in @orders_of(name) {
+        (old self).orders_of(name).has(verdict) or (old self).has_confirmed(verdict)
+      }
+    }
+
     knot = copy @knots.at(id)
     @knots.remove(id)
     verdicts.append(@settle(knot, work, now))
@@ -247,11 +320,24 @@ fn Finder.settle(
   work: Map<Transaction, Int>,
   now: MonotonicTime,
 ) -> List<Verdict> {
+  claim every name: Text {
+    every verdict in @orders_of(name) {
+      (old self).orders_of(name).has(verdict) or (old self).confirms(knot, verdict)
+    }
+  }
+
   confirmed = knot.questions
     .filter(question => @is_confirmed(question) and not @set_aside.has(question.link.wait.waiter))
     .map(question => question.link)
   verdicts = victims.choose(confirmed, work)
-  for verdict in verdicts { @order_abort(verdict, knot, now) }
+  for verdict in verdicts {
+    invariant every name: Text {
+      every made in @orders_of(name) { (old self).orders_of(name).has(made) or verdicts.has(made) }
+    }
+
+    @order_abort(verdict, knot, now)
+  }
+
   verdicts
 }
 
@@ -273,13 +359,9 @@ fn Finder.total_work(self) -> Map<Transaction, Int> {
 fn Finder.order_abort(edit self, verdict: Verdict, knot: Knot, now: MonotonicTime) {
   // **Confirmed.** Each wait was asked about when the cycle was found. The same session of its
   // shard has quoted that ticket since, and still lists that very wait.
-  proved require every step in verdict.cycle {
-    @shards.get(step.link.shard) is some(shard)
-      and shard.session == step.link.session
-      and shard.waits.get(step.link.id) == step.link.wait
-      and any question in knot.questions {
-        question.link == step.link and shard.ticket_quoted >= question.ticket
-      }
+  proved require @confirms(knot, verdict)
+  claim every name: Text {
+    every made in @orders_of(name) { (old self).orders_of(name).has(made) or made == verdict }
   }
 
   @orders.get_or_insert(verdict.link().shard, []).push(Frozen.of(verdict))
@@ -288,10 +370,20 @@ fn Finder.order_abort(edit self, verdict: Verdict, knot: Knot, now: MonotonicTim
 
 // Drops the orders that no longer stand, and forgets the victims that have had time to go.
 fn Finder.retire_victims(edit self, now: MonotonicTime) {
+  claim every name: Text {
+    every verdict in @orders_of(name) { (old self).orders_of(name).has(verdict) }
+  }
+
   var wanted = List<Transaction>(), spared = List<Transaction>()
   for name in @orders.keys() {
+    invariant every shard: Text {
+      every verdict in @orders_of(shard) { (old self).orders_of(shard).has(verdict) }
+    }
+
     var standing = List<Frozen<Verdict>>()
     for verdict in @orders.at(name) {
+      invariant every kept in standing { @orders_of(name).has(kept) }
+
       if @still_stands(verdict) {
         standing.push(verdict)
         wanted.push(verdict.victim())

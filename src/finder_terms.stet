@@ -22,3 +22,33 @@ spec fn Finder.has_heard_the_same(self, other: Finder) -> Bool {
     }
   }
 }
+
+spec fn Finder.could_open(self, knot: Knot) -> Bool {
+  every question in knot.questions { @could_ask(question) }
+}
+
+// Whether a question is about a listed wait, and needs a ticket that no reply has had so far.
+spec fn Finder.could_ask(self, question: Question) -> Bool {
+  @shards.get(question.link.shard) is some(shard)
+    and @is_listed(question.link)
+    and question.ticket > shard.ticket_sent
+}
+
+spec fn Finder.has_confirmed(self, verdict: Verdict) -> Bool {
+  any id: Int { @knots.get(id) is some(knot) and @confirms(knot, verdict) }
+}
+
+// Whether each wait of a cycle is in this knot. The same session of its shard has quoted the ticket
+// that it needs, and still lists that very wait.
+spec fn Finder.confirms(self, knot: Knot, verdict: Verdict) -> Bool {
+  every step in verdict.cycle {
+    @shards.get(step.link.shard) is some(shard)
+      and shard.session == step.link.session
+      and shard.waits.get(step.link.id) == step.link.wait
+      and any question in knot.questions {
+        question.link == step.link and shard.ticket_quoted >= question.ticket
+      }
+  }
+}
+
+spec fn Finder.orders_of(self, name: Str) -> [Frozen<Verdict>] { @orders.get(name) else [] }

@@ -16,7 +16,7 @@ pub type Shard {
   pub readonly ticket_quoted: Int = 0,
   unconfirmed: Map<WaitId, Int> = Map(),  // The ticket that each wait in question needs.
 }
-  claim @ticket_quoted <= @ticket_sent <= @ticket_issued
+  claim 0 <= @ticket_quoted <= @ticket_sent <= @ticket_issued
   claim every id, _ in @waits { id <= @highest_wait }
 
   // **No revival.** A wait that has ended stays ended, whatever reports arrive.
@@ -25,6 +25,9 @@ pub type Shard {
       if (old self).has_ended(id) { @has_ended(id) }
     }
   }
+
+  // A ticket that has been sent is never taken for a fresh one again.
+  claim every method { @ticket_sent >= old @ticket_sent }
 
 // Asks a shard to send a fresh list, which confirms those of these waits that it still has.
 pub data Request { ticket: Int, waits: List<WaitId> }

@@ -23,6 +23,10 @@ pub fn WaitGraph.new(links: [Link]) -> WaitGraph {
 // Returns the links that lie on cycles, in groups. Cycles that share a transaction are in the same
 // group, which is called a knot.
 pub fn find_knots(links: [Link]) -> List<List<Link>> {
+  claim every knot in result {
+    every link in knot { links.has(link) }
+  }
+
   joined = WaitGraph(links)
   component_of = joined.graph.strongly_connected_components().labels
   var knots = Map<u32, List<Link>>()
