@@ -12,10 +12,12 @@ import ./waits { Link, Report, Session, Transaction, WaitId }
 
 const max_aborts_per_reply = 100  // Any others follow as these are carried out.
 
+pub type Timeout = Duration where it > 0s
+
 pub shared port Shared = SharedState<Finder>
 
 pub type Finder {
-  timeout: Duration,
+  timeout: Timeout,
   last_session: Int,  // Sessions count up, so none is given out twice.
   shards: Table<Text, Shard> = Table(),
   knots: Table<Int, Knot> = Table(),  // Those that have been found, and await confirmation.
@@ -67,6 +69,14 @@ pub type Finder {
     }
   }
 
+  // **Set aside.** A victim is set aside for as long as it has an order, and only a round can let
+  // it go.
+  claim every name: Text {
+    every verdict in @orders_of(name) { @set_aside.has(verdict.victim()) }
+  }
+
+  claim every pub method except [accept, run_round] { identical(@set_aside, old @set_aside) }
+
 data Victim {
   last_wanted: MonotonicTime,  // When its order was last sent, or last seen to stand.
   was_told: Bool = false,      // Whether any reply has had its order.
@@ -81,7 +91,7 @@ data Question { link: Link, ticket: Int }
 // What a shard is told in reply to a report.
 pub data Reply { request: Request?, aborts: List<Frozen<Verdict>> }
 
-pub fn Finder.new(timeout: Duration, last_session: Int = 0) -> Finder {
+pub fn Finder.new(timeout: Timeout, last_session: Int = 0) -> Finder {
   Finder { timeout, last_session }
 }
 
@@ -92,7 +102,7 @@ fn Finder.visit_tables(edit self, edit visitor: Visitor) {
   @set_aside.visit(edit visitor)
 }
 
-pub fn new(timeout: Duration) -> SharedState<Finder> {
+pub fn new(timeout: Timeout) -> SharedState<Finder> {
   // It's random so that a session from before a restart isn't taken for one from after it.
   last_session = Random.below(1 << 62)
   shared_state.new(Finder(timeout, last_session), Finder.visit_tables)
@@ -138,12 +148,39 @@ pub fn Finder.accept(edit self, name: Str, report: Report, now: MonotonicTime) -
     }
   }
 
+  // **One victim.** No reply orders an abort for a cycle in which anyone else is set aside.
+  claim if succeeds {
+    every verdict in result.aborts {
+      every step in verdict.cycle {
+        step.link.wait.waiter == verdict.victim() or not @set_aside.has(step.link.wait.waiter)
+      }
+    }
+  }
+
+  // The reply's victims are noted as told, and nothing else about victims changes.
+  claim every victim: Transaction {
+    if succeeds and result.aborts.any(verdict => verdict.victim() == victim) {
+      @set_aside.get(victim) == Victim { last_wanted: now, was_told: true }
+    } else {
+      @set_aside.get(victim) == (old @set_aside).get(victim)
+    }
+  }
+
   edit shard = @shards.get_to_edit(name) else fail Refusal.session
   highest_before = shard.highest_wait
   shard.accept(report, now)
   if shard.highest_wait > highest_before { @needs_search = true }
   reply = Reply { request: shard.make_request(), aborts: @orders_for(name) }
-  for verdict in reply.aborts {
+  for at, verdict in reply.aborts {
+    invariant every victim: Transaction { @set_aside.has(victim) == (old @set_aside).has(victim) }
+    invariant every victim: Transaction {
+      if reply.aborts[..at].any(told => told.victim() == victim) {
+        @set_aside.get(victim) == Victim { last_wanted: now, was_told: true }
+      } else {
+        @set_aside.get(victim) == (old @set_aside).get(victim)
+      }
+    }
+
     @set_aside.put(verdict.victim(), Victim { last_wanted: now, was_told: true })
   }
 
@@ -165,6 +202,8 @@ fn Finder.orders_for(self, name: Str) -> List<Frozen<Verdict>> {
   claim every verdict in result {
     every step in verdict.cycle { @is_listed(step.link) }
   }
+
+  claim every verdict in result { not @has_other_victim(verdict) }
 
   var standing = List<Frozen<Verdict>>()
   for verdict in @orders.get(name) else return [] {
@@ -203,6 +242,12 @@ pub fn Finder.drop_silent_shards(edit self, now: MonotonicTime) -> List<Text> {
 
 // Returns the verdicts that were reached.
 pub fn Finder.run_round(edit self, now: MonotonicTime) -> List<Verdict> {
+  // A victim whose shard has been told stays set aside for the whole timeout.
+  claim @keeps_victims(old self, now)
+
+  // That timeout starts again in each round that its order outlasts.
+  claim @has_renewed_victims(now)
+
   @retire_victims(now)
   verdicts = @settle_knots(now)
   if @needs_search { @search() }
@@ -286,6 +331,8 @@ fn Finder.settle_knots(edit self, now: MonotonicTime) -> List<Verdict> {
     }
   }
 
+  claim @has_added_victims(old self, now)
+
   answered = @knots.keys_where((_, knot) => {
     knot.questions.all(question => @is_confirmed(question) or not @is_listed(question.link))
   })
@@ -295,6 +342,7 @@ fn Finder.settle_knots(edit self, now: MonotonicTime) -> List<Verdict> {
   work = @total_work()
   var verdicts = List<Verdict>()
   for id in answered.sorted() {
+    invariant @has_added_victims(old self, now)
     invariant every other: Int {
       @knots.get(other) is none or @knots.get(other) == (old @knots).get(other)
     }
@@ -326,11 +374,11 @@ fn Finder.settle(
     }
   }
 
-  confirmed = knot.questions
-    .filter(question => @is_confirmed(question) and not @set_aside.has(question.link.wait.waiter))
-    .map(question => question.link)
-  verdicts = victims.choose(confirmed, work)
+  claim @has_added_victims(old self, now)
+
+  verdicts = @choose_victims(knot, work)
   for verdict in verdicts {
+    invariant @has_added_victims(old self, now)
     invariant every name: Text {
       every made in @orders_of(name) { (old self).orders_of(name).has(made) or verdicts.has(made) }
     }
@@ -339,6 +387,16 @@ fn Finder.settle(
   }
 
   verdicts
+}
+
+fn Finder.choose_victims(self, knot: Knot, work: Map<Transaction, Int>) -> List<Verdict> {
+  claim every verdict in result { @confirms(knot, verdict) }
+  claim every verdict in result { not @set_aside.has(verdict.victim()) }
+
+  confirmed = knot.questions
+    .filter(question => @is_confirmed(question) and not @set_aside.has(question.link.wait.waiter))
+    .map(question => question.link)
+  victims.choose(confirmed, work)
 }
 
 fn Finder.is_confirmed(self, question: Question) -> Bool {
@@ -360,6 +418,11 @@ fn Finder.order_abort(edit self, verdict: Verdict, knot: Knot, now: MonotonicTim
   // **Confirmed.** Each wait was asked about when the cycle was found. The same session of its
   // shard has quoted that ticket since, and still lists that very wait.
   proved require @confirms(knot, verdict)
+  claim @set_aside.get(verdict.victim()) == Victim { last_wanted: now }
+  claim every other: Transaction {
+    other == verdict.victim() or @set_aside.get(other) == (old @set_aside).get(other)
+  }
+
   claim every name: Text {
     every made in @orders_of(name) { (old self).orders_of(name).has(made) or made == verdict }
   }
@@ -370,35 +433,87 @@ fn Finder.order_abort(edit self, verdict: Verdict, knot: Knot, now: MonotonicTim
 
 // Drops the orders that no longer stand, and forgets the victims that have had time to go.
 fn Finder.retire_victims(edit self, now: MonotonicTime) {
+  claim @keeps_victims(old self, now) and @has_renewed_victims(now)
   claim every name: Text {
     every verdict in @orders_of(name) { (old self).orders_of(name).has(verdict) }
   }
 
-  var wanted = List<Transaction>(), spared = List<Transaction>()
-  for name in @orders.keys() {
-    invariant every shard: Text {
-      every verdict in @orders_of(shard) { (old self).orders_of(shard).has(verdict) }
+  (wanted, spared) = @withdraw_orders()
+  for victim in spared {
+    invariant @keeps_victims(old self, now)
+
+    @set_aside.remove(victim)
+  }
+
+  for at, victim in wanted {
+    invariant @keeps_victims(old self, now)
+    invariant every done in wanted[..at] { @set_aside.get(done)?.last_wanted == now }
+
+    @set_aside.get_or_insert(victim, Victim { last_wanted: now }).last_wanted = now
+  }
+
+  overdue = @set_aside.keys_where((_, victim) => now - victim.last_wanted > @timeout)
+  spec renewed = @set_aside
+  prove every victim in overdue {
+    renewed.get(victim) is some(row) and now - row.last_wanted > @timeout
+  }
+
+  for victim in overdue {
+    invariant every other: Transaction {
+      overdue.has(other) or @set_aside.get(other) == renewed.get(other)
     }
 
+    @set_aside.remove(victim)
+  }
+
+  // Any of them that's still waiting was never aborted.
+  if spared.size + overdue.size > 0 { @needs_search = true }
+}
+
+// Returns the victims whose orders still stand, and those that gave way to another victim before
+// their shard was told. No abort is on its way to the latter, so there's nothing to wait for.
+fn Finder.withdraw_orders(edit self) -> (List<Transaction>, List<Transaction>) {
+  claim every name: Text {
+    every verdict in @orders_of(name) {
+      (old self).orders_of(name).has(verdict) and result.0.has(verdict.victim())
+    }
+  }
+
+  claim every victim in result.1 { @set_aside.get(victim)?.was_told == false }
+
+  var wanted = List<Transaction>(), spared = List<Transaction>()
+  names = @orders.keys()
+  prove every name: Text {
+    if @orders.has(name) { names.has(name) }
+  }
+
+  for at, name in names {
+    invariant every shard: Text {
+      every verdict in @orders_of(shard) {
+        (old self).orders_of(shard).has(verdict)
+          and (names[at..].has(shard) or wanted.has(verdict.victim()))
+      }
+    }
+
+    invariant every victim in spared { @set_aside.get(victim)?.was_told == false }
+
     var standing = List<Frozen<Verdict>>()
+    spec earlier = wanted
     for verdict in @orders.at(name) {
-      invariant every kept in standing { @orders_of(name).has(kept) }
+      invariant every kept in standing { @orders_of(name).has(kept) and wanted.has(kept.victim()) }
+      invariant every victim in earlier { wanted.has(victim) }
+      invariant every victim in spared { @set_aside.get(victim)?.was_told == false }
 
       if @still_stands(verdict) {
         standing.push(verdict)
         wanted.push(verdict.victim())
       } else if @has_other_victim(verdict) and not @set_aside.at(verdict.victim()).was_told {
-        spared.push(verdict.victim())  // No abort is on its way, so there's nothing to wait for.
+        spared.push(verdict.victim())
       }
     }
 
     if standing.is_empty() { @orders.remove(name) } else { @orders.put(name, standing) }
   }
 
-  for victim in wanted { @set_aside.at_to_edit(victim).last_wanted = now }
-  overdue = @set_aside.keys_where((_, victim) => now - victim.last_wanted > @timeout)
-  for victim in spared + overdue {
-    @set_aside.remove(victim)
-    @needs_search = true  // If it's still waiting, it was never aborted.
-  }
+  (wanted, spared)
 }

@@ -52,3 +52,30 @@ spec fn Finder.confirms(self, knot: Knot, verdict: Verdict) -> Bool {
 }
 
 spec fn Finder.orders_of(self, name: Str) -> [Frozen<Verdict>] { @orders.get(name) else [] }
+
+// Whether each told victim of an earlier state is still set aside as told, unless its time is up.
+spec fn Finder.keeps_victims(self, earlier: Finder, now: MonotonicTime) -> Bool {
+  every transaction: Transaction {
+    if earlier.set_aside.get(transaction) is some(was)
+        and was.was_told
+        and now - was.last_wanted <= earlier.timeout {
+      @set_aside.get(transaction) is some(victim)
+        and victim.was_told
+        and (victim.last_wanted == was.last_wanted or victim.last_wanted == now)
+    }
+  }
+}
+
+spec fn Finder.has_renewed_victims(self, now: MonotonicTime) -> Bool {
+  every name: Text {
+    every verdict in @orders_of(name) { @set_aside.get(verdict.victim())?.last_wanted == now }
+  }
+}
+
+// Whether the earlier state's victims are left as they were, and any new orders date from now.
+spec fn Finder.has_added_victims(self, earlier: Finder, now: MonotonicTime) -> Bool {
+  (not earlier.has_renewed_victims(now) or @has_renewed_victims(now))
+    and every victim: Transaction {
+      if earlier.set_aside.has(victim) { @set_aside.get(victim) == earlier.set_aside.get(victim) }
+    }
+}

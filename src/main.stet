@@ -7,12 +7,10 @@ import net
 import tasks
 import server/config
 import server/listener
-import ./finder { Shared }
+import ./finder { Shared, Timeout }
 import ./rounds
 import ./talk
 import ./waits { Name }
-
-type Timeout = Duration where it > 0s
 
 data Options is cli.Cli {
   listen: net.Address,     // where shards connect
