@@ -69,6 +69,15 @@ pub type Finder {
     }
   }
 
+  // **True amounts.** A new order weighs each transaction by its work in all the latest lists.
+  claim every pub method {
+    every name: Text {
+      every verdict in @orders_of(name) {
+        (old self).orders_of(name).has(verdict) or (old self).has_weighed(verdict)
+      }
+    }
+  }
+
   // **Set aside.** A victim is set aside for as long as it has an order, and only a round can let
   // it go.
   claim every name: Text {
@@ -327,7 +336,8 @@ fn Finder.settle_knots(edit self, now: MonotonicTime) -> List<Verdict> {
 
   claim every name: Text {
     every verdict in @orders_of(name) {
-      (old self).orders_of(name).has(verdict) or (old self).has_confirmed(verdict)
+      (old self).orders_of(name).has(verdict)
+        or ((old self).has_confirmed(verdict) and (old self).has_weighed(verdict))
     }
   }
 
@@ -349,7 +359,8 @@ fn Finder.settle_knots(edit self, now: MonotonicTime) -> List<Verdict> {
 
     invariant every name: Text {
       every verdict in @orders_of(name) {
-        (old self).orders_of(name).has(verdict) or (old self).has_confirmed(verdict)
+        (old self).orders_of(name).has(verdict)
+          or ((old self).has_confirmed(verdict) and (old self).has_weighed(verdict))
       }
     }
 
@@ -370,7 +381,8 @@ fn Finder.settle(
 ) -> List<Verdict> {
   claim every name: Text {
     every verdict in @orders_of(name) {
-      (old self).orders_of(name).has(verdict) or (old self).confirms(knot, verdict)
+      (old self).orders_of(name).has(verdict)
+        or ((old self).confirms(knot, verdict) and verdict.is_weighed_by(work))
     }
   }
 
@@ -390,7 +402,7 @@ fn Finder.settle(
 }
 
 fn Finder.choose_victims(self, knot: Knot, work: Map<Transaction, Int>) -> List<Verdict> {
-  claim every verdict in result { @confirms(knot, verdict) }
+  claim every verdict in result { @confirms(knot, verdict) and verdict.is_weighed_by(work) }
   claim every verdict in result { not @set_aside.has(verdict.victim()) }
 
   confirmed = knot.questions
@@ -405,10 +417,29 @@ fn Finder.is_confirmed(self, question: Question) -> Bool {
 
 // What each transaction has done, on all shards together.
 fn Finder.total_work(self) -> Map<Transaction, Int> {
+  claim every transaction: Transaction {
+    (result.get(transaction) else 0) == @work_on(@shards.keys(), transaction)
+  }
+
   var totals = Map<Transaction, Int>()
-  @shards.each((_, shard) => {
-    for transaction, work in shard.work { totals.get_or_insert(transaction, 0) += work }
-  })
+  names = @shards.keys()
+  for at, name in names {
+    invariant every transaction: Transaction {
+      (totals.get(transaction) else 0) == @work_on(names[..at], transaction)
+    }
+
+    spec before = totals
+    shard = @shards.at(name)
+    for transaction, work in shard.work {
+      invariant every other: Transaction {
+        (totals.get(other) else 0)
+          == (before.get(other) else 0)
+            + (if _rest.has(other) { 0 } else { Int(shard.work.get(other) else 0) })
+      }
+
+      totals.get_or_insert(transaction, 0) += work
+    }
+  }
 
   totals
 }

@@ -79,3 +79,12 @@ spec fn Finder.has_added_victims(self, earlier: Finder, now: MonotonicTime) -> B
       if earlier.set_aside.has(victim) { @set_aside.get(victim) == earlier.set_aside.get(victim) }
     }
 }
+
+spec fn Finder.has_weighed(self, verdict: Verdict) -> Bool {
+  every step in verdict.cycle { step.work == @work_on(@shards.keys(), step.link.wait.waiter) }
+}
+
+// What the latest lists of these shards say that a transaction has done.
+spec fn Finder.work_on(self, names: [Text], transaction: Transaction) -> Int {
+  names.sum(name => Int(@shards.get(name)?.work.get(transaction) else 0))
+}

@@ -32,6 +32,11 @@ pub fn Verdict.link(self) -> read Link { @cycle[0].link }
 
 pub fn Verdict.victim(self) -> read Transaction { @link().wait.waiter }
 
+// Whether each step has its waiter's amount in `work`, where a missing one is 0.
+pub spec fn Verdict.is_weighed_by(self, work: Map<Transaction, Int>) -> Bool {
+  every step in @cycle { step.work == (work.get(step.link.wait.waiter) else 0) }
+}
+
 pub fn Step.cost(self) -> i128 { cost_of(@link.wait.waiter, @work) }
 
 // What it costs to abort a transaction. The 1 makes earlier aborts count even if no work was done.

@@ -20,6 +20,8 @@ pub fn choose(links: [Link], work: Map<Transaction, Int>) -> List<Verdict> {
     every step in verdict.cycle { links.has(step.link) }
   }
 
+  claim every verdict in result { verdict.is_weighed_by(work) }
+
   var verdicts = List<Verdict>()
   for positions in find_cycles(WaitGraph(links), work) {
     cycle =
