@@ -1,6 +1,6 @@
 // Runs the finder against a pretend database, whose true waits the test knows. Its network loses,
-// repeats and reorders both reports and replies. The checks don't look at tickets, only at when
-// things really happened.
+// repeats and reorders both reports and replies, and a shard may go quiet for longer than the
+// timeout. The checks don't look at tickets, only at when things really happened.
 import random
 import ./finder { Finder, Reply }
 import ./samples { transaction_of }
@@ -17,10 +17,13 @@ data Answer { shard: Int, session: Session, reply: Reply }
 
 type Cluster {
   rng: random.Rng,
+  has_outages: Bool,
   finder: Finder = Finder(timeout),
   step: Int = 0,
   attempts: List<Int> = List.filled(transaction_count, 1),
-  truth: List<Report> = [],  // What each shard would report now.
+  truth: List<Report> = [],                                   // What each shard would report now.
+  quiet_until: List<Int> = List.filled(shard_names.size, 0),  // When each shard's outage ends.
+  dropped: Set<Session> = Set(),
   letters: List<Letter> = [],
   answers: List<Answer> = [],
   arrived_at: Map<(Session, WaitId), Int> = Map(),  // When the finder first had each wait.
@@ -29,8 +32,8 @@ type Cluster {
   victims: Int = 0,
 }
 
-fn Cluster.new(seed: Int) -> Cluster {
-  var cluster = Cluster { rng: random.new(seed) }
+fn Cluster.new(seed: Int, has_outages: Bool) -> Cluster {
+  var cluster = Cluster { rng: random.new(seed), has_outages }
   for shard in 0..shard_names.size {
     cluster.truth.push(Report { session: Session(0), number: 0 })
     cluster.restart(shard)
@@ -46,6 +49,12 @@ fn Cluster.now(self) -> MonotonicTime { MonotonicTime.distant_past() + 10ms * @s
 fn Cluster.restart(edit self, shard: Int) {
   @step += 1
   @truth[shard] = Report { session: @finder.join(shard_names[shard], @now()), number: 0 }
+}
+
+// A shard whose session was ended starts another, and still has its waits.
+fn Cluster.join_again(edit self, shard: Int) {
+  session = @finder.join(shard_names[shard], @now())
+  @truth[shard] = Report { ..@truth[shard], session, number: 0, ticket: 0 }
 }
 
 fn Cluster.begin_wait(edit self, shard: Int) {
@@ -102,10 +111,13 @@ fn Cluster.take_list(edit self, shard: Int) -> Letter {
 
 fn Cluster.deliver(edit self, letter: Letter) -> Answer? {
   session = letter.report.session
-  is_fresh = session == @truth[letter.shard].session
+  is_current = session == @truth[letter.shard].session
+  is_fresh = is_current
+    and not @dropped.has(session)
     and letter.taken_at > (@newest.get(session)?.taken_at else 0)
   reply = @finder.accept(shard_names[letter.shard], letter.report, @now()) catch refusal {
     expect not is_fresh and refusal is :late | :session
+    if is_current and refusal is :session { @join_again(letter.shard) }
     return none
   }
 
@@ -127,6 +139,13 @@ fn Cluster.obey(edit self, answer: Answer) {
 
 fn Cluster.run_round(edit self) {
   @step += 1
+  for name in @finder.drop_silent_shards(@now()) {
+    expect @has_outages
+    session = @truth[shard_names.find(name) else panic("it's a shard")].session
+    @dropped.add(session)
+    @newest.swap_remove(session)
+  }
+
   for verdict in @finder.run_round(@now()) {
     @check(verdict)
     @check_costs(verdict)
@@ -178,7 +197,7 @@ fn Cluster.take_random_step(edit self) {
     1..=3 => @end(@transaction(@rng.below(transaction_count)))
     4..=6 => _ = @truth[shard].waits.swap_remove(@truth[shard].waits.keys().first() else return)
     7..=21 => @begin_wait(shard)
-    22..=66 => @letters.push(@take_list(shard))
+    22..=66 if @step >= @quiet_until[shard] => @letters.push(@take_list(shard))
     67..=121 if not @letters.is_empty() => {
       letter = @letters.swap_remove(@rng.below(@letters.size))
       if @rng.below(8) == 0 { @letters.push(letter) }
@@ -189,22 +208,25 @@ fn Cluster.take_random_step(edit self) {
       if @rng.below(8) > 0 { @obey(answer) }
     }
     167..=172 => @change_work(shard)
+    173 if @has_outages and @rng.below(3) == 0 => @quiet_until[shard] = @step + @rng.below(1_500)
     else => @run_round()
   }
 }
 
 test "on a bad network every victim was really deadlocked, and on a good one no deadlock lasts" {
-  var victims = 0
+  has_outages = each(false, true)
+  var victims = 0, drops = 0
   for seed in 0..300 {
-    var cluster = Cluster(seed)
+    var cluster = Cluster(seed, has_outages)
     for _ in 0..2_000 { cluster.take_random_step() }
     victims += cluster.victims
+    drops += cluster.dropped.size
 
     // This lasts for over two timeouts.
     for _ in 0..40 {
       cluster.step += 50
       for shard in 0..shard_names.size {
-        cluster.obey(cluster.deliver(cluster.take_list(shard)) else panic("it's the newest list"))
+        if cluster.deliver(cluster.take_list(shard)) is some(answer) { cluster.obey(answer) }
         cluster.run_round()
       }
     }
@@ -212,5 +234,7 @@ test "on a bad network every victim was really deadlocked, and on a good one no 
     expect not cluster.is_deadlocked()
   }
 
-  expect victims > 1_000  // So the checks weren't idle.
+  // So the checks weren't idle.
+  expect victims > 1_000
+  if has_outages { expect drops > 100 }
 }

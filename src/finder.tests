@@ -236,6 +236,14 @@ test "a cycle that shares a wait with an open knot is found once that closes" {
   expect scene.victims() == ["c"]
 }
 
+test "a shard is dropped only once the whole timeout has passed" {
+  var scene = with_cycle()
+  scene.now += 1s
+  scene.list("north", [])
+  expect scene.finder.drop_silent_shards(scene.now + 9s).is_empty()
+  expect scene.finder.drop_silent_shards(scene.now + 9s + 1ms).sorted() == ["east", "west"]
+}
+
 test "a reply has a hundred orders at most, and the rest follow" {
   var scene = Scene {}
   lines = List.filled_by(101, n => "{n + 1} t{n} t{n}")

@@ -137,6 +137,16 @@ test "a shard that stops answering holds up the others only until the timeout" {
   })
 }
 
+test "--timeout sets how long a shard may be silent" {
+  scenarios.run(main, settings: ["--listen", "127.0.0.1:8090", "--timeout", "2s", tokens], () => {
+    var east = Client("east")
+    wait(1.5s)
+    expect east.report("") == "OK"
+    wait(2.5s)
+    expect east.report("") == "ERR session"
+  })
+}
+
 test "a late report doesn't complete a cycle" {
   with_server(() => {
     var east = Client("east"), west = Client("west")
