@@ -244,6 +244,14 @@ test "a shard is dropped only once the whole timeout has passed" {
   expect scene.finder.drop_silent_shards(scene.now + 9s + 1ms).sorted() == ["east", "west"]
 }
 
+test "the lines that memory is kept for are the waits and amounts of the latest lists" {
+  var scene = with_cycle()
+  scene.lists["east"].work = work_of([("a", 1), ("b", 2)])
+  scene.list("east", ["2 c d"])
+  expect scene.finder.lines_of("east") == 3 and scene.finder.lines_of("north") == 0
+  expect scene.finder.total_lines() == 4
+}
+
 test "a reply has a hundred orders at most, and the rest follow" {
   var scene = Scene {}
   lines = List.filled_by(101, n => "{n + 1} t{n} t{n}")

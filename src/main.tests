@@ -174,6 +174,18 @@ test "a stranger is turned away before any of its commands run" {
   })
 }
 
+test "a guess that's close gets the same answer as any other, and no token is ever logged" {
+  with_server(() => {
+    since = checkpoint()
+    guess = each("east", "east-0123456789abcde", "east-0123456789abcdeF", "east-0123456789abcdef0")
+    expect send("stranger", "HELLO {guess}") == "ERR denied"
+
+    sign_in("east")
+    expect send("east", "HELLO east-0123456789abcdef") == "ERR malformed"
+    expect not since.was_logged("0123456789") and not since.output().contains("0123456789")
+  })
+}
+
 test "a line that isn't a command closes the connection" {
   with_server(() => {
     sign_in("east")

@@ -5,7 +5,7 @@ import tasks
 import server/auth_throttle
 import server/config
 import server/listener { Connection, EndReason }
-import ./finder { Shared }
+import ./finder { Finder, Shared }
 import ./protocol
 import ./refusal { Refusal }
 import ./waits { Report }
@@ -22,6 +22,10 @@ pub const options: listener.Options = listener.Options {
 }
 
 pub fn handle_connection(edit connection: Connection, tokens: config.Tokens) {
+  // **Signed in.** A connection only joins or reports as the shard whose token it gave.
+  claim before Finder.join(_, name, _) { is_signed_in_as(name) }
+  claim before Finder.accept(_, name, _, _) { is_signed_in_as(name) }
+
   shard = sign_in(edit connection, tokens) catch Refusal(refusal) {
     return connection.send("ERR {refusal.name}\n")
   }
@@ -36,6 +40,12 @@ pub fn handle_connection(edit connection: Connection, tokens: config.Tokens) {
     }
 
     connection.send(reply)
+  }
+}
+
+spec fn is_signed_in_as(name: Str) -> Bool {
+  any auth_throttle.verify_token_text(_, _, _) returned outcome {
+    outcome is :valid(owner) and owner == name
   }
 }
 

@@ -21,6 +21,12 @@ test "in a tie, the name that sorts last is the victim" {
   expect cycles_among(each(["a b", "b a"], ["b a", "a b"])) == ["b a"]
 }
 
+test "in a tie between two attempts at one transaction, the earlier is the victim" {
+  links = links_of(each(["a/1 a/2", "a/2 a/1"], ["a/2 a/1", "a/1 a/2"]))
+  verdicts = choose(links, Map.of_pairs([(transaction_of("a/1"), 3)]))
+  expect verdicts.map(verdict => "{verdict.victim()}") == ["a/1"]
+}
+
 test "a cheap transaction behind, ahead of or between cycles is spared" {
   pairs = ["x a", "a b", "b a", "b y", "y c", "c d", "d c", "d z"]
   expect cycles_among(pairs, [("a", 8), ("b", 7), ("c", 6), ("d", 5)]) == ["b a", "d c"]
