@@ -82,6 +82,10 @@ fn answer_call(edit connection: Connection, shard: Str) -> Text {
 // A list may only grow if that leaves room for a round over all the lists, or no deadlock could be
 // found. One that doesn't grow is always let in, since it may be a confirmation.
 fn has_room_for(shard: Str, report: Report) -> Bool {
+  claim any shared_state.read<Finder, (Int, Int)>(_, _) returned lines {
+    report.waits.size + report.work.size > lines.0 or result
+  }
+
   (own, total) = shared_state.read(Shared, finder => (finder.lines_of(shard), finder.total_lines()))
   growth = report.waits.size + report.work.size - own
   growth <= 0 or config.has_memory_for_growth((total + growth) * round_memory_per_line)

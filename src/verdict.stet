@@ -30,7 +30,11 @@ pub fn Verdict.of(cycle: [Step]) -> Verdict? {
 // The victim's own wait.
 pub fn Verdict.link(self) -> read Link { @cycle[0].link }
 
-pub fn Verdict.victim(self) -> read Transaction { @link().wait.waiter }
+pub fn Verdict.victim(self) -> read Transaction {
+  claim result == @cycle[0].link.wait.waiter  // The finder's claims rely on this.
+
+  @link().wait.waiter
+}
 
 // Whether each step has its waiter's amount in `work`, where a missing one is 0.
 pub spec fn Verdict.is_weighed_by(self, work: Map<Transaction, Int>) -> Bool {
