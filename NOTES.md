@@ -3,6 +3,7 @@
 ## Open questions
 - **Who counts earlier aborts?** The spec doesn't say. Here the database does: a transaction is named `name/attempt`, so `pay/3` has been aborted twice. That also keeps an order to abort `pay/2` from hitting its retry. It counts aborts of any cause, and not only this server's.
 - **How much do earlier aborts weigh?** The spec gives no formula. The cost of an abort is `(work + 1) × attempt²`, so a second attempt weighs four times its work, and a third nine times.
+- **What if a transaction that was spared becomes a victim later?** Then the later order stands, and the earlier one, whose cycle it also breaks, is withdrawn. If the earlier one had already been sent, both may be aborted. Holding the later one back instead would always abort both.
 - **Must anything survive a restart?** The spec doesn't ask, so nothing is saved. Shards join again and send their lists, and a report from before the restart is refused.
 
 ## Rules that must always hold
@@ -20,7 +21,7 @@
 - Among equal costs, the victim is the name that sorts last, and then the lower attempt.
 - The dearest transactions are spared first. So several cheap ones may be aborted to spare one, even if together they cost more.
 - At most 64 victims are named at once among cycles that share transactions, and fewer if the cycles are very long. The rest are confirmed again first.
-- An order to abort is withdrawn once any wait in its cycle has ended, or another transaction in that cycle becomes a victim. A reply that has already gone out can't be called back, so then both may be aborted.
+- An order to abort is withdrawn once any wait in its cycle has ended, or another transaction in that cycle becomes a victim.
 - A victim's waits are ignored while its order stands, and for the timeout after that, while other shards hear of the abort. So if it never was aborted, its next deadlock may take that much longer to break. There's no such delay if its order gave way to another victim before any reply had it.
 - A victim is logged when it's chosen, even if its order is withdrawn before its shard calls.
 - A transaction that waits for itself is a cycle of one.

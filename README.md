@@ -83,7 +83,7 @@ A transaction is `name/attempt`, and is written the same on every shard. A name 
 | `ABORT transaction id length` | Abort this attempt on all shards. `id` is its wait here, and `length` is the number of waits in its cycle. |
 | `BECAUSE …` | One wait of that cycle, in order, starting with the victim's. |
 
-`CONFIRM` and `ABORT` are repeated while they apply, so a lost reply does no harm. A refused call changes nothing.
+`CONFIRM` and `ABORT` are repeated while they apply, so a lost reply does no harm. An `ABORT` stops applying once its cycle comes apart or gets another victim. A refused call changes nothing.
 
 | `ERR` | Why |
 |-|-|
@@ -93,17 +93,24 @@ A transaction is `name/attempt`, and is written the same on every shard. A name 
 | `denied`, `malformed`, `too_large`, `busy` | A wrong token, a bad line, too many lines, or no room in the server. These close the connection. |
 
 ## What's proved, and what's tested
+The proofs are about the reports that the finder is given and the replies that it makes. Reading and writing them as text is only tested.
+
 **Proved**
-- A report that's late, or from another session, changes nothing about its shard. Within a session, a wait that has ended never comes back.
-- An abort is ordered only if each wait in its cycle is still listed, by a shard that has quoted that wait's ticket. A shard can't quote a ticket before the server has put it in a reply, and asking about a wait always takes a new one. That the asking follows the finding of the cycle is only tested, and the server has to trust a shard to take its list after it gets the ticket.
+- **Confirmed after it was found.** When a cycle is found, all its waits are listed, and each is given a ticket that its shard hasn't been sent yet. An abort is ordered only once every one of those tickets has been quoted, in the same session, and a shard can't quote a ticket before a reply has had it. The server has to trust a shard to take its list after it gets the ticket.
 - No reply orders an abort for a cycle that the latest lists show to have come apart.
-- More work, or more earlier aborts, always makes a transaction dearer.
+- **No revival.** A report that's late, or from another session, is refused and changes no shard's list. Any other that keeps to the rules on tickets and ids replaces its shard's waits and work. A wait that has left the lists, by a report, a `JOIN` or a timeout, never comes back, and only listed waits are searched. In a new session a shard's waits count as new ones. This covers one run of the server, and sessions from before a restart are told apart only by a random number.
+- **One victim for a cycle.** No reply, not even a repeat, orders an abort for a cycle in which another transaction has a standing order, or was named in a reply within the timeout. After that time, a victim whose waits are still listed is taken not to have been aborted. A reply that went out before the second victim was chosen can't be called back.
+- **The amounts.** An order weighs each transaction by the sum of its work in all shards' latest lists, as they were when the victim was chosen. More work, or more earlier aborts, always makes a transaction dearer. The exact formula is only tested.
+- A list that's no longer than the shard's last one passes the check on free memory, so that a full server still gets its confirmations. Counting the lines is only tested.
+- A connection joins and reports only as the shard whose token it gave. Comparing the token is left to Stet's library.
 
 **Checked each time that a victim is named,** by a check that's proved to hold of every order
 - The victim is in the cycle itself, and not behind it.
-- Nobody in that cycle is cheaper. Adding up the work is only tested.
+- Nobody in that cycle is cheaper.
 
 **Only tested**
-- That every deadlock is found and broken, and that nobody is aborted for a cycle that another victim already breaks. The choice of victims is compared with a plain model, and the whole finder runs against a pretend database whose network loses, repeats and reorders messages.
-- The protocol's text, signing in, timeouts, restarts and running short of memory.
+- That every deadlock is found and broken. A finder that never named a victim would keep all the rules above.
+- Which victims are chosen when cycles share transactions, and how ties go. That's compared with a plain model.
+- The whole finder, against a pretend database whose network loses, repeats and reorders messages, and whose shards restart and go quiet. That test checks all six rules in NOTES.md.
+- The protocol's text, dropping a silent shard, restarts, running short of memory, and that no token is echoed or logged.
 - Size. With 100 shards and 100,000 waits, one long cycle or 50,000 short ones are reported and broken in a few seconds. A million waits were tried by hand: that took about 1 GB, and 16 seconds for one long cycle. Calls wait while a search runs, so raise `--timeout` at such sizes.
