@@ -236,6 +236,44 @@ test "a cycle that shares a wait with an open knot is found once that closes" {
   expect scene.victims() == ["c"]
 }
 
+// Lists a cheap newcomer that `waiter` waits for, and that waits for `holder`.
+fn Scene.add_newcomer(edit self, shard: Str, waiter: Str, holder: Str) {
+  edit list = @lists[shard]
+  id = 2 * list.number + 2
+  list.waits[id] = wait_of(waiter, "{shard}-{id}")
+  list.waits[id + 1] = wait_of("{shard}-{id}", holder)
+}
+
+// Has a shard report, take its ticket and abort its victims, whom it returns.
+fn Scene.obey(edit self, shard: Str) -> List<Text> {
+  reply = @call(shard)
+  if reply.request is some(request) { @lists[shard].ticket = request.ticket }
+  aborted = reply.aborts.map(verdict => verdict.victim())
+  for _, edit list in @lists {
+    list.waits.retain((_, wait) => not aborted.has(wait.waiter) and not aborted.has(wait.holder))
+  }
+
+  aborted.map(victim => "{victim.name}")
+}
+
+test "a deadlock is broken even if each of its waits is always on some newer cycle too" {
+  var scene = Scene {}
+  scene.list("east", ["1 a b", "2 b x", "3 x a"])
+  scene.list("west", ["1 b a", "2 a y", "3 y b"])
+  scene.lists["east"].work = work_of([("a", 9), ("b", 5)])
+
+  var aborted = List<Text>()
+  for _ in 0..10 {
+    scene.add_newcomer("east", "b", "a")
+    aborted += scene.obey("east")
+    scene.add_newcomer("west", "a", "b")
+    aborted += scene.obey("west")
+    if aborted.has("b") { break }
+  }
+
+  expect aborted.has("b")
+}
+
 test "a shard is dropped only once the whole timeout has passed" {
   var scene = with_cycle()
   scene.now += 1s
