@@ -79,6 +79,19 @@ fn Cluster.transaction(self, index: Int) -> Transaction {
   transaction_of("t{index}/{@attempts[index]}")
 }
 
+// A cheap newcomer makes a cycle of its own with one of the regular transactions' waits.
+fn Cluster.add_newcomer(edit self, shard: Int) {
+  edit waits = @truth[shard].waits
+  regular = waits.values().filter(wait => is_regular(wait.waiter) and is_regular(wait.holder))
+  Wait { waiter, holder } = @rng.choice(regular) else return
+  @step += 2
+  newcomer = transaction_of("z{@step}")
+  waits[@step - 1] = Wait { waiter: holder, holder: newcomer }
+  waits[@step] = Wait { waiter: newcomer, holder: waiter }
+}
+
+fn is_regular(transaction: Transaction) -> Bool { transaction.name.starts_with("t") }
+
 // Commits or aborts a transaction, which begins again as its next attempt.
 fn Cluster.end(edit self, ended: Transaction) {
   for index in 0..transaction_count {
@@ -91,14 +104,14 @@ fn Cluster.end(edit self, ended: Transaction) {
   }
 }
 
-// Whether any wait is left after all those that can end have ended.
-fn Cluster.is_deadlocked(self) -> Bool {
-  var left = @truth.flat_map(list => list.waits.values())
-  for _ in 0..transaction_count {
-    left = left.filter(wait => left.any(next => next.waiter == wait.holder))
+// Whether any of the waits that had begun by this step is left after all that can end have ended.
+fn Cluster.is_deadlocked_since(self, step: Int) -> Bool {
+  var left = @truth.flat_map(list => list.waits.filter((id, _) => id <= step).values())
+  loop {
+    blocked = left.filter(wait => left.any(next => next.waiter == wait.holder))
+    if blocked.size == left.size { return not left.is_empty() }
+    left = blocked
   }
-
-  not left.is_empty()
 }
 
 // ## The network
@@ -133,6 +146,12 @@ fn Cluster.obey(edit self, answer: Answer) {
   if answer.session != list.session { return }
   list.ticket = max(list.ticket, answer.reply.request?.ticket else 0)
   for verdict in answer.reply.aborts { @end(verdict.link().wait.waiter) }
+}
+
+// A call that gets through, and is followed by a round.
+fn Cluster.call(edit self, shard: Int) {
+  if @deliver(@take_list(shard)) is some(answer) { @obey(answer) }
+  @run_round()
 }
 
 // ## The checks
@@ -225,16 +244,30 @@ test "on a bad network every victim was really deadlocked, and on a good one no 
     // This lasts for over two timeouts.
     for _ in 0..40 {
       cluster.step += 50
-      for shard in 0..shard_names.size {
-        if cluster.deliver(cluster.take_list(shard)) is some(answer) { cluster.obey(answer) }
-        cluster.run_round()
-      }
+      for shard in 0..shard_names.size { cluster.call(shard) }
     }
 
-    expect not cluster.is_deadlocked()
+    expect not cluster.is_deadlocked_since(cluster.step)
   }
 
   // So the checks weren't idle.
   expect victims > 1_000
   if has_outages { expect drops > 100 }
+}
+
+test "on a good network no deadlock lasts, even though new cycles never stop coming" {
+  for seed in 0..100 {
+    var cluster = Cluster(seed, false), began_at = List<Int>()
+    for pass in 0..100 {
+      began_at.push(cluster.step)
+      for shard in 0..shard_names.size {
+        cluster.step += 1
+        if cluster.rng.below(8) == 0 { cluster.begin_wait(shard) }
+        for _ in 0..cluster.rng.below(3) { cluster.add_newcomer(shard) }
+        cluster.call(shard)
+      }
+
+      if began_at.get(pass - 10) is some(step) { expect not cluster.is_deadlocked_since(step) }
+    }
+  }
 }
