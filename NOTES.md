@@ -12,11 +12,12 @@
 3. A late report never revives a wait that has ended.
 4. The victim is the cheapest transaction in its cycle, weighing work lost and earlier aborts.
 5. Nobody is aborted for a cycle that another victim already breaks.
-6. Every real deadlock is broken, as long as its shards keep calling.
+6. Every real deadlock is broken, as long as its shards keep calling, even while new ones keep coming.
 
 ## Other rules
 - Cycles are looked for every 20 ms or so, in the background. So the report that completes or confirms a cycle never gets the news in its own reply.
-- Cycles that share a transaction are confirmed together, so a slow shard holds up all of them until it answers or is dropped.
+- Cycles that share a transaction may be confirmed together, and one that shares a wait with a cycle that's being confirmed has to wait its turn. So a slow shard can hold up all of them until it answers or is dropped.
+- A shard may be asked about the same wait again, with a higher ticket.
 - A shard is dropped after the timeout if it's silent, or if it keeps calling without answering a `CONFIRM`.
 - Among equal costs, the victim is the name that sorts last, and then the lower attempt.
 - The dearest transactions are spared first. So several cheap ones may be aborted to spare one, even if together they cost more.
@@ -26,5 +27,5 @@
 - A victim is logged when it's chosen, even if its order is withdrawn before its shard calls.
 - A transaction that waits for itself is a cycle of one.
 - A reply has at most 100 orders, and explains the first 100 waits of each cycle.
-- When memory is short, a report that's longer than the shard's last one gets `ERR busy`. The server keeps 2 KB free for each line of all the lists.
+- When memory is short, a report that's longer than the shard's last one gets `ERR busy`. The server keeps 3 KB free for each line of all the lists.
 - A connection that's silent for a minute is closed.

@@ -91,8 +91,12 @@ data Victim {
   was_told: Bool = false,      // Whether any reply has had its order.
 }
 
-// The waits of some cycles that share transactions. A wait is in one knot at most.
-data Knot { questions: List<Question> }
+// The waits of some cycles that share transactions. A wait is in two knots at most, of which one
+// is wide.
+data Knot {
+  questions: List<Question>,
+  is_wide: Bool,  // Whether it was found among all the waits, even those in other knots.
+}
 
 // A wait that its shard has been asked to confirm, by quoting this ticket or a later one.
 data Question { link: Link, ticket: Int }
@@ -258,28 +262,51 @@ pub fn Finder.run_round(edit self, now: MonotonicTime) -> List<Verdict> {
   claim @has_renewed_victims(now)
 
   @retire_victims(now)
+  knots_before = @knots.size()
   verdicts = @settle_knots(now)
+  has_settled_only_some = 0 < @knots.size() < knots_before
   if @needs_search { @search() }
+  if has_settled_only_some { @search_widely() }
   verdicts
 }
 
 // ## Finding cycles
 
-// Finds the cycles among the waits that aren't in a knot yet, and asks their shards about them.
+// Finds the cycles among the waits that aren't in a knot yet.
 fn Finder.search(edit self) {
-  claim @has_heard_the_same(old self)
-  claim every id: Int {
-    if @knots.get(id) is some(knot) { (old @knots).get(id) == knot or (old self).could_open(knot) }
+  claim @has_heard_the_same(old self) and @has_opened_knots_from(old self)
+
+  @open_knots(wait_graph.find_knots(@links_except(@knots_by_wait())), is_wide: false)
+  @needs_search = false
+}
+
+// Finds the cycles that no one knot has all of. If their waits' knots close at different times, and
+// each wait goes straight into another, `search` never sees them together. Only one such search has
+// knots open at a time, or a slow shard could pile up copies of its knot.
+fn Finder.search_widely(edit self) {
+  claim @has_heard_the_same(old self) and @has_opened_knots_from(old self)
+
+  if @knots.any((_, knot) => knot.is_wide) { return }
+
+  knot_of = @knots_by_wait()
+  split = wait_graph.find_knots(@links_except(Map())).filter(links => {
+    knots = links.map(link => knot_of.get((link.session, link.id)) else 0)
+    knots.min() != knots.max()
+  })
+
+  @open_knots(split, is_wide: true)
+}
+
+// Makes a knot of each group, and asks its shards about it.
+fn Finder.open_knots(edit self, groups: [List<Link>], is_wide: Bool) {
+  proved require every links in groups {
+    every link in links { @is_listed(link) }
   }
 
-  for links in wait_graph.find_knots(@free_links()) {
-    invariant @has_heard_the_same(old self)
+  claim @has_heard_the_same(old self) and @has_opened_knots_from(old self)
 
-    invariant every id: Int {
-      if @knots.get(id) is some(knot) {
-        (old @knots).get(id) == knot or (old self).could_open(knot)
-      }
-    }
+  for links in groups {
+    invariant @has_heard_the_same(old self) and @has_opened_knots_from(old self)
 
     var questions = List<Question>()
     for link in links {
@@ -290,10 +317,8 @@ fn Finder.search(edit self) {
     }
 
     @knots_found += 1
-    @knots.put(@knots_found, Knot { questions })
+    @knots.put(@knots_found, Knot { questions, is_wide })
   }
-
-  @needs_search = false
 }
 
 fn Finder.ask_about(edit self, link: Link) -> Question {
@@ -304,19 +329,26 @@ fn Finder.ask_about(edit self, link: Link) -> Question {
   Question { link, ticket: @shards.at_to_edit(link.shard).ask_about(link.id) }
 }
 
-fn Finder.free_links(self) -> List<Link> {
+// The id of a knot that each wait is in.
+fn Finder.knots_by_wait(self) -> Map<(Session, WaitId), Int> {
+  var knot_of = Map<(Session, WaitId), Int>()
+  @knots.each((id, knot) => {
+    for question in knot.questions { knot_of[(question.link.session, question.link.id)] = id }
+  })
+
+  knot_of
+}
+
+// The waits to search, which never include a victim's.
+fn Finder.links_except(self, left_out: Map<(Session, WaitId), Int>) -> List<Link> {
   // Only waits that are in the latest lists are searched.
   claim every link in result { @is_listed(link) and not @has_ended(link) }
 
-  var in_knots = Set<(Session, WaitId)>(), links = List<Link>()
-  @knots.each((_, knot) => {
-    for question in knot.questions { in_knots.add((question.link.session, question.link.id)) }
-  })
-
+  var links = List<Link>()
   for name in @shards.keys().sorted() {
     shard = @shards.at(name)
     for id, wait in shard.waits {
-      if not in_knots.has((shard.session, id)) and not @set_aside.has(wait.waiter) {
+      if not left_out.has((shard.session, id)) and not @set_aside.has(wait.waiter) {
         links.push(Link { shard: name, session: shard.session, id, wait })
       }
     }

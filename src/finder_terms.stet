@@ -23,6 +23,13 @@ spec fn Finder.has_heard_the_same(self, other: Finder) -> Bool {
   }
 }
 
+// Whether each knot is one of an earlier state's, or one that it could have opened.
+spec fn Finder.has_opened_knots_from(self, earlier: Finder) -> Bool {
+  every id: Int {
+    if @knots.get(id) is some(knot) { earlier.knots.get(id) == knot or earlier.could_open(knot) }
+  }
+}
+
 spec fn Finder.could_open(self, knot: Knot) -> Bool {
   every question in knot.questions { @could_ask(question) }
 }

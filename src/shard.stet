@@ -14,7 +14,7 @@ pub type Shard {
   pub readonly ticket_issued: Int = 0,
   pub readonly ticket_sent: Int = 0,
   pub readonly ticket_quoted: Int = 0,
-  unconfirmed: Map<WaitId, Int> = Map(),  // The ticket that each wait in question needs.
+  unconfirmed: Map<Int, WaitId> = Map(),  // The wait that each unanswered ticket is for.
 }
   claim 0 <= @ticket_quoted <= @ticket_sent <= @ticket_issued
   claim every id, _ in @waits { id <= @highest_wait }
@@ -81,10 +81,10 @@ pub fn Shard.accept(edit self, report: Report, now: MonotonicTime) {
   @waits = report.waits
   @work = report.work
   @ticket_quoted = max(@ticket_quoted, report.ticket)
-  @unconfirmed.retain((id, ticket) => ticket > @ticket_quoted and report.waits.has(id))
+  @unconfirmed.retain((ticket, id) => ticket > @ticket_quoted and report.waits.has(id))
 
   // A shard that calls but never confirms would hold up its knots just as a silent one does.
-  owes_answer = @unconfirmed.any((_, ticket) => ticket <= @ticket_sent)
+  owes_answer = @unconfirmed.any((ticket, _) => ticket <= @ticket_sent)
   if has_answered or not owes_answer { @last_heard = now }
 }
 
@@ -99,7 +99,7 @@ pub fn Shard.ask_about(edit self, id: WaitId) -> Int {
   claim result > @ticket_sent and @ticket_sent == old @ticket_sent
 
   @ticket_issued += 1
-  @unconfirmed[id] = @ticket_issued
+  @unconfirmed[@ticket_issued] = id
   @ticket_issued
 }
 
@@ -110,5 +110,5 @@ pub fn Shard.make_request(edit self) -> Request? {
 
   if @unconfirmed.is_empty() { return none }
   @ticket_sent = @ticket_issued
-  Request { ticket: @ticket_sent, waits: @unconfirmed.keys().sorted() }
+  Request { ticket: @ticket_sent, waits: Set.of(@unconfirmed.values()).keys().sorted() }
 }

@@ -92,3 +92,17 @@ test "a shard counts as heard from unless its report ignores a request" {
   shard.accept(Report { ..report_of(4, ["1 a b", "2 c d"]), ticket }, start + 3s)
   expect shard.last_heard == start + 3s
 }
+
+test "a wait that's asked about again is named once, and buys its shard no more time" {
+  var shard = new_shard()
+  shard.accept(report_of(1, ["1 a b"]), start)
+  first = shard.ask_about(1)
+  _ = shard.make_request()
+  second = shard.ask_about(1)
+  shard.accept(report_of(2, ["1 a b"]), start + 1s)
+  expect shard.last_heard == start
+  expect shard.make_request() == Request { ticket: second, waits: [1] }
+
+  shard.accept(Report { ..report_of(3, ["1 a b"]), ticket: first }, start + 2s)
+  expect shard.make_request() == Request { ticket: second, waits: [1] }
+}

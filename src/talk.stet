@@ -11,7 +11,7 @@ import ./refusal { Refusal }
 import ./waits { Report }
 
 const max_line_size = 512
-const round_memory_per_line = 2_000  // What a round may need, with the longest names.
+const round_memory_per_line = 3_000  // What a round may need, with the longest names.
 
 pub const options: listener.Options = listener.Options {
   files_per_connection: 0,

@@ -12,6 +12,7 @@ from concurrent.futures import ThreadPoolExecutor
 PORT = int(os.environ["PORT"])
 WAITS = int(os.environ.get("WAITS", 1000))
 NAMES = [f"shard-{i}" for i in range(100)]
+LONG_NAMES = [f"{i:064}" for i in range(20)]
 
 
 def token_of(name):
@@ -136,8 +137,48 @@ def check_full_memory():
         shards = [shard for shard in shards if not shard.report()]
 
 
+def check_full_memory_with_two_knots():
+    """Fills the server with one cycle of the longest names, which gets into a wide knot too."""
+    near, side = (Shard(name, [("a/1", "b/1")] * 2, {}) for name in NAMES[:2])
+    near.report()
+    side.report()
+    shards = []
+    try:
+        for name in LONG_NAMES:  # Short lines take the least room, so the most are let in.
+            shard = Shard(name, [("a/1", "b/1")] * 10_000, {})
+            shard.report()
+            shards.append(shard)
+    except Busy:
+        pass
+
+    assert 1 < len(shards) < len(LONG_NAMES)
+    ring = [f"{i:064}/1" for i in range(10_000 * len(shards))]
+    waits = list(zip(ring, ring[1:] + ring[:1]))
+    for i, shard in enumerate(shards):
+        shard.waits = dict(enumerate(waits[i :: len(shards)], 10_001))
+        shard.report()
+
+    # A small knot closes while the ring's is open, and a newer cycle touches the ring.
+    deadline = time.monotonic() + 60
+    while not shards[0].ticket:
+        assert time.monotonic() < deadline
+        shards[0].report()
+
+    near.waits = {3: (ring[0], "near/1"), 4: ("near/1", ring[0])}
+    near.report()
+    side.waits = {3: ("self/1", "self/1")}
+    while not side.report():
+        assert time.monotonic() < deadline
+
+    aborted = set()
+    while aborted != {ring[-1], "near/1"}:
+        assert time.monotonic() < deadline
+        for shard in shards + [near]:
+            aborted.update(shard.report())
+
+
 def with_server(check, **settings):
-    tokens = ",".join(f"{name}:{token_of(name)}" for name in NAMES)
+    tokens = ",".join(f"{name}:{token_of(name)}" for name in NAMES + LONG_NAMES)
     server = subprocess.Popen(
         [os.environ["PROGRAM"], "--listen", f"127.0.0.1:{PORT}", "--timeout", "2m"],
         env={**os.environ, "TOKENS": tokens, **settings},
@@ -156,3 +197,4 @@ def with_server(check, **settings):
 
 with_server(check_loads)
 with_server(check_full_memory, STET_MEMORY=str(300 << 20))
+with_server(check_full_memory_with_two_knots, STET_MEMORY=str(300 << 20))
