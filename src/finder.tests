@@ -155,6 +155,13 @@ test "a victim that's spared before any shard is told has its other deadlock bro
   expect scene.call("west").aborts.map(verdict => verdict.link().wait) == [wait_of("a", "d")]
 }
 
+test "a victim whose cycle ends before any shard is told has its other deadlock broken at once" {
+  var scene = with_order_for_a(["2 d a"])
+  scene.list("east", ["2 d a"])  // So `b` has ended by itself.
+  for _ in 0..2 { scene.confirm(["east", "west"]) }
+  expect scene.call("west").aborts.map(verdict => verdict.link().wait) == [wait_of("a", "d")]
+}
+
 test "a victim whose shard was told stays set aside when a later victim breaks its cycle" {
   var scene = with_order_for_a(["2 d a"])
   expect scene.victims_on("west") == ["a"]
