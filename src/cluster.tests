@@ -104,6 +104,11 @@ fn Cluster.end(edit self, ended: Transaction) {
   }
 }
 
+// The database can end a transaction by itself, as when a lock times out.
+fn Cluster.end_any_waiter(edit self, shard: Int) {
+  if @rng.choice(@truth[shard].waits.values()) is some(wait) { @end(wait.waiter) }
+}
+
 // Whether any of the waits that had begun by this step is left after all that can end have ended.
 fn Cluster.is_deadlocked_since(self, step: Int) -> Bool {
   var left = @truth.flat_map(list => list.waits.filter((id, _) => id <= step).values())
@@ -256,6 +261,7 @@ test "on a bad network every victim was really deadlocked, and on a good one no 
 }
 
 test "on a good network no deadlock lasts, even though new cycles never stop coming" {
+  some_give_up = each(false, true)
   for seed in 0..100 {
     var cluster = Cluster(seed, false), began_at = List<Int>()
     for pass in 0..100 {
@@ -264,6 +270,7 @@ test "on a good network no deadlock lasts, even though new cycles never stop com
         cluster.step += 1
         if cluster.rng.below(8) == 0 { cluster.begin_wait(shard) }
         for _ in 0..cluster.rng.below(3) { cluster.add_newcomer(shard) }
+        if some_give_up and cluster.rng.below(4) == 0 { cluster.end_any_waiter(shard) }
         cluster.call(shard)
       }
 

@@ -261,6 +261,9 @@ pub fn Finder.run_round(edit self, now: MonotonicTime) -> List<Verdict> {
   // That timeout starts again in each round that its order outlasts.
   claim @has_renewed_victims(now)
 
+  // Nobody's waits are ignored for an abort that can't be coming.
+  claim @has_reason_for_each_victim()
+
   @retire_victims(now)
   knots_before = @knots.size()
   verdicts = @settle_knots(now)

@@ -73,6 +73,19 @@ spec fn Finder.keeps_victims(self, earlier: Finder, now: MonotonicTime) -> Bool 
   }
 }
 
+// Whether everyone who's set aside has an order, or was named in a reply.
+spec fn Finder.has_reason_for_each_victim(self) -> Bool {
+  every transaction: Transaction {
+    if @set_aside.get(transaction) is some(victim) {
+      victim.was_told or @has_order_for(transaction)
+    }
+  }
+}
+
+spec fn Finder.has_order_for(self, victim: Transaction) -> Bool {
+  any name: Text { @orders_of(name).any(verdict => verdict.victim() == victim) }
+}
+
 spec fn Finder.has_renewed_victims(self, now: MonotonicTime) -> Bool {
   every name: Text {
     every verdict in @orders_of(name) { @set_aside.get(verdict.victim())?.last_wanted == now }
