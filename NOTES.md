@@ -23,7 +23,7 @@
 - The dearest transactions are spared first. So several cheap ones may be aborted to spare one, even if together they cost more.
 - At most 64 victims are named at once among cycles that share transactions, and fewer if the cycles are very long. The rest are confirmed again first.
 - An order to abort is withdrawn once any wait in its cycle has ended, or another transaction in that cycle becomes a victim.
-- A victim's waits are ignored while its order stands, and for the timeout after that, while other shards hear of the abort. So if it never was aborted, its next deadlock may take that much longer to break. There's no such delay if its order gave way to another victim before any reply had it.
+- A victim's waits are ignored while its order stands, and for the timeout after that, while other shards hear of the abort. So if it never was aborted, its next deadlock may take that much longer to break. There's no such delay if its order was withdrawn before any reply had it.
 - A victim is logged when it's chosen, even if its order is withdrawn before its shard calls.
 - A transaction that waits for itself is a cycle of one.
 - A reply has at most 100 orders, and explains the first 100 waits of each cycle.

@@ -485,6 +485,11 @@ fn Finder.order_abort(edit self, verdict: Verdict, knot: Knot, now: MonotonicTim
   // shard has quoted that ticket since, and still lists that very wait.
   proved require @confirms(knot, verdict)
   claim @set_aside.get(verdict.victim()) == Victim { last_wanted: now }
+  claim @has_order_for(verdict.victim())
+  claim every other: Transaction {
+    if (old self).has_order_for(other) { @has_order_for(other) }
+  }
+
   claim every other: Transaction {
     other == verdict.victim() or @set_aside.get(other) == (old @set_aside).get(other)
   }
@@ -497,89 +502,88 @@ fn Finder.order_abort(edit self, verdict: Verdict, knot: Knot, now: MonotonicTim
   @set_aside.put(verdict.victim(), Victim { last_wanted: now })
 }
 
-// Drops the orders that no longer stand, and forgets the victims that have had time to go.
+// Drops the orders that no longer stand, and lets go of the victims whose abort can't be coming.
 fn Finder.retire_victims(edit self, now: MonotonicTime) {
   claim @keeps_victims(old self, now) and @has_renewed_victims(now)
+  claim @has_reason_for_each_victim()
   claim every name: Text {
     every verdict in @orders_of(name) { (old self).orders_of(name).has(verdict) }
   }
 
-  (wanted, spared) = @withdraw_orders()
-  for victim in spared {
+  @withdraw_orders()
+  wanted = @victims_with_orders()
+  for victim in wanted {
     invariant @keeps_victims(old self, now)
-
-    @set_aside.remove(victim)
-  }
-
-  for at, victim in wanted {
-    invariant @keeps_victims(old self, now)
-    invariant every done in wanted[..at] { @set_aside.get(done)?.last_wanted == now }
+    invariant every done in wanted { _rest.has(done) or @set_aside.get(done)?.last_wanted == now }
 
     @set_aside.get_or_insert(victim, Victim { last_wanted: now }).last_wanted = now
   }
 
-  overdue = @set_aside.keys_where((_, victim) => now - victim.last_wanted > @timeout)
+  // If no reply has had a victim's order, no abort is on its way, so there's nothing to wait for.
+  released = @set_aside.keys_where((transaction, victim) => {
+    not wanted.has(transaction) and (not victim.was_told or now - victim.last_wanted > @timeout)
+  })
+
   spec renewed = @set_aside
-  prove every victim in overdue {
-    renewed.get(victim) is some(row) and now - row.last_wanted > @timeout
+  prove every victim in released {
+    renewed.get(victim) is some(row)
+      and not wanted.has(victim)
+      and (not row.was_told or now - row.last_wanted > @timeout)
   }
 
-  for victim in overdue {
+  prove every victim: Transaction {
+    if renewed.get(victim) is some(row) {
+      row.was_told or wanted.has(victim) or released.has(victim)
+    }
+  }
+
+  for at, victim in released {
     invariant every other: Transaction {
-      overdue.has(other) or @set_aside.get(other) == renewed.get(other)
+      @set_aside.get(other) == if released[..at].has(other) { none } else { renewed.get(other) }
     }
 
     @set_aside.remove(victim)
   }
 
   // Any of them that's still waiting was never aborted.
-  if spared.size + overdue.size > 0 { @needs_search = true }
+  if not released.is_empty() { @needs_search = true }
 }
 
-// Returns the victims whose orders still stand, and those that gave way to another victim before
-// their shard was told. No abort is on its way to the latter, so there's nothing to wait for.
-fn Finder.withdraw_orders(edit self) -> (List<Transaction>, List<Transaction>) {
+fn Finder.withdraw_orders(edit self) {
   claim every name: Text {
-    every verdict in @orders_of(name) {
-      (old self).orders_of(name).has(verdict) and result.0.has(verdict.victim())
-    }
+    every verdict in @orders_of(name) { (old self).orders_of(name).has(verdict) }
   }
 
-  claim every victim in result.1 { @set_aside.get(victim)?.was_told == false }
+  for name in @orders.keys() {
+    invariant every shard: Text {
+      every verdict in @orders_of(shard) { (old self).orders_of(shard).has(verdict) }
+    }
 
-  var wanted = List<Transaction>(), spared = List<Transaction>()
+    standing = @orders.at(name).filter(verdict => @still_stands(verdict))
+    if standing.is_empty() { @orders.remove(name) } else { @orders.put(name, standing) }
+  }
+}
+
+fn Finder.victims_with_orders(self) -> Set<Transaction> {
+  claim every victim in result { @has_order_for(victim) }
+  claim every name: Text {
+    every verdict in @orders_of(name) { result.has(verdict.victim()) }
+  }
+
+  var wanted = Set<Transaction>()
   names = @orders.keys()
   prove every name: Text {
     if @orders.has(name) { names.has(name) }
   }
 
   for at, name in names {
-    invariant every shard: Text {
-      every verdict in @orders_of(shard) {
-        (old self).orders_of(shard).has(verdict)
-          and (names[at..].has(shard) or wanted.has(verdict.victim()))
-      }
+    invariant every victim in wanted { @has_order_for(victim) }
+    invariant every done in names[..at] {
+      every verdict in @orders_of(done) { wanted.has(verdict.victim()) }
     }
 
-    invariant every victim in spared { @set_aside.get(victim)?.was_told == false }
-
-    var standing = List<Frozen<Verdict>>()
-    spec earlier = wanted
-    for verdict in @orders.at(name) {
-      invariant every kept in standing { @orders_of(name).has(kept) and wanted.has(kept.victim()) }
-      invariant every victim in earlier { wanted.has(victim) }
-      invariant every victim in spared { @set_aside.get(victim)?.was_told == false }
-
-      if @still_stands(verdict) {
-        standing.push(verdict)
-        wanted.push(verdict.victim())
-      } else if @has_other_victim(verdict) and not @set_aside.at(verdict.victim()).was_told {
-        spared.push(verdict.victim())
-      }
-    }
-
-    if standing.is_empty() { @orders.remove(name) } else { @orders.put(name, standing) }
+    wanted.extend(@orders.at(name).map(verdict => verdict.victim()))
   }
 
-  (wanted, spared)
+  wanted
 }

@@ -183,6 +183,7 @@ test "a cycle is broken after all if the later victim that would have broken it 
 test "a victim that was never aborted is looked at again after the timeout" {
   var scene = with_cycle()
   scene.confirm(["east", "west"])
+  expect scene.victims() == ["b"]
   scene.list("west", ["2 b a"])
   for _ in 0..10 {
     scene.now += 1s
@@ -195,13 +196,28 @@ test "a victim that was never aborted is looked at again after the timeout" {
   expect scene.victims() == ["b"]
 }
 
+test "a victim stays set aside while its order stands, even if no reply has had it yet" {
+  var scene = with_cycle()
+  scene.list("north", ["1 b c", "2 c b"])
+  scene.confirm(["east", "west", "north"])
+  scene.lists["north"].work = work_of([("b", 99)])  // So `c` would be the next victim.
+  for _ in 0..25 {
+    scene.now += 1s
+    scene.confirm(["north"])
+    expect scene.victims_on("north").is_empty()
+  }
+
+  expect scene.victims() == ["b"]
+}
+
 test "a victim stays set aside while its order stands, and for the whole timeout after that" {
   var scene = with_cycle()
   scene.list("north", ["1 b c", "2 c b"])
   scene.confirm(["east", "west", "north"])
   scene.lists["north"].work = work_of([("b", 99)])  // So `c` would be the next victim.
+  expect scene.victims_on("west") == ["b"]
 
-  // West makes no call, so only the rounds can see that the order stands.
+  // West makes no more calls, so only the rounds can see that the order stands.
   for _ in 0..25 {
     scene.now += 1s
     scene.confirm(["north"])

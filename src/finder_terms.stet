@@ -92,9 +92,10 @@ spec fn Finder.has_renewed_victims(self, now: MonotonicTime) -> Bool {
   }
 }
 
-// Whether the earlier state's victims are left as they were, and any new orders date from now.
+// Whether the earlier state's victims are left as they were, and any new ones have orders from now.
 spec fn Finder.has_added_victims(self, earlier: Finder, now: MonotonicTime) -> Bool {
   (not earlier.has_renewed_victims(now) or @has_renewed_victims(now))
+    and (not earlier.has_reason_for_each_victim() or @has_reason_for_each_victim())
     and every victim: Transaction {
       if earlier.set_aside.has(victim) { @set_aside.get(victim) == earlier.set_aside.get(victim) }
     }
