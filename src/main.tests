@@ -79,6 +79,22 @@ test "a confirmed cycle's victim is named and explained, until its wait is gone"
   })
 }
 
+test "the log has all of the explanation that the shard gets, even for a long cycle" {
+  with_server(() => {
+    since = checkpoint()
+    var east = Client("east")
+    names = List.filled_by(100, n => "{n.zero_pad(64)}/1000000")
+    ring = List.filled_by(100, n => "WAIT {n + 1} {names[n]} {names[(n + 1) % 100]}").join("\n")
+    for _ in 0..2 { _ = east.report(ring) }
+    expect east.report(ring, ticket: 100) == "OK"
+
+    reply = east.report(ring, ticket: 100)
+    reasons = reply.lines().filter_map(line => line.strip_prefix("BECAUSE "))
+    expect reasons.size == 100
+    expect reasons.count(reason => since.was_logged(reason)) == 100
+  })
+}
+
 test "a shard that calls late isn't told to abort for a cycle that a later victim breaks" {
   with_server(() => {
     var west = Client("west"), east = Client("east"), north = Client("north")
