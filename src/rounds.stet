@@ -29,7 +29,9 @@ fn run_one(now: MonotonicTime) {
   }
 
   for verdict in shared_state.change(Shared, (finder, _) => finder.run_round(now)) {
-    reasons = protocol.explain(verdict).join("; ")
-    Log.line("the victim is {verdict.victim()}: {reasons}")
+    // The log cuts each interpolated text at 1,000 bytes, so the reasons are added one at a time.
+    var line: LogLine = "the victim is {verdict.victim()}:"
+    for reason in protocol.explain(verdict) { line.add(" {reason}") }
+    Log.line(line)
   }
 }
