@@ -4,6 +4,11 @@
 - **Who counts earlier aborts?** The spec doesn't say. Here the database does: a transaction is named `name/attempt`, so `pay/3` has been aborted twice. That also keeps an order to abort `pay/2` from hitting its retry. It counts aborts of any cause, and not only this server's.
 - **How much do earlier aborts weigh?** The spec gives no formula. The cost of an abort is `(work + 1) × attempt²`, so a second attempt weighs four times its work, and a third nine times.
 - **What if a transaction that was spared becomes a victim later?** Then the later order stands, and the earlier one, whose cycle it also breaks, is withdrawn. If the earlier one had already been sent, both may be aborted. Holding the later one back instead would always abort both.
+- **Should several cheap transactions be aborted to spare one dear one?** They are, since each is the cheapest in its own cycle. So 2,000 that cost 1 each are aborted to spare one that costs 2. Weighing the total would lose less work, but would break rule 4.
+- **What if a shard never carries out an order?** The order is repeated for ever, and the deadlock stays. The server could choose another victim after the timeout, at the risk that both are aborted.
+- **What should a shard do when its list doesn't fit?** Over 10,000 waits, or in a full server, the whole report is refused and the shard is soon dropped, so its deadlocks stay. Lists grow fastest behind a deadlock: a queue of 142 is already too long, if each waits for all those ahead. The limit could be raised, or shards could be told to leave out waits that can't be on a cycle.
+- **How large a tangle of cycles must be broken quickly?** At most 64 of its victims are named for each confirmation, dearest first, so thousands take minutes. If they keep coming faster than that, its cheapest cycles wait. Naming more at once needs a faster way to choose them.
+- **Should the log name a victim that no shard is told of?** It does, since a victim is logged when it's chosen, and its order may be withdrawn before its shard calls. It could be logged when its order is first sent.
 - **Must anything survive a restart?** The spec doesn't ask, so nothing is saved. Shards join again and send their lists, and a report from before the restart is refused.
 
 ## Rules that must always hold
@@ -12,7 +17,7 @@
 3. A late report never revives a wait that has ended.
 4. The victim is the cheapest transaction in its cycle, weighing work lost and earlier aborts.
 5. Nobody is aborted for a cycle that another victim already breaks.
-6. Every real deadlock is broken, as long as its shards keep calling, even while new ones keep coming.
+6. Every real deadlock is broken, even while other deadlocks keep coming, as long as its shards' reports are accepted and they carry out their orders.
 
 ## Other rules
 - Cycles are looked for every 20 ms or so, in the background. So the report that completes or confirms a cycle never gets the news in its own reply.
@@ -20,12 +25,10 @@
 - A shard may be asked about the same wait again, with a higher ticket.
 - A shard is dropped after the timeout if it's silent, or if it keeps calling without answering a `CONFIRM`.
 - Among equal costs, the victim is the name that sorts last, and then the lower attempt.
-- The dearest transactions are spared first. So several cheap ones may be aborted to spare one, even if together they cost more.
+- The dearest transactions are spared first.
 - At most 64 victims are named at once among cycles that share transactions, and fewer if the cycles are very long. The rest are confirmed again first.
 - An order to abort is withdrawn once any wait in its cycle has ended, or another transaction in that cycle becomes a victim.
 - A victim's waits are ignored while its order stands, and for the timeout after that, while other shards hear of the abort. So if it never was aborted, its next deadlock may take that much longer to break. There's no such delay if its order was withdrawn before any reply had it.
-- A victim is logged when it's chosen, even if its order is withdrawn before its shard calls.
 - A transaction that waits for itself is a cycle of one.
 - A reply has at most 100 orders, and explains the first 100 waits of each cycle.
 - When memory is short, a report that's longer than the shard's last one gets `ERR busy`. The server keeps 3 KB free for each line of all the lists.
-- A connection that's silent for a minute is closed.

@@ -5,7 +5,7 @@ Transactions that span database shards can wait on each other in a circle that n
     stet build
     TOKENS=east:east-0123456789abcdef,west:west-0123456789abcdef tmp/main --listen 127.0.0.1:7400
 
-`TOKENS` gives each shard's name and secret, which should be random. There's no TLS, so keep it on a private network. Nothing is saved, and after a restart the shards just join again. A shard that doesn't answer for 10 seconds is dropped, so to type by hand, add `--timeout 10m`.
+`TOKENS` gives each shard's name and secret, which should be random. There's no TLS, so keep it on a private network. Nothing is saved, and after a restart the shards just join again. A shard that doesn't answer for 10 seconds is dropped, so to type by hand, add `--timeout 10m`. Even then, a connection is closed if one call takes over 30 seconds to arrive, or if it's silent for a minute.
 
 ## An example
 `pay` waits for `ship` on one shard, and `ship` for `pay` on another. `audit` is only stuck behind them. Lines with `>` are sent on the named connection. Use the sessions that your own `JOIN`s return.
@@ -99,9 +99,10 @@ The proofs are about the reports that the finder is given and the replies that i
 - **Confirmed after it was found.** When a cycle is found, all its waits are listed, and each is given a ticket that its shard hasn't been sent yet. An abort is ordered only once every one of those tickets has been quoted, in the same session, and a shard can't quote a ticket before a reply has had it. The server has to trust a shard to take its list after it gets the ticket.
 - No reply orders an abort for a cycle that the latest lists show to have come apart.
 - **No revival.** A report that's late, or from another session, is refused and changes no shard's list. Any other that keeps to the rules on tickets and ids replaces its shard's waits and work. A wait that has left the lists, by a report, a `JOIN` or a timeout, never comes back, and only listed waits are searched. In a new session a shard's waits count as new ones. This covers one run of the server, and sessions from before a restart are told apart only by a random number.
-- **One victim for a cycle.** No reply, not even a repeat, orders an abort for a cycle in which another transaction has a standing order, or was named in a reply within the timeout. After that time, a victim whose waits are still listed is taken not to have been aborted. A reply that went out before the second victim was chosen can't be called back.
+- **One victim for a cycle.** No reply, not even a repeat, orders an abort for a cycle in which another transaction has a standing order, or was named in a reply within the timeout. After that time, a victim whose waits are still listed is taken not to have been aborted. A reply that went out before the second victim was chosen can't be called back, and a restart forgets all victims.
+- After each round of searching, a transaction only counts as a victim if it has an order or a reply has named it.
 - **The amounts.** An order weighs each transaction by the sum of its work in all shards' latest lists, as they were when the victim was chosen. More work, or more earlier aborts, always makes a transaction dearer. The exact formula is only tested.
-- A list that's no longer than the shard's last one passes the check on free memory, so that a full server still gets its confirmations. Counting the lines is only tested.
+- A list that's no longer than the shard's last one passes the check on free memory. Counting the lines is only tested. A full server refuses a longer list, even one that would confirm a cycle.
 - A connection joins and reports only as the shard whose token it gave. Comparing the token is left to Stet's library.
 
 **Checked each time that a victim is named,** by a check that's proved to hold of every order
@@ -111,6 +112,6 @@ The proofs are about the reports that the finder is given and the replies that i
 **Only tested**
 - That every deadlock is found and broken. A finder that never named a victim would keep all the rules above.
 - Which victims are chosen when cycles share transactions, and how ties go. That's compared with a plain model.
-- The whole finder, against a pretend database whose network loses, repeats and reorders messages, and whose shards restart and go quiet. That test checks all six rules in NOTES.md.
+- The whole finder, against a pretend database whose network loses, repeats and reorders messages, and whose shards restart and go quiet. That test checks all six rules in NOTES.md. On a good network, it also checks that no deadlock outlasts ten calls from each shard while new cycles keep coming.
 - The protocol's text, dropping a silent shard, restarts, running short of memory, and that no token is echoed or logged.
-- Size. With 100 shards and 100,000 waits, one long cycle or 50,000 short ones are reported and broken in a few seconds. A million waits were tried by hand: that took about 1 GB, and 16 seconds for one long cycle. Calls wait while a search runs, so raise `--timeout` at such sizes.
+- Size. With 100 shards and 100,000 waits, one long cycle or 50,000 short ones are reported and broken in a few seconds. A million waits were tried by hand: that took about 1 GB, and 16 seconds for one long cycle. Calls wait while a search runs, so raise `--timeout` at such sizes. Thousands of cycles that are tangled together take far longer: 100,000 random waits among 30,000 transactions needed 7,000 victims and nearly 6 minutes.
