@@ -79,6 +79,34 @@ test "a confirmed cycle's victim is named and explained, until its wait is gone"
   })
 }
 
+test "a queue behind a deadlock doesn't keep it from being broken" {
+  with_server(() => {
+    var east = Client("east"), west = Client("west")
+    var lines: List<Text> = ["WAIT 1 a/1 b/1", "WORK a/1 1", "WORK b/1 5"]
+    for n in 1..=141 {
+      lines.push("WAIT {lines.size} q{n}/1 b/1")
+      for ahead in 1..n { lines.push("WAIT {lines.size} q{n}/1 q{ahead}/1") }
+    }
+
+    queue = lines.join("\n")
+    expect east.report(queue) == "OK"
+    expect west.report("WAIT 1 b/1 a/1") == "OK"
+    expect east.report(queue) == "CONFIRM 1 1\nOK"
+    expect east.report(queue, ticket: 1) == "OK"
+    expect west.report("WAIT 1 b/1 a/1") == "CONFIRM 1 1\nOK"
+    expect west.report("WAIT 1 b/1 a/1", ticket: 1) == "OK"
+
+    order = """
+      ABORT a/1 1 2
+      BECAUSE a/1 work 1 aborts 0 cost 2 waits for b/1 on east
+      BECAUSE b/1 work 5 aborts 0 cost 6 waits for a/1 on west
+      OK
+      """
+    expect east.report(queue, ticket: 1) == order
+    expect west.report("WAIT 1 b/1 a/1", ticket: 1) == "OK"
+  })
+}
+
 test "the log has all of the explanation that the shard gets, even for a long cycle" {
   with_server(() => {
     since = checkpoint()
