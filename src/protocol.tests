@@ -40,9 +40,9 @@ test "a line that's out of range, misspelled or repeated is refused" {
 
 test "a report holds just as many lines as its limits say" {
   var report = report_of(1, [])
-  for id in 1..=10_000 { expect add_line(edit report, "WAIT {id} a/1 b/1") }
-  expect add_line(edit report, "WAIT 10001 a/1 b/1") fails :too_large
-  for n in 1..=20_000 { expect add_line(edit report, "WORK t{n}/1 1") }
+  for id in 1..=100_000 { expect add_line(edit report, "WAIT {id} a/1 b/1") }
+  expect add_line(edit report, "WAIT 100001 a/1 b/1") fails :too_large
+  for n in 1..=200_000 { expect add_line(edit report, "WORK t{n}/1 1") }
   expect add_line(edit report, "WORK t0/1 1") fails :too_large
 }
 

@@ -1,9 +1,10 @@
 #!/usr/bin/env python3
 """Runs the built server on real sockets, with many shards at once and the largest reports.
 
-PROGRAM is its path, and PORT is a free port. WAITS may raise each shard's share, up to 10000.
+PROGRAM is its path, and PORT is a free port. WAITS may raise each shard's share, up to 100000.
 """
 import os
+import random
 import socket
 import subprocess
 import time
@@ -30,6 +31,7 @@ class Shard:
         self.waits = dict(enumerate(waits, 1))
         self.work = work
         self.number = self.ticket = 0
+        self.last_orders = None  # The latest reply that named a victim.
         self.stream = socket.create_connection(("127.0.0.1", PORT), timeout=60).makefile("rw")
         assert self.call([f"HELLO {token_of(name)}"]) == [f"OK {name}"]
         self.session = self.call(["JOIN"])[0].removeprefix("OK ")
@@ -44,15 +46,18 @@ class Shard:
             reply.append(line.rstrip("\n"))
         return reply
 
-    def report(self):
-        """Returns the victims that the reply names."""
+    def send_list(self):
         self.number += 1
-        reply = self.call(
+        return self.call(
             [f"REPORT {self.session} {self.number} {self.ticket}"]
             + [f"WAIT {id} {waiter} {holder}" for id, (waiter, holder) in self.waits.items()]
             + [f"WORK {transaction} {amount}" for transaction, amount in self.work.items()]
             + ["END"]
         )
+
+    def report(self):
+        """Returns the victims that the reply names."""
+        reply = self.send_list()
         if reply == ["ERR busy"]:
             raise Busy
         assert reply[-1] == "OK", reply[-1]
@@ -62,6 +67,7 @@ class Shard:
                 self.ticket = int(words[1])
             elif words[0] == "ABORT":
                 victims.append(words[1])
+                self.last_orders = reply
         return victims
 
     def forget(self, aborted):
@@ -112,10 +118,65 @@ def check_loads():
     expect_victims("one dear transaction in many cycles", 10, star, {"hub/1": 9}, readers)
 
     # The longest names and numbers, on as many lines as one report may have.
-    big = [f"{i:064}/1000000" for i in range(20_000)]
-    queue = [(big[0], big[1]), (big[1], big[0])] + [(behind, big[0]) for behind in big[2:10_000]]
+    big = longest_names(200_000)
+    queue = [(big[0], big[1]), (big[1], big[0])] + [(behind, big[0]) for behind in big[2:100_000]]
     work = {transaction: 10**12 for transaction in big} | {big[0]: 5, big[2]: 0}
     expect_victims("the largest report", 1, queue, work, {big[0]})
+
+
+def longest_names(count):
+    return [f"{i:064}/1000000" for i in range(count)]
+
+
+def check_queue(length, place):
+    """Queues for the row of `b`, which is deadlocked with `a`. At place 0, `a` isn't in line."""
+    queue = ["a/1" if at == place else f"q{at}/1" for at in range(1, length + 1)]
+    waits = [] if place else [("a/1", "b/1")]
+    waits += [(waiter, ahead) for at, waiter in enumerate(queue) for ahead in ["b/1"] + queue[:at]]
+    east = Shard(NAMES[0], waits, {"a/1": 1, "b/1": 5})
+    west = Shard(NAMES[1], [("b/1", "a/1")], {})
+    deadline = time.monotonic() + 10
+    while not east.report():
+        assert not west.report() and time.monotonic() < deadline, (length, place)
+        time.sleep(0.03)
+
+    assert east.last_orders == [
+        f"ABORT a/1 {waits.index(('a/1', 'b/1')) + 1} 2",
+        f"BECAUSE a/1 work 1 aborts 0 cost 2 waits for b/1 on {NAMES[0]}",
+        f"BECAUSE b/1 work 5 aborts 0 cost 6 waits for a/1 on {NAMES[1]}",
+        "OK",
+    ]
+    for _ in range(3):  # A needless victim would show in these.
+        assert east.report() == ["a/1"] and not west.report()
+        time.sleep(0.03)
+
+
+def largest_shard(name, more_waits=0, more_work=0):
+    """Returns a shard with the longest names and numbers, whose waits make no cycle."""
+    big = longest_names(200_000 + more_work)
+    shard = Shard(name, [], dict.fromkeys(big, 10**12))
+    shard.waits = {2**63 - 1 - i: (big[i], big[i + 1]) for i in range(100_000 + more_waits)}
+    return shard
+
+
+def check_limits():
+    shard = largest_shard(NAMES[0])
+    for _ in range(3):  # The first replaces an empty list, and the others one as large.
+        assert shard.send_list() == ["OK"]
+    check_one_line_too_many()
+
+
+def check_one_line_too_many():
+    assert largest_shard(NAMES[1], more_waits=1).send_list() == ["ERR too_large"]
+    assert largest_shard(NAMES[2], more_work=1).send_list() == ["ERR too_large"]
+
+
+def check_limits_without_room():
+    """Has more arrive at once than the server could hold. Each shard must still get its answer."""
+    shards = [largest_shard(name) for name in NAMES[:8]]
+    with ThreadPoolExecutor(len(shards)) as pool:
+        assert list(pool.map(Shard.send_list, shards)) == [["ERR busy"]] * len(shards)
+    check_one_line_too_many()
 
 
 def check_full_memory():
@@ -196,5 +257,14 @@ def with_server(check, **settings):
 
 
 with_server(check_loads)
+with_server(check_limits)
+with_server(check_limits_without_room, STET_MEMORY=str(32 << 20))
+
+# The longest queue that fits, and some others.
+draw = random.Random(1)
+drawn = [(length, draw.randint(0, length)) for length in draw.sample(range(1, 446), 4)]
+for length, place in [(446, 0), (446, 446)] + drawn:
+    with_server(lambda: check_queue(length, place))
+
 with_server(check_full_memory, STET_MEMORY=str(300 << 20))
 with_server(check_full_memory_with_two_knots, STET_MEMORY=str(300 << 20))
