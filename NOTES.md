@@ -6,7 +6,6 @@
 - **What if a transaction that was spared becomes a victim later?** Then the later order stands, and the earlier one, whose cycle it also breaks, is withdrawn. If the earlier one had already been sent, both may be aborted. Holding the later one back instead would always abort both.
 - **Should several cheap transactions be aborted to spare one dear one?** They are, since each is the cheapest in its own cycle. So 2,000 that cost 1 each are aborted to spare one that costs 2. Weighing the total would lose less work, but would break rule 4.
 - **What if a shard never carries out an order?** The order is repeated for ever, and the deadlock stays. The server could choose another victim after the timeout, at the risk that both are aborted.
-- **What should a shard do when its list doesn't fit?** Over 10,000 waits, or in a full server, the whole report is refused and the shard is soon dropped, so its deadlocks stay. Lists grow fastest behind a deadlock: a queue of 142 is already too long, if each waits for all those ahead. The limit could be raised, or shards could be told to leave out waits that can't be on a cycle.
 - **How large a tangle of cycles must be broken quickly?** At most 64 of its victims are named for each confirmation, dearest first, so thousands take minutes. If they keep coming faster than that, its cheapest cycles wait. Naming more at once needs a faster way to choose them.
 - **Should the log name a victim that no shard is told of?** It does, since a victim is logged when it's chosen, and its order may be withdrawn before its shard calls. It could be logged when its order is first sent.
 - **Must anything survive a restart?** The spec doesn't ask, so nothing is saved. Shards join again and send their lists, and a report from before the restart is refused.
@@ -18,6 +17,7 @@
 4. The victim is the cheapest transaction in its cycle, weighing work lost and earlier aborts.
 5. Nobody is aborted for a cycle that another victim already breaks.
 6. Every real deadlock is broken, even while other deadlocks keep coming, as long as its shards' reports are accepted and they carry out their orders.
+7. In a server with room, a report within the limits is never refused for its size, and no queue that fits keeps a deadlock from being broken.
 
 ## Other rules
 - Cycles are looked for every 20 ms or so, in the background. So the report that completes or confirms a cycle never gets the news in its own reply.
@@ -31,4 +31,4 @@
 - A victim's waits are ignored while its order stands, and for the timeout after that, while other shards hear of the abort. So if it never was aborted, its next deadlock may take that much longer to break. There's no such delay if its order was withdrawn before any reply had it.
 - A transaction that waits for itself is a cycle of one.
 - A reply has at most 100 orders, and explains the first 100 waits of each cycle.
-- When memory is short, a report that's longer than the shard's last one gets `ERR busy`. The server keeps 3 KB free for each line of all the lists.
+- When memory is short, a report that's longer than the shard's last one gets `ERR busy`. The server keeps 3 KB free for each line of all the lists, besides what the reports that are still arriving take. A report with too many lines is `too_large` even then.

@@ -72,10 +72,12 @@ Calls and replies are lines of words. A reply's last line begins with `OK` or `E
 | `HELLO token` | Sign in, first thing on each connection. |
 | `JOIN` | Start a session, which ends its last one and drops that one's waits. A session can go on over other connections. |
 | `REPORT session number [ticket]`, more lines, `END` | Replace its whole list. Send one regularly, such as every 100 ms, even if it's empty. `number` counts up from 1 in the order that the lists were taken. `ticket` is the highest that this session had received **before it took the list**. |
-| `WAIT id waiter holder` | List a wait, up to 10,000 in a report. A wait keeps its id, and a new one gets an id above all those in the session's earlier lists, even between the same two transactions. |
-| `WORK transaction amount` | Say how much a transaction has done on this shard, up to 10^12, and on up to 20,000 lines. The shards' amounts are added up, and a missing one is 0. |
+| `WAIT id waiter holder` | List a wait, up to 100,000 in a report. A wait keeps its id, and a new one gets an id above all those in the session's earlier lists, even between the same two transactions. |
+| `WORK transaction amount` | Say how much a transaction has done on this shard, up to 10^12, and on up to 200,000 lines. The shards' amounts are added up, and a missing one is 0. |
 
 A transaction is `name/attempt`, and is written the same on every shard. A name has up to 64 letters, digits and `-_.:`. The attempt counts from 1, up to a million, and goes up with each abort. Aborting a transaction costs `(work + 1) × attempt²`.
+
+The longest queue for one row that fits in a report is 446 transactions, if each waits for the holder and for all ahead of it. That's 99,681 waits. The largest report, with the longest names and numbers, needs a server with about 1.4 GB of memory. One with no room answers `busy` to a list that grows.
 
 | A report's reply may have | Which means |
 |-|-|
@@ -112,6 +114,7 @@ The proofs are about the reports that the finder is given and the replies that i
 **Only tested**
 - That every deadlock is found and broken. A finder that never named a victim would keep all the rules above.
 - Which victims are chosen when cycles share transactions, and how ties go. That's compared with a plain model.
-- The whole finder, against a pretend database whose network loses, repeats and reorders messages, and whose shards restart and go quiet. That test checks all six rules in NOTES.md. On a good network, it also checks that no deadlock outlasts ten calls from each shard while new cycles keep coming.
+- The whole finder, against a pretend database whose network loses, repeats and reorders messages, and whose shards restart and go quiet. That test checks rules 1 to 6 in NOTES.md. On a good network, it also checks that no deadlock outlasts ten calls from each shard while new cycles keep coming.
 - The protocol's text, dropping a silent shard, restarts, running short of memory, and that no token is echoed or logged.
+- The limits on a report, and that a deadlock is broken with a queue of up to 446 behind it or in it. The longest takes a second or two.
 - Size. With 100 shards and 100,000 waits, one long cycle or 50,000 short ones are reported and broken in a few seconds. A million waits were tried by hand: that took about 1 GB, and 16 seconds for one long cycle. Calls wait while a search runs, so raise `--timeout` at such sizes. Thousands of cycles that are tangled together take far longer: 100,000 random waits among 30,000 transactions needed 7,000 victims and nearly 6 minutes.

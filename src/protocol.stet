@@ -4,12 +4,15 @@ import ./refusal { Refusal }
 import ./verdict { Verdict }
 import ./waits { Attempt, Name, Report, Session, Transaction, Wait, WaitId, Work }
 
-pub const max_waits = 10_000  // In one report.
+pub const max_waits = 100_000  // In one report.
 pub const max_work_lines = 2 * max_waits
 const max_explained_waits = 100  // Of one cycle.
 
 // A report is empty at first, and `add_line` fills it from the lines that follow.
 pub type Command = hello(token: Text) | join | report(Report)
+
+// How many lines of each kind a report has had so far, even if they weren't kept.
+pub data LineCount { waits: Int = 0, work: Int = 0 }
 
 pub fn parse_command(line: [u8]) -> Command {
   match words_of(line) {
@@ -30,12 +33,13 @@ fn parse_heading(session: Str, number: Str, ticket: Str) -> Report {
 }
 
 // Adds one of a report's lines to it, and returns whether there are more to come.
-pub fn add_line(edit report: Report, line: [u8]) -> Bool {
+pub fn add_line(edit report: Report, edit count: LineCount, line: [u8]) -> Bool {
   match words_of(line) {
     ["WAIT", id, waiter, holder] => {
       wait_id = WaitId.of(parse_number(id)) else fail Refusal.malformed
       if report.waits.has(wait_id) { fail Refusal.malformed }
-      if report.waits.size >= max_waits { fail Refusal.too_large }
+      if count.waits >= max_waits { fail Refusal.too_large }
+      count.waits += 1
       report.waits[wait_id] = Wait {
         waiter: parse_transaction(waiter),
         holder: parse_transaction(holder),
@@ -44,7 +48,8 @@ pub fn add_line(edit report: Report, line: [u8]) -> Bool {
     ["WORK", name, amount] => {
       transaction = parse_transaction(name)
       if report.work.has(transaction) { fail Refusal.malformed }
-      if report.work.size >= max_work_lines { fail Refusal.too_large }
+      if count.work >= max_work_lines { fail Refusal.too_large }
+      count.work += 1
       report.work[transaction] = Work.of(parse_number(amount)) else fail Refusal.malformed
     }
     ["END"] => return false

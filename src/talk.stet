@@ -1,24 +1,27 @@
 // Handles one connection: it signs the shard in, and then answers its calls in order.
 import net
+import runtime
 import shared_state
 import tasks
 import server/auth_throttle
 import server/config
 import server/listener { Connection, EndReason }
 import ./finder { Finder, Shared }
-import ./protocol
+import ./protocol { LineCount }
 import ./refusal { Refusal }
 import ./waits { Report }
 
 const max_line_size = 512
 const round_memory_per_line = 3_000  // What a round may need, with the longest names.
+const lines_per_room_check = 1_000
 
 pub const options: listener.Options = listener.Options {
   files_per_connection: 0,
   memory_per_connection: 1 << 20,  // For a report of a few thousand lines, while it's being read.
   request_read_timeout: 30s,
   shutdown_timeout: 4s,
-  limits: tasks.Limits { cpu: :per_slice(10s), memory: 64 << 20 },
+  // The largest report takes 50 MB, and it and the last one are copied as it's accepted.
+  limits: tasks.Limits { cpu: :per_slice(10s), memory: 384 << 20 },
 }
 
 pub fn handle_connection(edit connection: Connection, tokens: config.Tokens) {
@@ -69,14 +72,27 @@ fn answer_call(edit connection: Connection, shard: Str) -> Text {
       "OK {session}\n"
     }
     :report(heading) => {
-      var report = heading
-      while protocol.add_line(edit report, connection.read_line(max_line_size)) {}
-      if not has_room_for(shard, report) { fail Refusal.busy }
+      report = read_report(edit connection, shard, heading)
       reply =
         shared_state.change(Shared, (finder, _) => finder.accept(shard, report, Clock.monotonic()))
       protocol.format_reply(reply)
     }
   }
+}
+
+// Reads the lines that follow a heading. A few large reports could use up the server's memory
+// before they end, so once one is found not to fit, its lines are only counted.
+fn read_report(edit connection: Connection, shard: Str, heading: Report) -> Report {
+  var report = heading, count = LineCount {}, fits = true
+  while protocol.add_line(edit report, edit count, connection.read_line(max_line_size)) {
+    if (count.waits + count.work) % lines_per_room_check == 0 {
+      fits = fits and has_room_for(shard, report)
+      if not fits { report = heading }
+    }
+  }
+
+  if not (fits and has_room_for(shard, report)) { fail Refusal.busy }
+  report
 }
 
 // A list may only grow if that leaves room for a round over all the lists, or no deadlock could be
@@ -88,7 +104,13 @@ fn has_room_for(shard: Str, report: Report) -> Bool {
 
   (own, total) = shared_state.read(Shared, finder => (finder.lines_of(shard), finder.total_lines()))
   growth = report.waits.size + report.work.size - own
-  growth <= 0 or config.has_memory_for_growth((total + growth) * round_memory_per_line)
+  growth <= 0
+    or config.has_memory_for_growth((total + growth) * round_memory_per_line + memory_in_calls())
+}
+
+// What the calls that are under way hold, which `has_memory_for_growth` leaves out.
+fn memory_in_calls() -> Int {
+  max((runtime.read(:memory) else 0) - (runtime.read(:memory_long_lived) else 0), 0)
 }
 
 pub fn send_goodbye(socket: net.Conn, reason: EndReason) {
