@@ -1,6 +1,8 @@
 // These tests run the real main on a simulated network and clock.
 import tasks
-import server/scenarios { checkpoint, close, kill, send_sigterm, start, wait, write_bytes }
+import server/scenarios {
+  checkpoint, Checkpoint, close, kill, send_sigterm, start, wait, write_bytes,
+}
 
 with scenarios
 
@@ -9,6 +11,11 @@ const tokens =
 
 fn with_server(scenario: fn()) {
   scenarios.run(main, settings: ["--listen", "127.0.0.1:8090", tokens], scenario)
+}
+
+// The lines of the log that have all of these words.
+fn logged(words: [Str]) -> List<Text> {
+  Checkpoint {}.log_lines().filter(line => words.all(word => line.contains(word)))
 }
 
 // Sends lines on the named connection, which stays open, and returns the reply. That takes 100 ms.
@@ -140,6 +147,31 @@ test "a shard that calls late isn't told to abort for a cycle that a later victi
     expect north.report(north_waits, ticket: 2) == "OK"
     expect north.report(north_waits, ticket: 2).starts_with("ABORT b/1 1 2\n")
     expect west.report("WAIT 1 a/1 b/1", ticket: 1) == "OK"
+  })
+}
+
+const a_list = "WAIT 1 a/1 b/1"
+const b_list = "WAIT 1 b/1 a/1\nWORK b/1 5"
+
+// Returns east and west, once `a` has been chosen as a victim. West has yet to hear of it.
+fn confirm_a_and_b() -> (Client, Client) {
+  var east = Client("east"), west = Client("west")
+  expect west.report(a_list) == "OK"
+  expect east.report(b_list) == "OK"
+  expect east.report(b_list) == "CONFIRM 1 1\nOK"
+  expect east.report(b_list, ticket: 1) == "OK"
+  expect west.report(a_list) == "CONFIRM 1 1\nOK"
+  expect west.report(a_list, ticket: 1) == "OK"
+  (east, west)
+}
+
+test "the log names no victim whose order was withdrawn before any reply had it" {
+  with_server(() => {
+    var (east, west) = confirm_a_and_b()
+    wait(200ms)
+    expect east.report("", ticket: 1) == "OK"
+    expect west.report(a_list, ticket: 1) == "OK"
+    expect logged(["a/1"]).is_empty()
   })
 }
 
