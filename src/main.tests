@@ -1,4 +1,5 @@
 // These tests run the real main on a simulated network and clock.
+import random
 import tasks
 import server/scenarios {
   checkpoint, Checkpoint, close, kill, send_sigterm, start, wait, write_bytes,
@@ -11,6 +12,14 @@ const tokens =
 
 fn with_server(scenario: fn()) {
   scenarios.run(main, settings: ["--listen", "127.0.0.1:8090", tokens], scenario)
+}
+
+fn with_timeout(timeout: Str, scenario: fn()) {
+  scenarios.run(
+    main,
+    settings: ["--listen", "127.0.0.1:8090", "--timeout", timeout, tokens],
+    scenario,
+  )
 }
 
 // The lines of the log that have all of these words.
@@ -175,6 +184,47 @@ test "the log names no victim whose order was withdrawn before any reply had it"
   })
 }
 
+// A shard whose waits begin and end at random, whatever it's told.
+type Wanderer {
+  client: Client,
+  waits: List<Text> = [],
+  ticket: Int = 0,
+  orders: List<Text> = [],  // Those in its last reply, each worded as the log should have it.
+}
+
+// Reports, and returns the orders that its last reply didn't have.
+fn Wanderer.call(edit self, edit rng: random.Rng) -> List<Text> {
+  if rng.below(4) == 0 {
+    if @waits.size == 2 { _ = @waits.remove(rng.below(2)) }
+    @waits.push("WAIT {@client.number + 1} t{rng.below(3)}/1 t{rng.below(3)}/1")
+  }
+
+  before = replace(edit @orders, [])
+  for line in @client.report(@waits.join("\n"), @ticket).lines() {
+    match line.words().list() {
+      ["CONFIRM", ticket, ..] => @ticket = ticket.to_int() else panic("it's a number")
+      ["ABORT", victim, ..] => @orders.push("the victim is {victim}:")
+      ["BECAUSE", ..] => @orders[@orders.size - 1].add(" \"{line.trim_prefix("BECAUSE ")}\"")
+      else => expect line == "OK"
+    }
+  }
+
+  @orders.filter(order => not before.has(order))
+}
+
+test "whatever the traffic, the log explains each order once, when a reply first has it" {
+  with_timeout("2s", () => {
+    var rng = random.new(each(0..4)), sent = List<Text>()
+    var shards = [Wanderer { client: Client("east") }, Wanderer { client: Client("west") }]
+    for _ in 0..300 {
+      sent += shards[rng.below(2)].call(edit rng)
+      expect logged(["the victim is"]) == sent
+    }
+
+    expect sent.size > 10  // So the check wasn't idle.
+  })
+}
+
 test "shards that report and confirm at the same time get one victim between them" {
   with_server(() => {
     var clients = [Client("east"), Client("west"), Client("north")], orders = List<Text>()
@@ -214,7 +264,7 @@ test "a shard that stops answering holds up the others only until the timeout" {
 }
 
 test "--timeout sets how long a shard may be silent" {
-  scenarios.run(main, settings: ["--listen", "127.0.0.1:8090", "--timeout", "2s", tokens], () => {
+  with_timeout("2s", () => {
     var east = Client("east")
     wait(1.5s)
     expect east.report("") == "OK"
