@@ -7,7 +7,6 @@
 - **Should several cheap transactions be aborted to spare one dear one?** They are, since each is the cheapest in its own cycle. So 2,000 that cost 1 each are aborted to spare one that costs 2. Weighing the total would lose less work, but would break rule 4.
 - **What if a shard never carries out an order?** The order is repeated for ever, and the deadlock stays. The server could choose another victim after the timeout, at the risk that both are aborted.
 - **How large a tangle of cycles must be broken quickly?** At most 64 of its victims are named for each confirmation, dearest first, so thousands take minutes. If they keep coming faster than that, its cheapest cycles wait. Naming more at once needs a faster way to choose them.
-- **Should the log name a victim that no shard is told of?** It does, since a victim is logged when it's chosen, and its order may be withdrawn before its shard calls. It could be logged when its order is first sent.
 - **Must anything survive a restart?** The spec doesn't ask, so nothing is saved. Shards join again and send their lists, and a report from before the restart is refused.
 
 ## Rules that must always hold
@@ -18,6 +17,7 @@
 5. Nobody is aborted for a cycle that another victim already breaks.
 6. Every real deadlock is broken, even while other deadlocks keep coming, as long as its shards' reports are accepted and they carry out their orders.
 7. In a server with room, a report within the limits is never refused for its size, and no queue that fits keeps a deadlock from being broken.
+8. The log names a victim exactly when a reply has first carried its order.
 
 ## Other rules
 - Cycles are looked for every 20 ms or so, in the background. So the report that completes or confirms a cycle never gets the news in its own reply.

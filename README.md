@@ -53,7 +53,7 @@ The server now sees a cycle. Each shard gets a ticket on its next call, and quot
     east> END
           OK
 
-The shard where the victim waits is told to abort it. The same explanation goes in the server's log.
+The shard where the victim waits is told to abort it. The same explanation goes in the server's log, when a reply first has the order.
 
     west> REPORT 815 4 1
     west> WAIT 1 ship/1 pay/1

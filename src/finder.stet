@@ -102,7 +102,11 @@ data Knot {
 data Question { link: Link, ticket: Int }
 
 // What a shard is told in reply to a report.
-pub data Reply { request: Request?, aborts: List<Frozen<Verdict>> }
+pub data Reply {
+  request: Request?,
+  aborts: List<Frozen<Verdict>>,
+  new_aborts: List<Frozen<Verdict>> = [],  // Those of them that no earlier reply has had.
+}
 
 pub fn Finder.new(timeout: Timeout, last_session: Int = 0) -> Finder {
   Finder { timeout, last_session }
@@ -170,6 +174,15 @@ pub fn Finder.accept(edit self, name: Str, report: Report, now: MonotonicTime) -
     }
   }
 
+  // An order is new just if its victim wasn't noted as told before.
+  claim if succeeds {
+    every verdict: Frozen<Verdict> {
+      result.new_aborts.has(verdict)
+        == (result.aborts.has(verdict)
+          and (old @set_aside).get(verdict.victim())?.was_told == false)
+    }
+  }
+
   // The reply's victims are noted as told, and nothing else about victims changes.
   claim every victim: Transaction {
     if succeeds and result.aborts.any(verdict => verdict.victim() == victim) {
@@ -183,11 +196,13 @@ pub fn Finder.accept(edit self, name: Str, report: Report, now: MonotonicTime) -
   highest_before = shard.highest_wait
   shard.accept(report, now)
   if shard.highest_wait > highest_before { @needs_search = true }
-  reply = Reply { request: shard.make_request(), aborts: @orders_for(name) }
-  for at, verdict in reply.aborts {
+  request = shard.make_request()
+  aborts = @orders_for(name)
+  new_aborts = aborts.filter(verdict => not @set_aside.at(verdict.victim()).was_told)
+  for at, verdict in aborts {
     invariant every victim: Transaction { @set_aside.has(victim) == (old @set_aside).has(victim) }
     invariant every victim: Transaction {
-      if reply.aborts[..at].any(told => told.victim() == victim) {
+      if aborts[..at].any(told => told.victim() == victim) {
         @set_aside.get(victim) == Victim { last_wanted: now, was_told: true }
       } else {
         @set_aside.get(victim) == (old @set_aside).get(victim)
@@ -197,7 +212,7 @@ pub fn Finder.accept(edit self, name: Str, report: Report, now: MonotonicTime) -
     @set_aside.put(verdict.victim(), Victim { last_wanted: now, was_told: true })
   }
 
-  reply
+  Reply { request, aborts, new_aborts }
 }
 
 // How many lines a shard's latest list has.
@@ -253,7 +268,7 @@ pub fn Finder.drop_silent_shards(edit self, now: MonotonicTime) -> List<Text> {
   silent
 }
 
-// Returns the verdicts that were reached.
+// Returns the verdicts that were reached, which may yet be withdrawn before any shard is told.
 pub fn Finder.run_round(edit self, now: MonotonicTime) -> List<Verdict> {
   // A victim whose shard has been told stays set aside for the whole timeout.
   claim @keeps_victims(old self, now)

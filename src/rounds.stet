@@ -2,7 +2,6 @@
 import shared_state
 import tasks
 import ./finder { Shared }
-import ./protocol
 
 const shortest_pause = 20ms
 const pause_after_failure = 1s
@@ -28,10 +27,5 @@ fn run_one(now: MonotonicTime) {
     Log.line("shard {shard} has stopped answering, so its waits are dropped")
   }
 
-  for verdict in shared_state.change(Shared, (finder, _) => finder.run_round(now)) {
-    // The log cuts each interpolated text at 1,000 bytes, so the reasons are added one at a time.
-    var line: LogLine = "the victim is {verdict.victim()}:"
-    for reason in protocol.explain(verdict) { line.add(" {reason}") }
-    Log.line(line)
-  }
+  shared_state.change(Shared, (finder, _) => { _ = finder.run_round(now) })
 }

@@ -6,9 +6,10 @@ import tasks
 import server/auth_throttle
 import server/config
 import server/listener { Connection, EndReason }
-import ./finder { Finder, Shared }
+import ./finder { Finder, Reply, Shared }
 import ./protocol { LineCount }
 import ./refusal { Refusal }
+import ./verdict { Verdict }
 import ./waits { Report }
 
 const max_line_size = 512
@@ -73,11 +74,26 @@ fn answer_call(edit connection: Connection, shard: Str) -> Text {
     }
     :report(heading) => {
       report = read_report(edit connection, shard, heading)
-      reply =
-        shared_state.change(Shared, (finder, _) => finder.accept(shard, report, Clock.monotonic()))
-      protocol.format_reply(reply)
+      protocol.format_reply(accept_report(shard, report))
     }
   }
+}
+
+// The log is written with the change, so a victim is in it just if its order has been noted as
+// sent.
+fn accept_report(shard: Str, report: Report) -> Reply {
+  shared_state.change(Shared, (finder, tx) => {
+    reply = finder.accept(shard, report, Clock.monotonic())
+    for verdict in reply.new_aborts { tx.log_after_commit(describe_victim(verdict)) }
+    reply
+  })
+}
+
+fn describe_victim(verdict: Verdict) -> LogLine {
+  // The log cuts each interpolated text at 1,000 bytes, so the reasons are added one at a time.
+  var line: LogLine = "the victim is {verdict.victim()}:"
+  for reason in protocol.explain(verdict) { line.add(" {reason}") }
+  line
 }
 
 // Reads the lines that follow a heading. A few large reports could use up the server's memory
