@@ -273,6 +273,23 @@ test "--timeout sets how long a shard may be silent" {
   })
 }
 
+// Signs in on a new connection, and sends a report with one wait too many.
+fn send_too_much(shard: Str) {
+  var client = Client(shard)
+  waits = List.filled_by(100_001, n => "WAIT {n + 1} a/1 b/1")
+  expect client.report(waits.join("\n")) == "ERR too_large"
+  close(shard)
+}
+
+test "the log names each shard whose report is too large, but not each time" {
+  set_time_limit(120s)
+  with_timeout("1m", () => {
+    for shard in ["east", "east", "east", "west"] { send_too_much(shard) }
+    expect logged(["east", "too_large"]).size == 1
+    expect logged(["west", "too_large"]).size == 1
+  })
+}
+
 test "a late report doesn't complete a cycle" {
   with_server(() => {
     var east = Client("east"), west = Client("west")
