@@ -1,5 +1,6 @@
 // These tests run the real main on a simulated network and clock.
 import random
+import runtime
 import tasks
 import server/scenarios {
   checkpoint, Checkpoint, close, kill, send_sigterm, start, wait, write_bytes,
@@ -281,12 +282,49 @@ fn send_too_much(shard: Str) {
   close(shard)
 }
 
+fn send_to_full_server(shard: Str, session: Str) {
+  runtime.simulate_memory_shortage(true)
+  expect send(shard, "REPORT {session} 1\nWAIT 1 a/1 b/1\nEND") == "ERR busy"
+  runtime.simulate_memory_shortage(false)
+  close(shard)
+}
+
 test "the log names each shard whose report is too large, but not each time" {
   set_time_limit(120s)
   with_timeout("1m", () => {
     for shard in ["east", "east", "east", "west"] { send_too_much(shard) }
     expect logged(["east", "too_large"]).size == 1
     expect logged(["west", "too_large"]).size == 1
+  })
+}
+
+test "however shards come and go, each one's refusals are logged once per timeout" {
+  with_timeout("2s", () => {
+    var rng = random.new(each(0..4)), logged_at = Map<Text, Int>(), expected = List<Text>()
+    for _ in 0..60 {
+      shard = if rng.below(2) == 0 { "east" } else { "west" }
+      wait(100ms * rng.below(15))
+      sign_in(shard)
+      session = if rng.below(2) == 0 { join(shard) } else { "1" }
+      expect send(shard, "REPORT 1 1\nEND") == "ERR session"  // This kind isn't logged.
+
+      now = checkpoint().at
+      send_to_full_server(shard, session)
+      if not (logged_at.get(shard) is some(last) and now - last < 2_000) {
+        logged_at[shard] = now
+        expected.push("a report from shard {shard} was refused as busy")
+      }
+
+      expect logged(["refused"]) == expected
+    }
+  })
+}
+
+test "a shard that's refused for both reasons still gets one line per timeout" {
+  with_timeout("1m", () => {
+    send_too_much("east")
+    send_to_full_server("east", Client("east").session)
+    expect logged(["refused"]) == ["a report from shard east was refused as too_large"]
   })
 }
 
