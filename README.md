@@ -94,6 +94,13 @@ The longest queue for one row that fits in a report is 446 transactions, if each
 | `ticket`, `reused` | The shard quoted a ticket that it wasn't sent, or gave a wait an old id. |
 | `denied`, `malformed`, `too_large`, `busy` | A wrong token, a bad line, too many lines, or no room in the server. These close the connection. |
 
+## The log
+| A line | Is written |
+|-|-|
+| `the victim is a/1: …` | Once for each order, when a reply first has it, with the reply's explanation. |
+| `a report from shard east was refused as too_large`, or `busy` | At most once per timeout for each shard, whichever the reason. |
+| `shard east has stopped answering, so its waits are dropped` | When no report of its has counted for the timeout, as when they're all refused. |
+
 ## What's proved, and what's tested
 The proofs are about the reports that the finder is given and the replies that it makes. Reading and writing them as text is only tested.
 

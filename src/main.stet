@@ -8,6 +8,7 @@ import tasks
 import server/config
 import server/listener
 import ./finder { Shared, Timeout }
+import ./refusal_log { RefusalLog, Refusals }
 import ./rounds
 import ./talk
 import ./waits { Name }
@@ -25,7 +26,7 @@ fn main() {
     fail config.exit_error(2, "TOKENS has {name}, which can't be a shard's name")
   }
 
-  with Shared = finder.new(timeout) {
+  with Shared = finder.new(timeout), Refusals = RefusalLog(timeout) {
     has_listened = listener.serve(
       address.host,
       address.port,

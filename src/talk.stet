@@ -9,6 +9,7 @@ import server/listener { Connection, EndReason }
 import ./finder { Finder, Reply, Shared }
 import ./protocol { LineCount }
 import ./refusal { Refusal }
+import ./refusal_log
 import ./verdict { Verdict }
 import ./waits { Report }
 
@@ -38,6 +39,7 @@ pub fn handle_connection(edit connection: Connection, tokens: config.Tokens) {
   loop {
     connection.mark_idle()  // A shutdown doesn't wait for a connection that is between calls.
     reply = answer_call(edit connection, shard) catch Refusal(refusal) {
+      refusal_log.note(shard, refusal)
       connection.send("ERR {refusal.name}\n")
       if refusal.is_fatal { return }
       continue
@@ -73,7 +75,11 @@ fn answer_call(edit connection: Connection, shard: Str) -> Text {
       "OK {session}\n"
     }
     :report(heading) => {
-      report = read_report(edit connection, shard, heading)
+      report = read_report(edit connection, shard, heading) catch EndReason.full {
+        refusal_log.note(shard, :busy)  // The listener wants the room, and `send_goodbye` says so.
+        fail EndReason.full
+      }
+
       protocol.format_reply(accept_report(shard, report))
     }
   }
