@@ -185,6 +185,18 @@ test "the log names no victim whose order was withdrawn before any reply had it"
   })
 }
 
+test "an order that's never carried out is logged as overdue, once, and is still repeated" {
+  with_timeout("2s", () => {
+    var (east, west) = confirm_a_and_b()
+    for pass in 1..=35 {  // Each takes 200 ms.
+      expect west.report(a_list, ticket: 1).starts_with("ABORT a/1 1 2\n")
+      expect east.report(b_list, ticket: 1) == "OK"
+      expect logged(["the victim is a/1"]).size == 1
+      expect logged(["overdue", "a/1", "west"]).size == if pass <= 10 { 0 } else { 1 }
+    }
+  })
+}
+
 // A shard whose waits begin and end at random, whatever it's told.
 type Wanderer {
   client: Client,
