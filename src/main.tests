@@ -197,6 +197,28 @@ test "an order that's never carried out is logged as overdue, once, and is still
   })
 }
 
+test "an order is overdue just if it outlasts the timeout from its first reply, however it ends" {
+  with_timeout("2s", () => {
+    var (east, west) = confirm_a_and_b()
+    wait(each(0s, 1s))  // The time before any reply has the order doesn't count.
+    passes = each(1, 9, 11, 25)
+    for _ in 0..passes {  // Each takes 200 ms.
+      expect west.report(a_list, ticket: 1).starts_with("ABORT a/1 1 2\n")
+      expect east.report(b_list, ticket: 1) == "OK"
+    }
+
+    match each("is carried out", "comes apart", "loses its session") {
+      "is carried out" => expect west.report("", ticket: 1) == "OK"
+      "comes apart" => expect east.report("", ticket: 1) == "OK"
+      else => _ = join("west")
+    }
+
+    wait(5s)
+    line = "the order to abort a/1 is overdue on shard west"
+    expect logged(["overdue"]) == if passes > 10 { [line] } else { [] }
+  })
+}
+
 // A shard whose waits begin and end at random, whatever it's told.
 type Wanderer {
   client: Client,
