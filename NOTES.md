@@ -5,7 +5,6 @@
 - **How much do earlier aborts weigh?** The spec gives no formula. The cost of an abort is `(work + 1) × attempt²`, so a second attempt weighs four times its work, and a third nine times.
 - **What if a transaction that was spared becomes a victim later?** Then the later order stands, and the earlier one, whose cycle it also breaks, is withdrawn. If the earlier one had already been sent, both may be aborted. Holding the later one back instead would always abort both.
 - **Should several cheap transactions be aborted to spare one dear one?** They are, since each is the cheapest in its own cycle. So 2,000 that cost 1 each are aborted to spare one that costs 2. Weighing the total would lose less work, but would break rule 4.
-- **What if a shard never carries out an order?** The order is repeated for ever, and the deadlock stays. The server could choose another victim after the timeout, at the risk that both are aborted.
 - **How large a tangle of cycles must be broken quickly?** At most 64 of its victims are named for each confirmation, dearest first, so thousands take minutes. If they keep coming faster than that, its cheapest cycles wait. Naming more at once needs a faster way to choose them.
 - **Must anything survive a restart?** The spec doesn't ask, so nothing is saved. Shards join again and send their lists, and a report from before the restart is refused.
 
@@ -29,6 +28,7 @@
 - At most 64 victims are named at once among cycles that share transactions, and fewer if the cycles are very long. The rest are confirmed again first.
 - An order to abort is withdrawn once any wait in its cycle has ended, or another transaction in that cycle becomes a victim.
 - A victim's waits are ignored while its order stands, and for the timeout after that, while other shards hear of the abort. So if it never was aborted, its next deadlock may take that much longer to break. There's no such delay if its order was withdrawn before any reply had it.
+- A shard that goes silent after it's sent an order is dropped first, which withdraws the order. So the log says that it has stopped answering, and not that the order is overdue.
 - A transaction that waits for itself is a cycle of one.
 - A reply has at most 100 orders, and explains the first 100 waits of each cycle.
 - When memory is short, a report that's longer than the shard's last one gets `ERR busy`. The server keeps 3 KB free for each line of all the lists, besides what the reports that are still arriving take. A report with too many lines is `too_large` even then.

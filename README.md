@@ -98,6 +98,7 @@ The longest queue for one row that fits in a report is 446 transactions, if each
 | A line | Is written |
 |-|-|
 | `the victim is a/1: …` | Once for each order, when a reply first has it, with the reply's explanation. |
+| `the order to abort a/1 is overdue on shard west` | Once, if an order still stands a whole timeout after that. It's still repeated, and its cycle gets no other victim, so the deadlock stays until someone acts. |
 | `a report from shard east was refused as too_large`, or `busy` | At most once per timeout for each shard, whichever the reason. |
 | `shard east has stopped answering, so its waits are dropped` | When no report of its has counted for the timeout, as when they're all refused. |
 

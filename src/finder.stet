@@ -84,12 +84,17 @@ pub type Finder {
     every verdict in @orders_of(name) { @set_aside.has(verdict.victim()) }
   }
 
-  claim every pub method except [accept, run_round] { identical(@set_aside, old @set_aside) }
+  claim every pub method except [accept, run_round, note_overdue_orders] {
+    identical(@set_aside, old @set_aside)
+  }
 
 data Victim {
-  last_wanted: MonotonicTime,  // When its order was last sent, or last seen to stand.
-  was_told: Bool = false,      // Whether any reply has had its order.
+  last_wanted: MonotonicTime,         // When its order was last sent, or last seen to stand.
+  first_told: MonotonicTime? = none,  // When a reply first had its order. It only ever has one.
+  was_overdue: Bool = false,          // Whether its order has been noted as overdue.
 }
+
+fn Victim.was_told(self) -> Bool { @first_told is not none }
 
 // The waits of some cycles that share transactions. A wait is in two knots at most, of which one
 // is wide.
@@ -179,14 +184,14 @@ pub fn Finder.accept(edit self, name: Str, report: Report, now: MonotonicTime) -
     every verdict: Frozen<Verdict> {
       result.new_aborts.has(verdict)
         == (result.aborts.has(verdict)
-          and (old @set_aside).get(verdict.victim())?.was_told == false)
+          and (old @set_aside).get(verdict.victim())?.first_told is none)
     }
   }
 
   // The reply's victims are noted as told, and nothing else about victims changes.
   claim every victim: Transaction {
     if succeeds and result.aborts.any(verdict => verdict.victim() == victim) {
-      @set_aside.get(victim) == Victim { last_wanted: now, was_told: true }
+      @has_told(old self, victim, now)
     } else {
       @set_aside.get(victim) == (old @set_aside).get(victim)
     }
@@ -198,18 +203,20 @@ pub fn Finder.accept(edit self, name: Str, report: Report, now: MonotonicTime) -
   if shard.highest_wait > highest_before { @needs_search = true }
   request = shard.make_request()
   aborts = @orders_for(name)
-  new_aborts = aborts.filter(verdict => not @set_aside.at(verdict.victim()).was_told)
+  new_aborts = aborts.filter(verdict => not @set_aside.at(verdict.victim()).was_told())
   for at, verdict in aborts {
     invariant every victim: Transaction { @set_aside.has(victim) == (old @set_aside).has(victim) }
     invariant every victim: Transaction {
-      if aborts[..at].any(told => told.victim() == victim) {
-        @set_aside.get(victim) == Victim { last_wanted: now, was_told: true }
+      if aborts[..at].any(sent => sent.victim() == victim) {
+        @has_told(old self, victim, now)
       } else {
         @set_aside.get(victim) == (old @set_aside).get(victim)
       }
     }
 
-    @set_aside.put(verdict.victim(), Victim { last_wanted: now, was_told: true })
+    edit told = @set_aside.at_to_edit(verdict.victim())
+    told.last_wanted = now
+    told.first_told = told.first_told else now
   }
 
   Reply { request, aborts, new_aborts }
@@ -266,6 +273,33 @@ pub fn Finder.drop_silent_shards(edit self, now: MonotonicTime) -> List<Text> {
   silent = @shards.keys_where((_, shard) => now - shard.last_heard > @timeout)
   for name in silent { @shards.remove(name) }
   silent
+}
+
+// Returns the orders that still stand a whole timeout after a reply first had them, each only once.
+pub fn Finder.note_overdue_orders(edit self, now: MonotonicTime) -> List<Frozen<Verdict>> {
+  // Their victims are noted as overdue, and nothing else changes.
+  claim identical(self, Finder { ..old self, set_aside: @set_aside })
+  claim @has_noted_overdue(old self, result)
+
+  overdue = @orders.keys().flat_map(name => {
+    @orders.at(name).filter(verdict => @is_newly_overdue(verdict, now))
+  })
+
+  for at, verdict in overdue {
+    invariant @has_noted_overdue(old self, overdue[..at])
+
+    @set_aside.at_to_edit(verdict.victim()).was_overdue = true
+  }
+
+  overdue
+}
+
+fn Finder.is_newly_overdue(self, verdict: Verdict, now: MonotonicTime) -> Bool {
+  @set_aside.get(verdict.victim()) is some(victim)
+    and not victim.was_overdue
+    and victim.first_told is some(told)
+    and now - told > @timeout
+    and @still_stands(verdict)
 }
 
 // Returns the verdicts that were reached, which may yet be withdrawn before any shard is told.
@@ -536,19 +570,19 @@ fn Finder.retire_victims(edit self, now: MonotonicTime) {
 
   // If no reply has had a victim's order, no abort is on its way, so there's nothing to wait for.
   released = @set_aside.keys_where((transaction, victim) => {
-    not wanted.has(transaction) and (not victim.was_told or now - victim.last_wanted > @timeout)
+    not wanted.has(transaction) and (not victim.was_told() or now - victim.last_wanted > @timeout)
   })
 
   spec renewed = @set_aside
   prove every victim in released {
     renewed.get(victim) is some(row)
       and not wanted.has(victim)
-      and (not row.was_told or now - row.last_wanted > @timeout)
+      and (not row.was_told() or now - row.last_wanted > @timeout)
   }
 
   prove every victim: Transaction {
     if renewed.get(victim) is some(row) {
-      row.was_told or wanted.has(victim) or released.has(victim)
+      row.was_told() or wanted.has(victim) or released.has(victim)
     }
   }
 

@@ -249,6 +249,36 @@ test "a victim's timeout runs from the last reply that named it, even if no roun
   expect scene.victims().is_empty()
 }
 
+test "an order is overdue once the whole timeout has passed since a reply first had it" {
+  var scene = with_order_for_a([])
+  scene.now += 20s
+  expect scene.finder.note_overdue_orders(scene.now).is_empty()
+  for _ in 0..10 {
+    expect scene.victims_on("west") == ["a"]
+    scene.now += 1s
+    expect scene.finder.note_overdue_orders(scene.now).is_empty()
+  }
+
+  is_withdrawn = each(false, true)
+  if is_withdrawn { scene.abort_b() }
+  expect scene.finder.note_overdue_orders(scene.now + 1ms).size == if is_withdrawn { 0 } else { 1 }
+}
+
+test "a victim's second order is new again, and can be overdue again" {
+  var scene = with_cycle()
+  for id in 2..=3 {
+    for _ in 0..2 { scene.confirm(["east"]) }
+    scene.confirm(["west"])
+    expect scene.call("west").new_aborts.size == 1 and scene.call("west").new_aborts.is_empty()
+    scene.now += 11s
+    expect scene.finder.note_overdue_orders(scene.now).size == 1
+    expect scene.victims() == ["b"] and scene.finder.note_overdue_orders(scene.now).is_empty()
+
+    scene.list("west", ["{id} b a"])
+    scene.now += 11s
+  }
+}
+
 test "a cycle that shares a wait with an open knot is found once that closes" {
   var scene = with_cycle()
   scene.list("north", ["1 b c", "2 c a"])

@@ -60,14 +60,39 @@ spec fn Finder.confirms(self, knot: Knot, verdict: Verdict) -> Bool {
 
 spec fn Finder.orders_of(self, name: Str) -> [Frozen<Verdict>] { @orders.get(name) else [] }
 
+// Whether an earlier state's victim is noted as told now. The first time that it was told is kept.
+spec fn Finder.has_told(
+  self,
+  earlier: Finder,
+  transaction: Transaction,
+  now: MonotonicTime,
+) -> Bool {
+  earlier.set_aside.get(transaction) is some(was)
+    and @set_aside.get(transaction)
+      == Victim { ..was, last_wanted: now, first_told: was.first_told else now }
+}
+
+// Whether the victims are an earlier state's, with those of these orders noted as overdue.
+spec fn Finder.has_noted_overdue(self, earlier: Finder, orders: [Frozen<Verdict>]) -> Bool {
+  every transaction: Transaction {
+    if earlier.set_aside.get(transaction) is some(was)
+        and orders.any(verdict => verdict.victim() == transaction) {
+      @set_aside.get(transaction) == Victim { ..was, was_overdue: true }
+    } else {
+      @set_aside.get(transaction) == earlier.set_aside.get(transaction)
+    }
+  }
+}
+
 // Whether each told victim of an earlier state is still set aside as told, unless its time is up.
 spec fn Finder.keeps_victims(self, earlier: Finder, now: MonotonicTime) -> Bool {
   every transaction: Transaction {
     if earlier.set_aside.get(transaction) is some(was)
-        and was.was_told
+        and was.was_told()
         and now - was.last_wanted <= earlier.timeout {
       @set_aside.get(transaction) is some(victim)
-        and victim.was_told
+        and victim.first_told == was.first_told
+        and victim.was_overdue == was.was_overdue
         and (victim.last_wanted == was.last_wanted or victim.last_wanted == now)
     }
   }
@@ -77,7 +102,7 @@ spec fn Finder.keeps_victims(self, earlier: Finder, now: MonotonicTime) -> Bool 
 spec fn Finder.has_reason_for_each_victim(self) -> Bool {
   every transaction: Transaction {
     if @set_aside.get(transaction) is some(victim) {
-      victim.was_told or @has_order_for(transaction)
+      victim.was_told() or @has_order_for(transaction)
     }
   }
 }

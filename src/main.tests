@@ -188,11 +188,16 @@ test "the log names no victim whose order was withdrawn before any reply had it"
 test "an order that's never carried out is logged as overdue, once, and is still repeated" {
   with_timeout("2s", () => {
     var (east, west) = confirm_a_and_b()
-    for pass in 1..=35 {  // Each takes 200 ms.
+    began = checkpoint().at
+    while checkpoint().at - began < 7_000 {
       expect west.report(a_list, ticket: 1).starts_with("ABORT a/1 1 2\n")
       expect east.report(b_list, ticket: 1) == "OK"
       expect logged(["the victim is a/1"]).size == 1
-      expect logged(["overdue", "a/1", "west"]).size == if pass <= 10 { 0 } else { 1 }
+
+      // The first call takes a little while to arrive, and rounds are 20 ms apart.
+      (elapsed, lines) = (checkpoint().at - began, logged(["overdue", "a/1", "west"]))
+      if elapsed <= 2_000 { expect lines.is_empty() }
+      if elapsed >= 2_100 { expect lines.size == 1 }
     }
   })
 }
@@ -201,8 +206,8 @@ test "an order is overdue just if it outlasts the timeout from its first reply, 
   with_timeout("2s", () => {
     var (east, west) = confirm_a_and_b()
     wait(each(0s, 1s))  // The time before any reply has the order doesn't count.
-    passes = each(1, 9, 11, 25)
-    for _ in 0..passes {  // Each takes 200 ms.
+    (began, lasts_ms) = (checkpoint().at, each(100, 1_600, 2_200, 5_000))
+    while checkpoint().at - began < lasts_ms {
       expect west.report(a_list, ticket: 1).starts_with("ABORT a/1 1 2\n")
       expect east.report(b_list, ticket: 1) == "OK"
     }
@@ -215,7 +220,7 @@ test "an order is overdue just if it outlasts the timeout from its first reply, 
 
     wait(5s)
     line = "the order to abort a/1 is overdue on shard west"
-    expect logged(["overdue"]) == if passes > 10 { [line] } else { [] }
+    expect logged(["overdue"]) == if lasts_ms > 2_000 { [line] } else { [] }
   })
 }
 

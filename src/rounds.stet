@@ -27,5 +27,9 @@ fn run_one(now: MonotonicTime) {
     Log.line("shard {shard} has stopped answering, so its waits are dropped")
   }
 
+  for verdict in shared_state.change(Shared, (finder, _) => finder.note_overdue_orders(now)) {
+    Log.line("the order to abort {verdict.victim()} is overdue on shard {verdict.link().shard}")
+  }
+
   shared_state.change(Shared, (finder, _) => { _ = finder.run_round(now) })
 }
