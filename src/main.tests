@@ -347,6 +347,11 @@ test "however shards come and go, each one's refusals are logged once per timeou
       session = if rng.below(2) == 0 { join(shard) } else { "1" }
       expect send(shard, "REPORT 1 1\nEND") == "ERR session"  // This kind isn't logged.
 
+      // A call takes a little while to arrive, so the exact moment is in refusal_log.tests.
+      if logged_at.get(shard) is some(last) and (checkpoint().at - last - 2_000).abs() < 100 {
+        wait(200ms)
+      }
+
       now = checkpoint().at
       send_to_full_server(shard, session)
       if not (logged_at.get(shard) is some(last) and now - last < 2_000) {
