@@ -327,6 +327,37 @@ test "a deadlock is broken even if each of its waits is always on some newer cyc
   expect aborted.has("b")
 }
 
+// The most times that any one wait is in the open knots.
+fn Scene.most_copies(self) -> Int {
+  var copies = Map<(Session, WaitId), Int>()
+  @finder.knots.each((_, knot) => {
+    for question in knot.questions { copies.increment((question.link.session, question.link.id)) }
+  })
+
+  copies.values().max() else 0
+}
+
+test "a quiet shard's waits are in two open knots at most, however many cycles touch them" {
+  var scene = Scene { finder: Finder(1m) }
+  ring = List.filled_by(5_000, n => "{n + 1} r{n} r{(n + 1) % 5_000}")
+  scene.list("north", ring.map(line => line[..]))
+  for shard in ["east", "west"] { scene.join(shard) }
+  scene.lists["east"].work = work_of([("r0", 100)])
+
+  var aborted = List<Text>()
+  for n in 1..=90 {
+    scene.now += 100ms
+    scene.lists["east"].waits[n] = wait_of("t{n}", "r0")
+    scene.lists["west"].waits[n] = wait_of("r0", "t{n}")
+    for shard in ["east", "west"] {
+      aborted += scene.obey(shard)
+      expect scene.most_copies() <= 2
+    }
+  }
+
+  expect aborted.size > 80 and scene.most_copies() == 2  // So the check wasn't idle.
+}
+
 test "a shard is dropped only once the whole timeout has passed" {
   var scene = with_cycle()
   scene.now += 1s
