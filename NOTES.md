@@ -17,6 +17,7 @@
 6. Every real deadlock is broken, even while other deadlocks keep coming, as long as its shards' reports are accepted and they carry out their orders.
 7. In a server with room, a report within the limits is never refused for its size, and no queue that fits keeps a deadlock from being broken.
 8. The log names a victim exactly when a reply has first carried its order.
+9. A slow shard's waits are each held for confirmation twice at most, however long the traffic goes on.
 
 ## Other rules
 - Cycles are looked for every 20 ms or so, in the background. So the report that completes or confirms a cycle never gets the news in its own reply.

@@ -110,6 +110,7 @@ The proofs are about the reports that the finder is given and the replies that i
 - No reply orders an abort for a cycle that the latest lists show to have come apart.
 - **No revival.** A report that's late, or from another session, is refused and changes no shard's list. Any other that keeps to the rules on tickets and ids replaces its shard's waits and work. A wait that has left the lists, by a report, a `JOIN` or a timeout, never comes back, and only listed waits are searched. In a new session a shard's waits count as new ones. This covers one run of the server, and sessions from before a restart are told apart only by a random number.
 - **One victim for a cycle.** No reply, not even a repeat, orders an abort for a cycle in which another transaction has a standing order, or was named in a reply within the timeout. After that time, a victim whose waits are still listed is taken not to have been aborted. A reply that went out before the second victim was chosen can't be called back, and a restart forgets all victims.
+- **No pile-up.** Cycles that share transactions are confirmed together, as a knot. A wait is in two open knots at most, however slow its shard is. That a quiet shard is given no more tickets than that is only tested.
 - After each round of searching, a transaction only counts as a victim if it has an order or a reply has named it.
 - **The amounts.** An order weighs each transaction by the sum of its work in all shards' latest lists, as they were when the victim was chosen. More work, or more earlier aborts, always makes a transaction dearer. The exact formula is only tested.
 - A list that's no longer than the shard's last one passes the check on free memory. Counting the lines is only tested. A full server refuses a longer list, even one that would confirm a cycle.

@@ -59,6 +59,12 @@ pub type Finder {
     }
   }
 
+  // **Two knots at most.** A wait is in one ordinary knot and one wide one at most, so a slow shard
+  // can't make the server pile up copies of its waits.
+  claim every first: Int, second: Int, link: Link, is_wide: Bool {
+    if @knot_holds(first, link, is_wide) and @knot_holds(second, link, is_wide) { first == second }
+  }
+
   // **Then confirmed.** An order is only made for a cycle in a knot that an earlier round found,
   // once each of its waits' tickets has been quoted.
   claim every pub method {
@@ -339,10 +345,13 @@ fn Finder.search_widely(edit self) {
   claim @has_heard_the_same(old self) and @has_opened_knots_from(old self)
 
   if @knots.any((_, knot) => knot.is_wide) { return }
+  prove every id: Int {
+    if @knots.get(id) is some(knot) { not knot.is_wide }
+  }
 
   knot_of = @knots_by_wait()
   split = wait_graph.find_knots(@links_except(Map())).filter(links => {
-    knots = links.map(link => knot_of.get((link.session, link.id)) else 0)
+    knots = links.map(link => knot_of.get(link.key()) else 0)
     knots.min() != knots.max()
   })
 
@@ -352,18 +361,24 @@ fn Finder.search_widely(edit self) {
 // Makes a knot of each group, and asks its shards about it.
 fn Finder.open_knots(edit self, groups: [List<Link>], is_wide: Bool) {
   proved require every links in groups {
-    every link in links { @is_listed(link) }
+    every link in links { @is_listed(link) and @is_free(link, is_wide) }
   }
 
+  proved require wait_graph.are_disjoint(groups)
   claim @has_heard_the_same(old self) and @has_opened_knots_from(old self)
 
-  for links in groups {
+  for at, links in groups {
     invariant @has_heard_the_same(old self) and @has_opened_knots_from(old self)
+    invariant every later in at..groups.size {
+      every link in groups[later] { @is_free(link, is_wide) }
+    }
 
     var questions = List<Question>()
     for link in links {
       invariant @has_heard_the_same(old self)
-      invariant every question in questions { (old self).could_ask(question) }
+      invariant every question in questions {
+        (old self).could_ask(question) and links.has(question.link)
+      }
 
       questions.push(@ask_about(link))
     }
@@ -383,10 +398,30 @@ fn Finder.ask_about(edit self, link: Link) -> Question {
 
 // The id of a knot that each wait is in.
 fn Finder.knots_by_wait(self) -> Map<(Session, WaitId), Int> {
+  claim every id: Int, link: Link, is_wide: Bool {
+    if @knot_holds(id, link, is_wide) { result.has(link.key()) }
+  }
+
   var knot_of = Map<(Session, WaitId), Int>()
-  @knots.each((id, knot) => {
-    for question in knot.questions { knot_of[(question.link.session, question.link.id)] = id }
-  })
+  ids = @knots.keys()
+  prove every id: Int {
+    if @knots.has(id) { ids.has(id) }
+  }
+
+  for at, id in ids {
+    invariant every done in ids[..at] {
+      every question in @knots.at(done).questions { knot_of.has(question.link.key()) }
+    }
+
+    spec before = knot_of
+    questions = @knots.at(id).questions
+    for position, question in questions {
+      invariant every key, _ in before { knot_of.has(key) }
+      invariant every done in questions[..position] { knot_of.has(done.link.key()) }
+
+      knot_of[question.link.key()] = id
+    }
+  }
 
   knot_of
 }
@@ -395,6 +430,7 @@ fn Finder.knots_by_wait(self) -> Map<(Session, WaitId), Int> {
 fn Finder.links_except(self, left_out: Map<(Session, WaitId), Int>) -> List<Link> {
   // Only waits that are in the latest lists are searched.
   claim every link in result { @is_listed(link) and not @has_ended(link) }
+  claim every link in result { not left_out.has(link.key()) }
 
   var links = List<Link>()
   for name in @shards.keys().sorted() {

@@ -331,7 +331,7 @@ test "a deadlock is broken even if each of its waits is always on some newer cyc
 fn Scene.most_copies(self) -> Int {
   var copies = Map<(Session, WaitId), Int>()
   @finder.knots.each((_, knot) => {
-    for question in knot.questions { copies.increment((question.link.session, question.link.id)) }
+    for question in knot.questions { copies.increment(question.link.key()) }
   })
 
   copies.values().max() else 0
@@ -355,6 +355,7 @@ test "a quiet shard's waits are in two open knots at most, however many cycles t
     }
   }
 
+  expect scene.finder.shards.at("north").ticket_issued <= 2 * ring.size
   expect aborted.size > 80 and scene.most_copies() == 2  // So the check wasn't idle.
 }
 

@@ -30,6 +30,18 @@ spec fn Finder.has_opened_knots_from(self, earlier: Finder) -> Bool {
   }
 }
 
+// Whether the knot with this id is open, is of this kind, and asks about this wait.
+spec fn Finder.knot_holds(self, id: Int, link: Link, is_wide: Bool) -> Bool {
+  @knots.get(id) is some(knot)
+    and knot.is_wide == is_wide
+    and any question in knot.questions { question.link == link }
+}
+
+// Whether a wait is in no open knot of this kind.
+spec fn Finder.is_free(self, link: Link, is_wide: Bool) -> Bool {
+  every id: Int { not @knot_holds(id, link, is_wide) }
+}
+
 spec fn Finder.could_open(self, knot: Knot) -> Bool {
   every question in knot.questions { @could_ask(question) }
 }

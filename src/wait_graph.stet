@@ -9,8 +9,16 @@ pub type WaitGraph {
 }
 
 pub fn WaitGraph.new(links: [Link]) -> WaitGraph {
+  claim result.edges.size == links.size
+  claim every a in 0..links.size, b in 0..links.size {
+    if links[a] == links[b] { result.edges[a].0 == result.edges[b].0 }
+  }
+
   var nodes = Map<Transaction, Int>(), edges = List<(Int, Int)>()
-  for link in links {
+  for at, link in links {
+    invariant edges.size == at
+    invariant every done in 0..at { nodes.get(links[done].wait.waiter) == edges[done].0 }
+
     waiter = copy nodes.get_or_insert(link.wait.waiter, nodes.size)
     holder = copy nodes.get_or_insert(link.wait.holder, nodes.size)
     edges.push((waiter, holder))
@@ -27,14 +35,31 @@ pub fn find_knots(links: [Link]) -> List<List<Link>> {
     every link in knot { links.has(link) }
   }
 
+  claim are_disjoint(result)
+
   joined = WaitGraph(links)
   component_of = joined.graph.strongly_connected_components().labels
   var knots = Map<u32, List<Link>>()
   for at, (waiter, holder) in joined.edges {
+    invariant every component, knot in knots {
+      every link in knot {
+        any from in 0..at {
+          links[from] == link and component_of[joined.edges[from].0] == component
+        }
+      }
+    }
+
     if component_of[waiter] == component_of[holder] {
       knots.get_or_insert(component_of[waiter], []).push(links[at])
     }
   }
 
   knots.values()
+}
+
+// Whether no link is in two of the groups.
+pub spec fn are_disjoint(groups: [List<Link>]) -> Bool {
+  every a in 0..groups.size, b in 0..groups.size {
+    a == b or every link in groups[a] { not groups[b].has(link) }
+  }
 }

@@ -41,3 +41,6 @@ pub data Report {
 
 // A wait, and where it was reported.
 pub data Link { shard: Text, session: Session, id: WaitId, wait: Wait }
+
+// Tells a wait from all others, since no two shards have the same session.
+pub fn Link.key(self) -> (Session, WaitId) { (@session, @id) }
