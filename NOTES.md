@@ -1,12 +1,7 @@
 # Notes
 
 ## Open questions
-- **Who counts earlier aborts?** The spec doesn't say. Here the database does: a transaction is named `name/attempt`, so `pay/3` has been aborted twice. That also keeps an order to abort `pay/2` from hitting its retry. It counts aborts of any cause, and not only this server's.
-- **How much do earlier aborts weigh?** The spec gives no formula. The cost of an abort is `(work + 1) × attempt²`, so a second attempt weighs four times its work, and a third nine times.
-- **What if a transaction that was spared becomes a victim later?** Then the later order stands, and the earlier one, whose cycle it also breaks, is withdrawn. If the earlier one had already been sent, both may be aborted. Holding the later one back instead would always abort both.
-- **Should several cheap transactions be aborted to spare one dear one?** They are, since each is the cheapest in its own cycle. So 2,000 that cost 1 each are aborted to spare one that costs 2. Weighing the total would lose less work, but would break rule 4.
-- **How large a tangle of cycles must be broken quickly?** At most 64 of its victims are named for each confirmation, dearest first, so thousands take minutes. If they keep coming faster than that, its cheapest cycles wait. Naming more at once needs a faster way to choose them.
-- **Must anything survive a restart?** The spec doesn't ask, so nothing is saved. Shards join again and send their lists, and a report from before the restart is refused.
+There are none.
 
 ## Rules that must always hold
 1. A transaction is aborted only when every wait in its cycle was confirmed after the cycle was found.
@@ -24,10 +19,11 @@
 - Cycles that share a transaction may be confirmed together, and one that shares a wait with a cycle that's being confirmed has to wait its turn. So a slow shard can hold up all of them until it answers or is dropped.
 - A shard may be asked about the same wait again, with a higher ticket.
 - A shard is dropped after the timeout if it's silent, or if it keeps calling without answering a `CONFIRM`.
+- Earlier aborts are counted by the attempt number, so `pay/3` has had two, of any cause. An order to abort `pay/2` doesn't apply to `pay/3`.
 - Among equal costs, the victim is the name that sorts last, and then the lower attempt.
-- The dearest transactions are spared first.
-- At most 64 victims are named at once among cycles that share transactions, and fewer if the cycles are very long. The rest are confirmed again first.
-- An order to abort is withdrawn once any wait in its cycle has ended, or another transaction in that cycle becomes a victim.
+- The dearest transactions are spared first. Each cycle loses its cheapest, even if that takes many to spare one: 2,000 that cost 1 each are aborted to spare one that costs 2.
+- At most 64 victims are named at once among cycles that share transactions, and fewer if the cycles are very long. The rest are confirmed again first, so a huge tangle may be slow, and its cheapest cycles wait longest.
+- An order to abort is withdrawn once any wait in its cycle has ended, or another transaction in that cycle becomes a victim. The later victim's order stands, so if the earlier one had already been sent, both may be aborted.
 - A victim's waits are ignored while its order stands, and for the timeout after that, while other shards hear of the abort. So if it never was aborted, its next deadlock may take that much longer to break. There's no such delay if its order was withdrawn before any reply had it.
 - A shard that goes silent after it's sent an order is dropped first, which withdraws the order. So the log says that it has stopped answering, and not that the order is overdue.
 - A transaction that waits for itself is a cycle of one.
