@@ -100,7 +100,7 @@ The longest queue for one row that fits in a report is 446 transactions, if each
 | `the victim is a/1: …` | Once for each order, when a reply first has it, with the reply's explanation. |
 | `the order to abort a/1 is overdue on shard west` | Once, if an order still stands a whole timeout after that. It's still repeated, and its cycle gets no other victim, so the deadlock stays until someone acts. |
 | `a report from shard east was refused as too_large`, or `busy` | At most once per timeout for each shard, whichever the reason. |
-| `shard east has stopped answering, so its waits are dropped` | When no report of its has counted for the timeout, as when they're all refused. |
+| `shard east has stopped answering, so its waits are dropped` | When a shard is dropped after the timeout. That happens to one whose reports are all refused, too. |
 
 ## What's proved, and what's tested
 The proofs are about the reports that the finder is given and the replies that it makes. Reading and writing them as text is only tested.
@@ -110,7 +110,7 @@ The proofs are about the reports that the finder is given and the replies that i
 - No reply orders an abort for a cycle that the latest lists show to have come apart.
 - **No revival.** A report that's late, or from another session, is refused and changes no shard's list. Any other that keeps to the rules on tickets and ids replaces its shard's waits and work. A wait that has left the lists, by a report, a `JOIN` or a timeout, never comes back, and only listed waits are searched. In a new session a shard's waits count as new ones. This covers one run of the server, and sessions from before a restart are told apart only by a random number.
 - **One victim for a cycle.** No reply, not even a repeat, orders an abort for a cycle in which another transaction has a standing order, or was named in a reply within the timeout. After that time, a victim whose waits are still listed is taken not to have been aborted. A reply that went out before the second victim was chosen can't be called back, and a restart forgets all victims.
-- **No pile-up.** Cycles that share transactions are confirmed together, as a knot. A wait is in two open knots at most, however slow its shard is. That a quiet shard is given no more tickets than that is only tested.
+- **No pile-up.** Cycles that share transactions are confirmed together, as a knot. A wait is in two open knots at most, however slow its shard is. That a quiet shard then gets two tickets at most for each wait is only tested.
 - After each round of searching, a transaction only counts as a victim if it has an order or a reply has named it.
 - **The amounts.** An order weighs each transaction by the sum of its work in all shards' latest lists, as they were when the victim was chosen. More work, or more earlier aborts, always makes a transaction dearer. The exact formula is only tested.
 - A list that's no longer than the shard's last one passes the check on free memory. Counting the lines is only tested. A full server refuses a longer list, even one that would confirm a cycle.
@@ -125,5 +125,6 @@ The proofs are about the reports that the finder is given and the replies that i
 - Which victims are chosen when cycles share transactions, and how ties go. That's compared with a plain model.
 - The whole finder, against a pretend database whose network loses, repeats and reorders messages, and whose shards restart and go quiet. That test checks rules 1 to 6 in NOTES.md. On a good network, it also checks that no deadlock outlasts ten calls from each shard while new cycles keep coming.
 - The protocol's text, dropping a silent shard, restarts, running short of memory, and that no token is echoed or logged.
+- What's logged, and when. Under random traffic, the log's victims are compared with the replies after every call.
 - The limits on a report, and that a deadlock is broken with a queue of up to 446 behind it or in it. The longest takes a second or two.
 - Size. With 100 shards and 100,000 waits, one long cycle or 50,000 short ones are reported and broken in a few seconds. A million waits were tried by hand: that took about 1 GB, and 16 seconds for one long cycle. Calls wait while a search runs, so raise `--timeout` at such sizes. Thousands of cycles that are tangled together take far longer: 100,000 random waits among 30,000 transactions needed 7,000 victims and nearly 6 minutes.
