@@ -7,12 +7,14 @@ There are none.
 1. A transaction is aborted only when every wait in its cycle was confirmed after the cycle was found.
 2. A transaction that's merely stuck behind a cycle is never a victim.
 3. A late report never revives a wait that has ended.
-4. The victim is the cheapest transaction in its cycle, weighing work lost and earlier aborts.
+4. The victim was the cheapest unprotected transaction in its cycle when it was chosen, weighing work lost and earlier aborts.
 5. Nobody is aborted for a cycle that another victim already breaks.
-6. Every real deadlock is broken, even while other deadlocks keep coming, as long as its shards' reports are accepted and they carry out their orders.
+6. Every real deadlock that has an unprotected transaction is broken, even while other deadlocks keep coming or can't be broken, as long as its shards' reports are accepted and they carry out their orders.
 7. In a server with room, a report within the limits is never refused for its size, and no queue that fits keeps a deadlock from being broken.
 8. The log names a victim exactly when a reply has first carried its order.
 9. A slow shard's waits are each held for confirmation twice at most, however long the traffic goes on.
+10. No reply, not even a repeat, orders an abort of a transaction that the latest lists protect.
+11. Protection never costs a deadlock two aborts. Once an order has been sent, that cycle brings no other order until this one is refused, or a whole timeout has passed since it was withdrawn.
 
 ## Other rules
 - Cycles are looked for every 20 ms or so, in the background. So the report that completes or confirms a cycle never gets the news in its own reply.
@@ -21,10 +23,13 @@ There are none.
 - A shard is dropped after the timeout if it's silent, or if it keeps calling without answering a `CONFIRM`.
 - Earlier aborts are counted by the attempt number, so `pay/3` has had two, of any cause. An order to abort `pay/2` doesn't apply to `pay/3`.
 - Among equal costs, the victim is the name that sorts last, and then the lower attempt.
-- The dearest transactions are spared first. Each cycle loses its cheapest, even if that takes many to spare one: 2,000 that cost 1 each are aborted to spare one that costs 2.
+- The protected are spared first, and then the dearest. Each cycle loses its cheapest unprotected one, even if that takes many to spare one: 2,000 that cost 1 each are aborted to spare one that costs 2.
 - At most 64 victims are named at once among cycles that share transactions, and fewer if the cycles are very long. The rest are confirmed again first, so a huge tangle may be slow, and its cheapest cycles wait longest.
 - An order to abort is withdrawn once any wait in its cycle has ended, or another transaction in that cycle becomes a victim. The later victim's order stands, so if the earlier one had already been sent, both may be aborted.
-- A victim's waits are ignored while its order stands, and for the timeout after that, while other shards hear of the abort. So if it never was aborted, its next deadlock may take that much longer to break. There's no such delay if its order was withdrawn before any reply had it.
+- A victim's waits are ignored while its order stands, and for the timeout after that, while other shards hear of the abort. So if it never was aborted, its next deadlock may take that much longer to break. There's no such delay if its order was withdrawn before any reply had it, or was refused.
+- An order is logged as withdrawn if it stood until the report that protects its victim, even if that report also ends one of its waits. One that was already withdrawn for another reason can still be refused, but that isn't logged.
+- The shards of a cycle whose transactions are all protected are asked to confirm it over and over, for as long as it lasts.
+- Such cycles that share transactions get one line in the log. There's no other when more join them, or when some end and others stay. A cycle that loses a protection and gets it back is logged again, unless that was too quick for the search to see.
 - A shard that goes silent after it's sent an order is dropped first, which withdraws the order. So the log says that it has stopped answering, and not that the order is overdue.
 - A transaction that waits for itself is a cycle of one.
 - A reply has at most 100 orders, and explains the first 100 waits of each cycle.
