@@ -231,7 +231,7 @@ pub fn Finder.accept(edit self, name: Str, report: Report, now: MonotonicTime) -
 // How many lines a shard's latest list has.
 pub fn Finder.lines_of(self, name: Str) -> Int {
   shard = @shards.get(name) else return 0
-  shard.waits.size + shard.work.size
+  shard.waits.size + shard.work.size + shard.protected.size
 }
 
 pub fn Finder.total_lines(self) -> Int { @shards.keys().sum(name => @lines_of(name)) }

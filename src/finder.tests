@@ -1,4 +1,4 @@
-import ./samples { report_of, wait_of, work_of }
+import ./samples { report_of, transactions_of, wait_of, work_of }
 
 // A finder with a clock, and shards that send the same list again until they're given another.
 type Scene {
@@ -15,6 +15,13 @@ fn Scene.join(edit self, shard: Str) {
 fn Scene.list(edit self, shard: Str, listed: [Str]) {
   if not @lists.has(shard) { @join(shard) }
   @lists[shard].waits = report_of(0, listed).waits
+  _ = @call(shard)
+}
+
+// Reports the last list with just these protections, and then runs a round.
+fn Scene.protect(edit self, shard: Str, names: [Str]) {
+  if not @lists.has(shard) { @join(shard) }
+  @lists[shard].protected = transactions_of(names)
   _ = @call(shard)
 }
 
@@ -373,6 +380,14 @@ test "the lines that memory is kept for are the waits and amounts of the latest 
   scene.list("east", ["2 c d"])
   expect scene.finder.lines_of("east") == 3 and scene.finder.lines_of("north") == 0
   expect scene.finder.total_lines() == 4
+}
+
+test "memory is kept for the latest list's protections too" {
+  var scene = with_cycle()
+  scene.protect("east", ["a", "x"])
+  expect scene.finder.lines_of("east") == 3
+  scene.protect("east", ["y"])
+  expect scene.finder.lines_of("east") == 2
 }
 
 test "a reply has a hundred orders at most, and the rest follow" {

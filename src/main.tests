@@ -372,6 +372,25 @@ test "a shard that's refused for both reasons still gets one line per timeout" {
   })
 }
 
+test "a report that protects a transaction twice is malformed" {
+  with_server(() => {
+    var north = Client("north")
+    expect north.report("PROTECT a/1\nPROTECT a/2") == "OK"
+    expect north.report("PROTECT a/1\nPROTECT a/1") == "ERR malformed"
+  })
+}
+
+test "protections count as lines when memory is short" {
+  with_server(() => {
+    var north = Client("north")
+    expect north.report("PROTECT a/1") == "OK"
+    runtime.simulate_memory_shortage(true)
+    expect north.report("PROTECT b/1") == "OK"
+    expect north.report("PROTECT a/1\nPROTECT b/1") == "ERR busy"
+    runtime.simulate_memory_shortage(false)
+  })
+}
+
 test "a late report doesn't complete a cycle" {
   with_server(() => {
     var east = Client("east"), west = Client("west")

@@ -6,13 +6,14 @@ import ./waits { Attempt, Name, Report, Session, Transaction, Wait, WaitId, Work
 
 pub const max_waits = 100_000  // In one report.
 pub const max_work_lines = 2 * max_waits
+const max_protections = 200_000
 const max_explained_waits = 100  // Of one cycle.
 
 // A report is empty at first, and `add_line` fills it from the lines that follow.
 pub type Command = hello(token: Text) | join | report(Report)
 
 // How many lines of each kind a report has had so far, even if they weren't kept.
-pub data LineCount { waits: Int = 0, work: Int = 0 }
+pub data LineCount { waits: Int = 0, work: Int = 0, protections: Int = 0 }
 
 pub fn parse_command(line: [u8]) -> Command {
   match words_of(line) {
@@ -51,6 +52,11 @@ pub fn add_line(edit report: Report, edit count: LineCount, line: [u8]) -> Bool 
       if count.work >= max_work_lines { fail Refusal.too_large }
       count.work += 1
       report.work[transaction] = Work.of(parse_number(amount)) else fail Refusal.malformed
+    }
+    ["PROTECT", name] => {
+      if not report.protected.put(parse_transaction(name)) { fail Refusal.malformed }
+      if count.protections >= max_protections { fail Refusal.too_large }
+      count.protections += 1
     }
     ["END"] => return false
     else => fail Refusal.malformed

@@ -20,6 +20,10 @@ pub fn work_of(amounts: [(Str, Work)]) -> Map<Transaction, Work> {
   Map.of(amounts, ((name, amount)) => (transaction_of(name), amount))
 }
 
+pub fn transactions_of(names: [Str]) -> Set<Transaction> {
+  Set.of(names.map(name => transaction_of(name)))
+}
+
 // Each wait is written "ID WAITER HOLDER".
 pub fn report_of(number: Int, listed: [Str]) -> Report {
   var report = Report { session, number }

@@ -8,6 +8,7 @@ pub type Shard {
   pub readonly report_number: Int = 0,
   pub readonly waits: Map<WaitId, Wait> = Map(),
   pub readonly work: Map<Transaction, Work> = Map(),
+  pub readonly protected: Set<Transaction> = Set(),
   pub readonly highest_wait: Int = 0,  // The highest id that any accepted report has had.
 
   // Tickets count up from 1. A report that quotes one was taken after the shard received it.
@@ -53,6 +54,7 @@ pub spec fn Shard.holds(self, report: Report) -> Bool {
     and @report_number == report.number
     and @waits == report.waits
     and @work == report.work
+    and @protected == report.protected
 }
 
 // Replaces the waiting list with a newer one.
@@ -80,6 +82,7 @@ pub fn Shard.accept(edit self, report: Report, now: MonotonicTime) {
   @report_number = report.number
   @waits = report.waits
   @work = report.work
+  @protected = report.protected
   @ticket_quoted = max(@ticket_quoted, report.ticket)
   @unconfirmed.retain((ticket, id) => ticket > @ticket_quoted and report.waits.has(id))
 

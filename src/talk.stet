@@ -107,7 +107,7 @@ fn describe_victim(verdict: Verdict) -> LogLine {
 fn read_report(edit connection: Connection, shard: Str, heading: Report) -> Report {
   var report = heading, count = LineCount {}, fits = true
   while protocol.add_line(edit report, edit count, connection.read_line(max_line_size)) {
-    if (count.waits + count.work) % lines_per_room_check == 0 {
+    if (count.waits + count.work + count.protections) % lines_per_room_check == 0 {
       fits = fits and has_room_for(shard, report)
       if not fits { report = heading }
     }
@@ -121,11 +121,11 @@ fn read_report(edit connection: Connection, shard: Str, heading: Report) -> Repo
 // found. One that doesn't grow is always let in, since it may be a confirmation.
 fn has_room_for(shard: Str, report: Report) -> Bool {
   claim any shared_state.read<Finder, (Int, Int)>(_, _) returned lines {
-    report.waits.size + report.work.size > lines.0 or result
+    report.waits.size + report.work.size + report.protected.size > lines.0 or result
   }
 
   (own, total) = shared_state.read(Shared, finder => (finder.lines_of(shard), finder.total_lines()))
-  growth = report.waits.size + report.work.size - own
+  growth = report.waits.size + report.work.size + report.protected.size - own
   growth <= 0
     or config.has_memory_for_growth((total + growth) * round_memory_per_line + memory_in_calls())
 }

@@ -37,6 +37,7 @@ pub data Report {
   ticket: Int = 0,  // The latest one that the shard had received before it took this list.
   waits: Map<WaitId, Wait> = Map(),
   work: Map<Transaction, Work> = Map(),
+  protected: Set<Transaction> = Set(),  // Those that can't be aborted.
 }
 
 // A wait, and where it was reported.

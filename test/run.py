@@ -27,9 +27,10 @@ class Busy(Exception):
 class Shard:
     """One session, whose waits are (waiter, holder) pairs. It aborts whoever it's told to."""
 
-    def __init__(self, name, waits, work):
+    def __init__(self, name, waits, work, protected=()):
         self.waits = dict(enumerate(waits, 1))
         self.work = work
+        self.protected = protected
         self.number = self.ticket = 0
         self.last_orders = None  # The latest reply that named a victim.
         self.stream = socket.create_connection(("127.0.0.1", PORT), timeout=60).makefile("rw")
@@ -52,6 +53,7 @@ class Shard:
             [f"REPORT {self.session} {self.number} {self.ticket}"]
             + [f"WAIT {id} {waiter} {holder}" for id, (waiter, holder) in self.waits.items()]
             + [f"WORK {transaction} {amount}" for transaction, amount in self.work.items()]
+            + [f"PROTECT {transaction}" for transaction in self.protected]
             + ["END"]
         )
 
@@ -151,10 +153,10 @@ def check_queue(length, place):
         time.sleep(0.03)
 
 
-def largest_shard(name, more_waits=0, more_work=0):
+def largest_shard(name, more_waits=0, more_work=0, more_protections=0):
     """Returns a shard with the longest names and numbers, whose waits make no cycle."""
     big = longest_names(200_000 + more_work)
-    shard = Shard(name, [], dict.fromkeys(big, 10**12))
+    shard = Shard(name, [], dict.fromkeys(big, 10**12), longest_names(200_000 + more_protections))
     shard.waits = {2**63 - 1 - i: (big[i], big[i + 1]) for i in range(100_000 + more_waits)}
     return shard
 
@@ -169,6 +171,7 @@ def check_limits():
 def check_one_line_too_many():
     assert largest_shard(NAMES[1], more_waits=1).send_list() == ["ERR too_large"]
     assert largest_shard(NAMES[2], more_work=1).send_list() == ["ERR too_large"]
+    assert largest_shard(NAMES[3], more_protections=1).send_list() == ["ERR too_large"]
 
 
 def check_limits_without_room():
