@@ -5,7 +5,7 @@ part finder_terms
 import shared_state { SharedState, Table, Visitor }
 import ./refusal { Refusal }
 import ./shard { Request, Shard }
-import ./verdict { Verdict }
+import ./verdict { Verdict, Weights }
 import ./victims
 import ./wait_graph
 import ./waits { Link, Report, Session, Transaction, WaitId }
@@ -469,7 +469,7 @@ fn Finder.settle_knots(edit self, now: MonotonicTime) -> List<Verdict> {
 
   if answered.is_empty() { return [] }
 
-  work = @total_work()
+  weights = Weights { work: @total_work(), protected: @all_protected() }
   var verdicts = List<Verdict>()
   for id in answered.sorted() {
     invariant @has_added_victims(old self, now)
@@ -486,29 +486,24 @@ fn Finder.settle_knots(edit self, now: MonotonicTime) -> List<Verdict> {
 
     knot = copy @knots.at(id)
     @knots.remove(id)
-    verdicts.append(@settle(knot, work, now))
+    verdicts.append(@settle(knot, weights, now))
   }
 
   @needs_search = true  // The knots' waits may be on other cycles too.
   verdicts
 }
 
-fn Finder.settle(
-  edit self,
-  knot: Knot,
-  work: Map<Transaction, Int>,
-  now: MonotonicTime,
-) -> List<Verdict> {
+fn Finder.settle(edit self, knot: Knot, weights: Weights, now: MonotonicTime) -> List<Verdict> {
   claim every name: Text {
     every verdict in @orders_of(name) {
       (old self).orders_of(name).has(verdict)
-        or ((old self).confirms(knot, verdict) and verdict.is_weighed_by(work))
+        or ((old self).confirms(knot, verdict) and verdict.is_weighed_by(weights))
     }
   }
 
   claim @has_added_victims(old self, now)
 
-  verdicts = @choose_victims(knot, work)
+  verdicts = @choose_victims(knot, weights)
   for verdict in verdicts {
     invariant @has_added_victims(old self, now)
     invariant every name: Text {
@@ -521,14 +516,14 @@ fn Finder.settle(
   verdicts
 }
 
-fn Finder.choose_victims(self, knot: Knot, work: Map<Transaction, Int>) -> List<Verdict> {
-  claim every verdict in result { @confirms(knot, verdict) and verdict.is_weighed_by(work) }
+fn Finder.choose_victims(self, knot: Knot, weights: Weights) -> List<Verdict> {
+  claim every verdict in result { @confirms(knot, verdict) and verdict.is_weighed_by(weights) }
   claim every verdict in result { not @set_aside.has(verdict.victim()) }
 
   confirmed = knot.questions
     .filter(question => @is_confirmed(question) and not @set_aside.has(question.link.wait.waiter))
     .map(question => question.link)
-  victims.choose(confirmed, work)
+  victims.choose(confirmed, weights)
 }
 
 fn Finder.is_confirmed(self, question: Question) -> Bool {
@@ -562,6 +557,12 @@ fn Finder.total_work(self) -> Map<Transaction, Int> {
   }
 
   totals
+}
+
+fn Finder.all_protected(self) -> Set<Transaction> {
+  var protected = Set<Transaction>()
+  for name in @shards.keys() { protected.add_all(@shards.at(name).protected) }
+  protected
 }
 
 // This is the only place where an order is made. It goes to the shard where the victim waits.

@@ -506,3 +506,101 @@ test "a shutdown doesn't wait for an idle shard" {
     expect checkpoint().at - since.at < 1000
   })
 }
+
+// ## Transactions that can't be aborted
+
+// A shard that quotes each ticket that it gets, and carries out no order.
+type Reporter {
+  client: Client,
+  list: Text = "",
+  ticket: Int = 0,
+  orders: List<Text> = [],   // The ABORT and BECAUSE lines of its last reply.
+  victims: List<Text> = [],  // All that it has been told of.
+}
+
+fn Reporter.call(edit self) {
+  @orders.clear()
+  for line in @client.report(@list, @ticket).lines() {
+    match line.words().list() {
+      ["CONFIRM", ticket, ..] => @ticket = ticket.to_int() else panic("it's a number")
+      ["ABORT", victim, ..] => {
+        @victims.push_unique(victim)
+        @orders.push(line)
+      }
+      ["BECAUSE", ..] => @orders.push(line)
+      else => expect line == "OK"
+    }
+  }
+}
+
+type Trio { west: Reporter, east: Reporter, north: Reporter }
+
+// `a` and `b` wait for each other, and `a` is cheaper.
+fn Trio.new() -> Trio {
+  Trio {
+    west: Reporter { client: Client("west"), list: a_list },
+    east: Reporter { client: Client("east"), list: b_list },
+    north: Reporter { client: Client("north") },
+  }
+}
+
+// Has all three report at the same time, every 100 ms. Returns whether they were done in time.
+fn Trio.run_until(edit self, limit: Duration, is_done: fn(Trio) -> Bool) -> Bool {
+  began = checkpoint().at
+  while checkpoint().at - began < limit.ms() {
+    if is_done(self) { return true }
+    var callers = [@west, @east, @north]
+    tasks.each(edit callers, (_, caller) => caller.call())
+    self = Trio { west: callers[0], east: callers[1], north: callers[2] }
+  }
+
+  false
+}
+
+fn Trio.run_for(edit self, time: Duration) { _ = @run_until(time, _ => false) }
+
+fn Trio.victims(self) -> List<Text> { @west.victims + @east.victims + @north.victims }
+
+const order_for_b: List<Text> = [
+  "ABORT b/1 1 2",
+  "BECAUSE b/1 work 5 aborts 0 cost 6 waits for a/1 on east",
+  "BECAUSE a/1 work 0 aborts 0 cost 1 waits for b/1 on west protected",
+]
+
+fn has_order_for_a(shards: Trio) -> Bool { shards.west.orders.has("ABORT a/1 1 2") }
+fn has_order_for_b(shards: Trio) -> Bool { shards.east.orders == order_for_b }
+
+test "a transaction that any shard protects is passed over, and the order outlasts that" {
+  with_timeout("1m", () => {
+    var shards = Trio()
+    shards.north.list = "PROTECT a/1"
+    expect shards.run_until(2s, has_order_for_b)
+
+    shards.north.list = ""
+    expect not shards.run_until(2s, now => not has_order_for_b(now))
+    expect shards.victims() == ["b/1"]
+  })
+}
+
+test "protecting one attempt doesn't protect another" {
+  with_timeout("1m", () => {
+    var shards = Trio()
+    shards.north.list = "PROTECT a/2"
+    expect shards.run_until(2s, has_order_for_a)
+  })
+}
+
+test "where cycles share transactions, the protected are spared first and then the dearest" {
+  with_timeout("1m", () => {
+    var shards = Trio()
+    shards.west.list += "\nWAIT 2 a/1 e/2"
+    shards.east.list += "\nWAIT 2 b/1 c/1\nWAIT 3 c/1 a/1\nWAIT 4 e/2 a/1\nWAIT 5 d/1 a/1\nWORK c/1 2"
+    is_protected = each(false, true)
+    if is_protected { shards.west.list += "\nPROTECT a/1" }
+    shards.run_for(3s)
+    expect shards.victims().join(" ") == if is_protected { "b/1 e/2" } else { "a/1" }
+    if is_protected {
+      expect shards.east.orders.has("ABORT b/1 1 2") and shards.east.orders.has("ABORT e/2 4 2")
+    }
+  })
+}

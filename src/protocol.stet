@@ -96,6 +96,7 @@ pub fn explain(verdict: Verdict) -> List<Text> {
   verdict.cycle.first_items(max_explained_waits).map(step => {
     Wait { waiter, holder } = step.link.wait
     weights = "work {step.work} aborts {waiter.attempt - 1} cost {step.cost()}"
-    "{waiter} {weights} waits for {holder} on {step.link.shard}"
+    protection = if step.is_protected { " protected" } else { "" }
+    "{waiter} {weights} waits for {holder} on {step.link.shard}{protection}"
   })
 }

@@ -2,8 +2,19 @@
 // victim is chosen, these rules hold.
 import ./waits { Link, Transaction }
 
-// One wait of a cycle, and the work that its waiter has done on all shards.
-pub data Step { link: Link, work: Int }
+// What the shards' lists say about transactions, all together.
+pub data Weights {
+  work: Map<Transaction, Int>,  // One that's missing has done none.
+  protected: Set<Transaction> = Set(),
+}
+
+// One wait of a cycle, and how its waiter was weighed.
+pub data Step { link: Link, work: Int, is_protected: Bool = false }
+
+pub fn Weights.weigh(self, link: Link) -> Step {
+  waiter = link.wait.waiter
+  Step { link, work: @work.get(waiter) else 0, is_protected: @protected.has(waiter) }
+}
 
 // The victim is the waiter of the first step.
 pub type Verdict { pub readonly cycle: List<Step> }
@@ -13,17 +24,20 @@ pub type Verdict { pub readonly cycle: List<Step> }
     @cycle[at - 1].link.wait.holder == @cycle[at].link.wait.waiter
   }
 
-  // **Cheapest.** Nobody in the cycle would cost less to abort.
-  claim @cycle.size > 0 and every step in @cycle { @cycle[0].cost() <= step.cost() }
+  // **Cheapest.** The victim can be aborted, and nobody else in the cycle who can would cost less.
+  claim @cycle.size > 0 and not @cycle[0].is_protected
+  claim @cycle.size > 0
+    and every step in @cycle { step.is_protected or @cycle[0].cost() <= step.cost() }
 
-// Returns none unless the steps are a cycle that begins with its cheapest transaction.
+// Returns none unless the steps are a cycle that begins with its cheapest unprotected transaction.
 pub fn Verdict.of(cycle: [Step]) -> Verdict? {
   claim if result is some(verdict) { verdict.cycle == cycle }
 
   first = try cycle.first()
   is_closed = cycle[cycle.size - 1].link.wait.holder == first.link.wait.waiter
     and every at in 1..cycle.size { cycle[at - 1].link.wait.holder == cycle[at].link.wait.waiter }
-  is_cheapest = cycle.all(step => first.cost() <= step.cost())
+  is_cheapest =
+    not first.is_protected and cycle.all(step => step.is_protected or first.cost() <= step.cost())
   if is_closed and is_cheapest { Verdict { cycle } } else { none }
 }
 
@@ -36,9 +50,12 @@ pub fn Verdict.victim(self) -> read Transaction {
   @link().wait.waiter
 }
 
-// Whether each step has its waiter's amount in `work`, where a missing one is 0.
-pub spec fn Verdict.is_weighed_by(self, work: Map<Transaction, Int>) -> Bool {
-  every step in @cycle { step.work == (work.get(step.link.wait.waiter) else 0) }
+// Whether each step has its waiter's amount, where a missing one is 0, and its protection.
+pub spec fn Verdict.is_weighed_by(self, weights: Weights) -> Bool {
+  every step in @cycle {
+    step.work == (weights.work.get(step.link.wait.waiter) else 0)
+      and step.is_protected == weights.protected.has(step.link.wait.waiter)
+  }
 }
 
 pub fn Step.cost(self) -> i128 { cost_of(@link.wait.waiter, @work) }

@@ -1,11 +1,11 @@
 // Chooses the victims that break a knot's cycles.
 //
-// Transactions are spared from the dearest to the cheapest, and one is a victim only if it would
-// close a cycle among those already spared. So a victim is the cheapest in a cycle that no other
-// victim breaks. Taking the cheapest first could abort it for nothing, when a dearer one that has
-// to go anyway is in the same cycle.
+// The protected are spared first, and then the rest from the dearest to the cheapest. One of those
+// is a victim only if it would close a cycle among those already spared. So a victim is the
+// cheapest that can go in a cycle that no other victim breaks. Taking the cheapest first could
+// abort it for nothing, when a dearer one that has to go anyway is in the same cycle.
 import graph { Graph }
-import ./verdict { cost_of, Step, Verdict }
+import ./verdict { cost_of, Verdict, Weights }
 import ./wait_graph { WaitGraph }
 import ./waits { Link, Transaction }
 
@@ -14,18 +14,16 @@ import ./waits { Link, Transaction }
 const max_victims = 64
 const max_steps = 10_000
 
-// `work` has what each transaction has done. One that's missing has done none.
-pub fn choose(links: [Link], work: Map<Transaction, Int>) -> List<Verdict> {
+pub fn choose(links: [Link], weights: Weights) -> List<Verdict> {
   claim every verdict in result {
     every step in verdict.cycle { links.has(step.link) }
   }
 
-  claim every verdict in result { verdict.is_weighed_by(work) }
+  claim every verdict in result { verdict.is_weighed_by(weights) }
 
   var verdicts = List<Verdict>()
-  for positions in find_cycles(WaitGraph(links), work) {
-    cycle =
-      positions.map(at => Step { link: links[at], work: work.get(links[at].wait.waiter) else 0 })
+  for positions in find_cycles(WaitGraph(links), weights) {
+    cycle = positions.map(at => weights.weigh(links[at]))
     verdicts.push(Verdict.of(cycle) else panic("a victim is the cheapest in its cycle"))
   }
 
@@ -33,15 +31,19 @@ pub fn choose(links: [Link], work: Map<Transaction, Int>) -> List<Verdict> {
 }
 
 // Returns a cycle for each victim, as positions among the links, beginning with the victim's wait.
-fn find_cycles(joined: WaitGraph, work: Map<Transaction, Int>) -> List<List<Int>> {
-  order = dearest_first(joined.transactions, work)
+fn find_cycles(joined: WaitGraph, weights: Weights) -> List<List<Int>> {
+  is_protected = joined.transactions.map(transaction => weights.protected.has(transaction))
+  order = dearest_first(joined.transactions, weights.work).sorted_by(node => not is_protected[node])
   var rank_of = List.filled(order.size, 0), link_at = Map<(Int, Int), Int>()
   for rank, node in order { rank_of[node] = rank }
   for at, edge in joined.edges { _ = link_at.get_or_insert(edge, at) }
 
   var remaining = joined.graph, cycles = List<List<Int>>()
   while cycles.size < max_victims and cycles.sum(cycle => cycle.size) < max_steps {
-    spared = order.partition_point(node => not has_cycle(down_to(node, remaining, rank_of)))
+    spared = order.partition_point(node => {
+      not has_breakable_cycle(down_to(node, remaining, rank_of), is_protected)
+    })
+
     victim = order.get(spared) else break
     path = down_to(victim, remaining, rank_of).shortest_path(victim, node => node == victim)
       else panic("the victim closes a cycle")
@@ -52,7 +54,7 @@ fn find_cycles(joined: WaitGraph, work: Map<Transaction, Int>) -> List<List<Int>
   cycles
 }
 
-// Returns the nodes in the order that they're spared. Equal costs go by name.
+// Returns the nodes in order of cost. Equal costs go by name.
 fn dearest_first(transactions: [Transaction], work: Map<Transaction, Int>) -> List<Int> {
   costs = transactions.map(transaction => cost_of(transaction, work.get(transaction) else 0))
   List
@@ -65,4 +67,7 @@ fn down_to(last: Int, waits: Graph, rank_of: [Int]) -> Graph {
   waits.filter_edges((waiter, _) => rank_of[waiter] <= rank_of[last])
 }
 
-fn has_cycle(waits: Graph) -> Bool { waits.cycles().any(cycle => cycle is not none) }
+fn has_breakable_cycle(waits: Graph, is_protected: [Bool]) -> Bool {
+  cycle_of = waits.cycles()
+  any node in 0..cycle_of.size { cycle_of[node] is not none and not is_protected[node] }
+}

@@ -130,11 +130,15 @@ def longest_names(count):
     return [f"{i:064}/1000000" for i in range(count)]
 
 
+def waits_in(queue):
+    return [(waiter, ahead) for at, waiter in enumerate(queue) for ahead in ["b/1"] + queue[:at]]
+
+
 def check_queue(length, place):
     """Queues for the row of `b`, which is deadlocked with `a`. At place 0, `a` isn't in line."""
     queue = ["a/1" if at == place else f"q{at}/1" for at in range(1, length + 1)]
     waits = [] if place else [("a/1", "b/1")]
-    waits += [(waiter, ahead) for at, waiter in enumerate(queue) for ahead in ["b/1"] + queue[:at]]
+    waits += waits_in(queue)
     east = Shard(NAMES[0], waits, {"a/1": 1, "b/1": 5})
     west = Shard(NAMES[1], [("b/1", "a/1")], {})
     deadline = time.monotonic() + 10
@@ -150,6 +154,22 @@ def check_queue(length, place):
     ]
     for _ in range(3):  # A needless victim would show in these.
         assert east.report() == ["a/1"] and not west.report()
+        time.sleep(0.03)
+
+
+def check_protected_queue():
+    """The longest queue for the row of `b`, who is the only one that can be aborted."""
+    queue = [f"q{at}/1" for at in range(445)] + ["a/1"]
+    east = Shard(NAMES[0], waits_in(queue), {}, queue)
+    west = Shard(NAMES[1], [("b/1", "a/1")], {"b/1": 5})
+    deadline = time.monotonic() + 10
+    while not west.report():
+        assert not east.report() and time.monotonic() < deadline
+        time.sleep(0.03)
+
+    assert west.last_orders[0] == "ABORT b/1 1 2"
+    for _ in range(3):  # A needless victim would show in these.
+        assert west.report() == ["b/1"] and not east.report()
         time.sleep(0.03)
 
 
@@ -269,5 +289,6 @@ drawn = [(length, draw.randint(0, length)) for length in draw.sample(range(1, 44
 for length, place in [(446, 0), (446, 446)] + drawn:
     with_server(lambda: check_queue(length, place))
 
+with_server(check_protected_queue)
 with_server(check_full_memory, STET_MEMORY=str(300 << 20))
 with_server(check_full_memory_with_two_knots, STET_MEMORY=str(300 << 20))
