@@ -24,7 +24,8 @@ pub type Finder {
   knots_found: Int = 0,
   needs_search: Bool = false,  // Whether a cycle may have appeared since the last search.
 
-  // Each shard's orders to abort, which stand until their cycle comes apart or gets another victim.
+  // Each shard's orders to abort, which stand until their victim is protected, or their cycle comes
+  // apart or gets another victim.
   orders: Table<Text, List<Frozen<Verdict>>> = Table(),
 
   // Other shards may list a victim's waits until they hear of the abort, so those are ignored for a
@@ -97,10 +98,18 @@ pub type Finder {
 data Victim {
   last_wanted: MonotonicTime,         // When its order was last sent, or last seen to stand.
   first_told: MonotonicTime? = none,  // When a reply first had its order. It only ever has one.
+  told_session: Session? = none,      // Whose reply that was.
   was_overdue: Bool = false,          // Whether its order has been noted as overdue.
+  was_protected: Bool = false,        // By any report since it was chosen, which ends its order.
+  was_refused: Bool = false,          // Whether the session that was told has protected it.
 }
 
 fn Victim.was_told(self) -> Bool { @first_told is not none }
+
+// Whether an order that no longer stands may yet take effect.
+fn Victim.may_be_aborted(self, now: MonotonicTime, timeout: Timeout) -> Bool {
+  @was_told() and not @was_refused and now - @last_wanted <= timeout
+}
 
 // The waits of some cycles that share transactions. A wait is in two knots at most, of which one
 // is wide.
@@ -117,6 +126,7 @@ pub data Reply {
   request: Request?,
   aborts: List<Frozen<Verdict>>,
   new_aborts: List<Frozen<Verdict>> = [],  // Those of them that no earlier reply has had.
+  withdrawn: List<Frozen<Verdict>> = [],   // Sent orders, of any shard, that its protections end.
 }
 
 pub fn Finder.new(timeout: Timeout, last_session: Int = 0) -> Finder {
@@ -203,11 +213,13 @@ pub fn Finder.accept(edit self, name: Str, report: Report, now: MonotonicTime) -
     }
   }
 
+  withdrawn = @sent_orders_against(report.protected)
   edit shard = @shards.get_to_edit(name) else fail Refusal.session
   highest_before = shard.highest_wait
   shard.accept(report, now)
   if shard.highest_wait > highest_before { @needs_search = true }
   request = shard.make_request()
+  @note_protections(report, withdrawn, now)
   aborts = @orders_for(name)
   new_aborts = aborts.filter(verdict => not @set_aside.at(verdict.victim()).was_told())
   for at, verdict in aborts {
@@ -223,9 +235,38 @@ pub fn Finder.accept(edit self, name: Str, report: Report, now: MonotonicTime) -
     edit told = @set_aside.at_to_edit(verdict.victim())
     told.last_wanted = now
     told.first_told = told.first_told else now
+    told.told_session = report.session
   }
 
-  Reply { request, aborts, new_aborts }
+  Reply { request, aborts, new_aborts, withdrawn }
+}
+
+// The standing orders to abort any of these, that a reply has had.
+fn Finder.sent_orders_against(self, transactions: Set<Transaction>) -> List<Frozen<Verdict>> {
+  told = transactions.filter(transaction => {
+    @set_aside.get(transaction) is some(victim) and victim.was_told() and not victim.was_protected
+  })
+
+  if told.is_empty() { return [] }
+  @orders.keys().flat_map(name => {
+    @orders.at(name).filter(verdict => told.has(verdict.victim()) and @still_stands(verdict))
+  })
+}
+
+// Marks the victims that a report protects, since it may be replaced before any round sees it.
+fn Finder.note_protections(
+  edit self,
+  report: Report,
+  withdrawn: [Frozen<Verdict>],
+  now: MonotonicTime,
+) {
+  wanted_until_now = Set.of(withdrawn.map(verdict => verdict.victim()))
+  for transaction in report.protected {
+    edit victim = @set_aside.get_to_edit(transaction) else continue
+    victim.was_protected = true
+    if victim.told_session == report.session { victim.was_refused = true }
+    if wanted_until_now.has(transaction) { victim.last_wanted = now }
+  }
 }
 
 // How many lines a shard's latest list has.
@@ -256,7 +297,10 @@ fn Finder.orders_for(self, name: Str) -> List<Frozen<Verdict>> {
 }
 
 fn Finder.still_stands(self, verdict: Verdict) -> Bool {
-  verdict.cycle.all(step => @is_listed(step.link)) and not @has_other_victim(verdict)
+  verdict.cycle.all(step => @is_listed(step.link))
+    and not @has_other_victim(verdict)
+    and @set_aside.get(verdict.victim()) is some(victim)
+    and not victim.was_protected
 }
 
 // A transaction that was spared in one cycle can become the victim of one that's found later.
@@ -605,9 +649,8 @@ fn Finder.retire_victims(edit self, now: MonotonicTime) {
     @set_aside.get_or_insert(victim, Victim { last_wanted: now }).last_wanted = now
   }
 
-  // If no reply has had a victim's order, no abort is on its way, so there's nothing to wait for.
   released = @set_aside.keys_where((transaction, victim) => {
-    not wanted.has(transaction) and (not victim.was_told() or now - victim.last_wanted > @timeout)
+    not wanted.has(transaction) and not victim.may_be_aborted(now, @timeout)
   })
 
   spec renewed = @set_aside

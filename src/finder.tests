@@ -400,3 +400,99 @@ test "a reply has a hundred orders at most, and the rest follow" {
   for verdict in first { scene.lists["east"].waits.swap_remove(verdict.link().id) }
   expect scene.victims().size == 1
 }
+
+// ## Transactions that can't be aborted
+
+// Reports the last list with just these protections, and runs no round.
+fn Scene.protect_between_rounds(edit self, shard: Str, names: [Str]) -> Reply {
+  @lists[shard].number += 1
+  @lists[shard].protected = transactions_of(names)
+  @finder.accept(shard, @lists[shard], @now)
+}
+
+// West has been told to abort `b`, and north has joined.
+fn with_sent_order() -> Scene {
+  var scene = with_cycle()
+  scene.join("north")
+  scene.confirm(["east", "west"])
+  expect scene.victims() == ["b"]
+  scene
+}
+
+// The victims that shards are told of once they've confirmed all that they're asked to.
+fn Scene.next_victims(edit self) -> List<Text> {
+  for _ in 0..3 { @confirm(["east", "west"]) }
+  @victims()
+}
+
+test "a protection lasts for as long as any shard's latest list has it" {
+  var scene = Scene {}
+  scene.protect("north", ["b"])
+  scene.now += 11s
+  scene.list("east", ["1 a b"])
+  scene.list("west", ["1 b a"])
+  has_another = each(false, true)
+  if has_another { scene.protect("east", ["b"]) }
+
+  match each("leaves it out", "joins again", "is dropped") {
+    "leaves it out" => scene.protect("north", [])
+    "joins again" => scene.join("north")
+    else => expect scene.finder.drop_silent_shards(scene.now) == ["north"]
+  }
+
+  scene.lists.swap_remove("north")
+  expect scene.next_victims() == [if has_another { "a" } else { "b" }]
+}
+
+test "an order is withdrawn for good, even by a protection that no round sees" {
+  var scene = with_sent_order()
+  expect scene.protect_between_rounds("north", ["b"]).withdrawn.size == 1
+  _ = scene.protect_between_rounds("north", [])
+  expect scene.next_victims().is_empty()
+  expect scene.finder.note_overdue_orders(scene.now + 11s).is_empty()
+}
+
+test "a late report withdraws no order" {
+  var scene = with_sent_order()
+  late = Report { ..scene.lists["west"], protected: transactions_of(["b"]) }
+  expect scene.finder.accept("west", late, scene.now) fails :late
+  expect scene.victims() == ["b"]
+}
+
+test "the timeout runs from the report that withdrew an order, however often that's repeated" {
+  var scene = with_sent_order()
+  scene.now += 5s
+  scene.protect("north", ["b"])
+  scene.now += 10s
+  expect scene.next_victims().is_empty()
+  scene.now += 1ms
+  expect scene.next_victims() == ["a"]
+}
+
+test "a shard can't refuse an order that was sent to its earlier session" {
+  var scene = with_sent_order()
+  scene.join("west")
+  scene.list("west", ["1 b a"])
+  scene.now += 10s
+  expect scene.protect_between_rounds("west", ["b"]).withdrawn.is_empty()
+  expect scene.next_victims().is_empty()
+  scene.now += 1ms
+  expect scene.next_victims() == ["a"]
+}
+
+test "an order can be refused after its cycle has come apart" {
+  var scene = with_sent_order()
+  scene.list("east", ["2 a b"])
+  expect scene.next_victims().is_empty()
+  expect scene.protect_between_rounds("west", ["b"]).withdrawn.is_empty()
+  expect scene.next_victims() == ["a"]
+}
+
+test "an order that a later victim withdrew doesn't come back when that one is protected" {
+  var scene = with_order_for_a([])
+  expect scene.victims_on("west") == ["a"]
+  scene.list("north", ["1 b c", "2 c b"])
+  scene.confirm(["north"])
+  _ = scene.protect_between_rounds("north", ["b"])
+  expect scene.victims().is_empty() and scene.next_victims().is_empty()
+}

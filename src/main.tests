@@ -567,6 +567,10 @@ const order_for_b: List<Text> = [
   "BECAUSE a/1 work 0 aborts 0 cost 1 waits for b/1 on west protected",
 ]
 
+fn has_any_order(shards: Trio) -> Bool {
+  not (shards.west.orders + shards.east.orders + shards.north.orders).is_empty()
+}
+
 fn has_order_for_a(shards: Trio) -> Bool { shards.west.orders.has("ABORT a/1 1 2") }
 fn has_order_for_b(shards: Trio) -> Bool { shards.east.orders == order_for_b }
 
@@ -602,5 +606,75 @@ test "where cycles share transactions, the protected are spared first and then t
     if is_protected {
       expect shards.east.orders.has("ABORT b/1 1 2") and shards.east.orders.has("ABORT e/2 4 2")
     }
+  })
+}
+
+fn withdrawn_by(shard: Str) -> Text {
+  "the order to abort a/1 is withdrawn, as shard {shard} protects it"
+}
+
+// The log's lines about `a`, without their explanations.
+fn story_of_a() -> List<Text> { logged(["a/1"]).map(line => copy line.cut(':').0) }
+
+test "an order that's refused goes to the next cheapest at once" {
+  with_timeout("1m", () => {
+    var shards = Trio()
+    expect shards.run_until(2s, has_order_for_a)
+    shards.west.list += "\nPROTECT a/1"
+    shards.west.call()
+    expect shards.west.orders.is_empty()
+
+    expect shards.run_until(2s, has_order_for_b)
+    expect shards.west.ticket == 2 and shards.east.ticket == 2
+    expect story_of_a() == ["the victim is a/1", withdrawn_by("west"), "the victim is b/1"]
+  })
+}
+
+test "an order that another shard withdraws is waited for, until the timeout or its refusal" {
+  with_timeout("3s", () => {
+    var shards = Trio()
+    expect shards.run_until(2s, has_order_for_a)
+    shards.north.list = "PROTECT a/1"
+    shards.north.call()
+    shards.west.call()
+
+    is_refused = each(false, true)
+    expect not shards.run_until(if is_refused { 300ms } else { 2.8s }, has_any_order)
+    if is_refused { shards.west.list += "\nPROTECT a/1" }
+    expect shards.run_until(1.5s, has_order_for_b)
+    expect story_of_a() == ["the victim is a/1", withdrawn_by("north"), "the victim is b/1"]
+  })
+}
+
+test "an order that's withdrawn before any reply has it isn't waited for, or logged" {
+  with_timeout("1m", () => {
+    var shards = Trio()
+    shards.west.call()
+    for _ in 0..3 { shards.east.call() }
+    for _ in 0..2 { shards.west.call() }
+    wait(200ms)
+    shards.north.list = "PROTECT a/1"
+    shards.north.call()
+
+    expect shards.run_until(2s, has_order_for_b)
+    expect shards.west.ticket == 2 and shards.east.ticket == 2
+    expect shards.victims() == ["b/1"] and story_of_a() == ["the victim is b/1"]
+  })
+}
+
+test "an attempt that's no longer protected gets a new order, which is logged and timed anew" {
+  with_timeout("3s", () => {
+    var shards = Trio()
+    shards.run_for(4s)
+    shards.west.list += "\nPROTECT a/1"
+    shards.west.call()
+    shards.west.list = a_list
+    expect shards.run_until(2s, has_order_for_a)
+
+    (named, overdue) = ("the victim is a/1", "the order to abort a/1 is overdue on shard west")
+    shards.run_for(2.5s)
+    expect story_of_a() == [named, overdue, withdrawn_by("west"), named]
+    shards.run_for(1s)
+    expect story_of_a() == [named, overdue, withdrawn_by("west"), named, overdue]
   })
 }

@@ -90,6 +90,12 @@ fn answer_call(edit connection: Connection, shard: Str) -> Text {
 fn accept_report(shard: Str, report: Report) -> Reply {
   shared_state.change(Shared, (finder, tx) => {
     reply = finder.accept(shard, report, Clock.monotonic())
+    for verdict in reply.withdrawn {
+      tx.log_after_commit(
+        "the order to abort {verdict.victim()} is withdrawn, as shard {shard} protects it"
+      )
+    }
+
     for verdict in reply.new_aborts { tx.log_after_commit(describe_victim(verdict)) }
     reply
   })
