@@ -31,6 +31,10 @@ pub type Finder {
   // Other shards may list a victim's waits until they hear of the abort, so those are ignored for a
   // while, or a second victim could be named for nothing.
   set_aside: Table<Transaction, Victim> = Table(),
+
+  // The last knot that had been found when each victim became protected. Its cycles have to be
+  // confirmed afresh, so its waits don't count in that knot or any earlier one.
+  stale_through: Table<Transaction, Int> = Table(),
 }
   claim every name: Text {
     if @shards.get(name) is some(shard) { Int(shard.session) <= @last_session }
@@ -114,6 +118,7 @@ fn Victim.may_be_aborted(self, now: MonotonicTime, timeout: Timeout) -> Bool {
 // The waits of some cycles that share transactions. A wait is in two knots at most, of which one
 // is wide.
 data Knot {
+  id: Int,  // They count up, in the order that knots are found.
   questions: List<Question>,
   is_wide: Bool,  // Whether it was found among all the waits, even those in other knots.
 }
@@ -138,6 +143,7 @@ fn Finder.visit_tables(edit self, edit visitor: Visitor) {
   @knots.visit(edit visitor)
   @orders.visit(edit visitor)
   @set_aside.visit(edit visitor)
+  @stale_through.visit(edit visitor)
 }
 
 pub fn new(timeout: Timeout) -> SharedState<Finder> {
@@ -266,6 +272,7 @@ fn Finder.note_protections(
     victim.was_protected = true
     if victim.told_session == report.session { victim.was_refused = true }
     if wanted_until_now.has(transaction) { victim.last_wanted = now }
+    @stale_through.put(transaction, @knots_found)
   }
 }
 
@@ -428,7 +435,7 @@ fn Finder.open_knots(edit self, groups: [List<Link>], is_wide: Bool) {
     }
 
     @knots_found += 1
-    @knots.put(@knots_found, Knot { questions, is_wide })
+    @knots.put(@knots_found, Knot { id: @knots_found, questions, is_wide })
   }
 }
 
@@ -533,6 +540,8 @@ fn Finder.settle_knots(edit self, now: MonotonicTime) -> List<Verdict> {
     verdicts.append(@settle(knot, weights, now))
   }
 
+  oldest_open = @knots.keys().min()
+  @stale_through.retain((_, last) => oldest_open is some(oldest) and oldest <= last)
   @needs_search = true  // The knots' waits may be on other cycles too.
   verdicts
 }
@@ -564,10 +573,17 @@ fn Finder.choose_victims(self, knot: Knot, weights: Weights) -> List<Verdict> {
   claim every verdict in result { @confirms(knot, verdict) and verdict.is_weighed_by(weights) }
   claim every verdict in result { not @set_aside.has(verdict.victim()) }
 
-  confirmed = knot.questions
-    .filter(question => @is_confirmed(question) and not @set_aside.has(question.link.wait.waiter))
+  victims.choose(@confirmed_links(knot), weights)
+}
+
+fn Finder.confirmed_links(self, knot: Knot) -> List<Link> {
+  knot.questions
+    .filter(question => @is_confirmed(question) and @counts_in(knot, question.link.wait.waiter))
     .map(question => question.link)
-  victims.choose(confirmed, weights)
+}
+
+fn Finder.counts_in(self, knot: Knot, waiter: Transaction) -> Bool {
+  not @set_aside.has(waiter) and not (@stale_through.get(waiter) is some(last) and knot.id <= last)
 }
 
 fn Finder.is_confirmed(self, question: Question) -> Bool {

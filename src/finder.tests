@@ -496,3 +496,17 @@ test "an order that a later victim withdrew doesn't come back when that one is p
   _ = scene.protect_between_rounds("north", ["b"])
   expect scene.victims().is_empty() and scene.next_victims().is_empty()
 }
+
+test "a protected victim's cycle is confirmed afresh, even if an older knot has it confirmed" {
+  var scene = with_cycle()
+  scene.list("north", ["1 a c", "2 c a"])
+  scene.list("south", ["1 s s"])
+  scene.confirm(["south", "east", "west"])  // The first opens a wide knot, which waits for north.
+  expect scene.finder.knots.any((_, knot) => knot.is_wide and knot.questions.size == 4)
+  if each(false, true) { expect scene.victims_on("west") == ["b"] }
+
+  scene.protect("west", ["b"])
+  scene.confirm(["north"])
+  expect scene.victims() == ["c", "s"]
+  expect scene.next_victims().has("a") and scene.finder.stale_through.is_empty()
+}
