@@ -170,7 +170,7 @@ fn Cluster.run_round(edit self) {
     @newest.swap_remove(session)
   }
 
-  for verdict in @finder.run_round(@now()) {
+  for verdict in @finder.run_round(@now()).verdicts {
     @check(verdict)
     @check_costs(verdict)
     @victims += 1

@@ -5,7 +5,7 @@ part finder_terms
 import shared_state { SharedState, Table, Visitor }
 import ./refusal { Refusal }
 import ./shard { Request, Shard }
-import ./verdict { Verdict, Weights }
+import ./verdict { Step, Verdict, Weights }
 import ./victims
 import ./wait_graph
 import ./waits { Link, Report, Session, Transaction, WaitId }
@@ -35,6 +35,9 @@ pub type Finder {
   // The last knot that had been found when each victim became protected. Its cycles have to be
   // confirmed afresh, so its waits don't count in that knot or any earlier one.
   stale_through: Table<Transaction, Int> = Table(),
+
+  // The waits of the stalemates that a round has told of, so that no round does again.
+  stuck: Table<(Session, WaitId), Link> = Table(),
 }
   claim every name: Text {
     if @shards.get(name) is some(shard) { Int(shard.session) <= @last_session }
@@ -134,6 +137,12 @@ pub data Reply {
   withdrawn: List<Frozen<Verdict>> = [],   // Sent orders, of any shard, that its protections end.
 }
 
+// What a round made of the cycles that had been confirmed.
+pub data Findings {
+  verdicts: List<Verdict> = [],       // These may yet be withdrawn before any shard is told.
+  stalemates: List<List<Step>> = [],  // New cycles whose transactions are all protected.
+}
+
 pub fn Finder.new(timeout: Timeout, last_session: Int = 0) -> Finder {
   Finder { timeout, last_session }
 }
@@ -144,6 +153,7 @@ fn Finder.visit_tables(edit self, edit visitor: Visitor) {
   @orders.visit(edit visitor)
   @set_aside.visit(edit visitor)
   @stale_through.visit(edit visitor)
+  @stuck.visit(edit visitor)
 }
 
 pub fn new(timeout: Timeout) -> SharedState<Finder> {
@@ -322,6 +332,10 @@ fn Finder.is_listed(self, link: Link) -> Bool {
     and shard.waits.get(link.id) == link.wait
 }
 
+fn Finder.is_protected(self, transaction: Transaction) -> Bool {
+  @shards.any((_, shard) => shard.protected.has(transaction))
+}
+
 // ## Rounds
 
 // Ends the sessions of shards that have stopped answering, so that their waits don't hold up the
@@ -359,8 +373,7 @@ fn Finder.is_newly_overdue(self, verdict: Verdict, now: MonotonicTime) -> Bool {
     and @still_stands(verdict)
 }
 
-// Returns the verdicts that were reached, which may yet be withdrawn before any shard is told.
-pub fn Finder.run_round(edit self, now: MonotonicTime) -> List<Verdict> {
+pub fn Finder.run_round(edit self, now: MonotonicTime) -> Findings {
   // A victim whose shard has been told stays set aside for the whole timeout.
   claim @keeps_victims(old self, now)
 
@@ -371,12 +384,13 @@ pub fn Finder.run_round(edit self, now: MonotonicTime) -> List<Verdict> {
   claim @has_reason_for_each_victim()
 
   @retire_victims(now)
+  @forget_ended_stalemates()
   knots_before = @knots.size()
-  verdicts = @settle_knots(now)
+  findings = @settle_knots(now)
   has_settled_only_some = 0 < @knots.size() < knots_before
   if @needs_search { @search() }
   if has_settled_only_some { @search_widely() }
-  verdicts
+  findings
 }
 
 // ## Finding cycles
@@ -500,7 +514,7 @@ fn Finder.links_except(self, left_out: Map<(Session, WaitId), Int>) -> List<Link
 
 // Closes each knot whose waits have all been confirmed or have ended, and breaks what's left of its
 // cycles. Waiting for the whole knot lets one victim serve for several of them.
-fn Finder.settle_knots(edit self, now: MonotonicTime) -> List<Verdict> {
+fn Finder.settle_knots(edit self, now: MonotonicTime) -> Findings {
   claim every id: Int {
     @knots.get(id) is none or @knots.get(id) == (old @knots).get(id)
   }
@@ -518,9 +532,10 @@ fn Finder.settle_knots(edit self, now: MonotonicTime) -> List<Verdict> {
     knot.questions.all(question => @is_confirmed(question) or not @is_listed(question.link))
   })
 
-  if answered.is_empty() { return [] }
+  if answered.is_empty() { return Findings {} }
 
   weights = Weights { work: @total_work(), protected: @all_protected() }
+  stalemates = @note_stalemates(answered, weights)
   var verdicts = List<Verdict>()
   for id in answered.sorted() {
     invariant @has_added_victims(old self, now)
@@ -543,7 +558,7 @@ fn Finder.settle_knots(edit self, now: MonotonicTime) -> List<Verdict> {
   oldest_open = @knots.keys().min()
   @stale_through.retain((_, last) => oldest_open is some(oldest) and oldest <= last)
   @needs_search = true  // The knots' waits may be on other cycles too.
-  verdicts
+  Findings { verdicts, stalemates }
 }
 
 fn Finder.settle(edit self, knot: Knot, weights: Weights, now: MonotonicTime) -> List<Verdict> {
@@ -731,4 +746,41 @@ fn Finder.victims_with_orders(self) -> Set<Transaction> {
   }
 
   wanted
+}
+
+// ## Stalemates
+//
+// A cycle whose transactions are all protected has its knot closed like any other, and is then
+// found and confirmed again. So its waits are free for other cycles, and it gets a victim once it
+// can have one.
+
+// Returns one cycle from each tangle of stalemates in these knots, unless it touches a noted one.
+fn Finder.note_stalemates(edit self, knot_ids: [Int], weights: Weights) -> List<List<Step>> {
+  if weights.protected.is_empty() { return [] }
+
+  var noted = Set<Transaction>(), cycles = List<List<Step>>()
+  @stuck.each((_, link) => noted.add(link.wait.waiter))
+  for id in knot_ids {
+    links = @confirmed_links(@knots.at(id)).filter(link => weights.protected.has(link.wait.waiter))
+    for tangle in wait_graph.find_knots(links) {
+      if tangle.any(link => noted.has(link.wait.waiter)) { continue }
+      cycles.push(wait_graph.find_cycle(tangle).map(link => weights.weigh(link)))
+      for link in tangle {
+        noted.add(link.wait.waiter)
+        @stuck.put(link.key(), link)
+      }
+    }
+  }
+
+  cycles
+}
+
+fn Finder.forget_ended_stalemates(edit self) {
+  ended = @stuck.keys_where((_, link) => not (@is_listed(link) and @is_protected(link.wait.waiter)))
+  if ended.is_empty() { return }
+
+  for key in ended { @stuck.remove(key) }
+  tangles = wait_graph.find_knots(@stuck.keys().map(key => @stuck.at(key)))
+  on_cycles = Set.of(tangles.flat_map(tangle => tangle.map(link => link.key())))
+  @stuck.retain((key, _) => on_cycles.has(key))
 }

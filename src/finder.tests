@@ -5,6 +5,7 @@ type Scene {
   finder: Finder = Finder(10s),
   now: MonotonicTime = MonotonicTime.distant_past(),
   lists: Map<Text, Report> = Map(),
+  stalemates: List<Text> = [],  // The waiters of each that a round has told of.
 }
 
 fn Scene.join(edit self, shard: Str) {
@@ -29,7 +30,10 @@ fn Scene.protect(edit self, shard: Str, names: [Str]) {
 fn Scene.call(edit self, shard: Str) -> Reply {
   @lists[shard].number += 1
   reply = @finder.accept(shard, @lists[shard], @now)
-  _ = @finder.run_round(@now)
+  for cycle in @finder.run_round(@now).stalemates {
+    @stalemates.push(cycle.map(step => step.link.wait.waiter.name).sorted().join(" "))
+  }
+
   reply
 }
 
@@ -509,4 +513,55 @@ test "a protected victim's cycle is confirmed afresh, even if an older knot has 
   scene.confirm(["north"])
   expect scene.victims() == ["c", "s"]
   expect scene.next_victims().has("a") and scene.finder.stale_through.is_empty()
+}
+
+fn with_stalemate() -> Scene {
+  var scene = with_cycle()
+  scene.protect("north", ["a", "b", "c", "d"])
+  scene.confirm(["east"])
+  expect scene.stalemates.is_empty()  // West has yet to confirm it.
+  expect scene.next_victims().is_empty() and scene.stalemates == ["a b"]
+  scene
+}
+
+test "a stalemate is told of again if it ends and comes back" {
+  var scene = with_stalemate()
+  match each("a wait ends", "a protection ends", "a session ends") {
+    "a wait ends" => scene.list("east", ["2 a b"])
+    "a protection ends" => scene.protect("north", ["a"])
+    else => {
+      scene.join("north")
+      _ = scene.call("east")
+    }
+  }
+
+  expect scene.finder.stuck.is_empty()
+  scene.protect("north", ["a", "b"])
+  expect scene.next_victims().is_empty() and scene.stalemates == ["a b", "a b"]
+}
+
+test "a stalemate that joins another is told of only if it outlasts that one" {
+  var scene = with_stalemate()
+  scene.list("east", ["1 a b", "2 b c", "3 c b"])
+  expect scene.next_victims().is_empty() and scene.stalemates == ["a b"]
+  scene.list("west", [])
+  expect scene.next_victims().is_empty() and scene.stalemates == ["a b", "b c"]
+}
+
+test "stalemates that were told of together aren't told of again when one ends" {
+  var scene = Scene {}
+  scene.protect("west", ["a", "b", "c"])
+  scene.list("east", ["1 a b", "2 b a", "3 b c", "4 c b"])
+  expect scene.next_victims().is_empty() and scene.stalemates.size == 1
+  scene.list("east", each(["1 a b", "2 b a"], ["3 b c", "4 c b"]))
+  expect scene.next_victims().is_empty() and scene.stalemates.size == 1
+}
+
+test "a cycle through two stalemates is broken, though they're never confirmed together" {
+  var scene = Scene {}
+  scene.protect("west", ["a", "b", "c", "d"])
+  scene.list("east", ["1 a b", "2 b a"])
+  scene.list("west", ["1 c d", "2 d c"])
+  scene.list("east", ["1 a b", "2 b a", "3 b c", "4 d x", "5 x a"])
+  expect scene.next_victims() == ["x"] and scene.stalemates == ["a b", "c d"]
 }

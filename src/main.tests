@@ -678,3 +678,52 @@ test "an attempt that's no longer protected gets a new order, which is logged an
     expect story_of_a() == [named, overdue, withdrawn_by("west"), named, overdue]
   })
 }
+
+const stalemate_of_a_and_b: List<Text> = [
+  "a/1 work 0 aborts 0 cost 1 waits for b/1 on west protected",
+  "b/1 work 5 aborts 0 cost 6 waits for a/1 on east protected",
+]
+
+fn with_stalemate() -> Trio {
+  var shards = Trio()
+  shards.west.list += "\nPROTECT a/1"
+  shards.east.list += "\nPROTECT b/1\nWAIT 2 d/1 a/1"
+  for id in 1..=25 {
+    shards.north.list = "WAIT {id} x{id}/1 y/1"
+    shards.run_for(200ms)
+  }
+
+  lines = logged(["no victim"])
+  expect lines.size == 1 and stalemate_of_a_and_b.all(reason => lines[0].contains(reason))
+  expect shards.victims().is_empty() and logged(["d/1"]).is_empty()
+  shards
+}
+
+test "a cycle that's all protected is logged once, and is broken when a protection goes" {
+  with_timeout("1m", () => {
+    var shards = with_stalemate()
+    shards.north.list = ""
+    shards.run_for(1s)
+    shards.east.list = shards.east.list.replace("\nPROTECT b/1", "")
+    expect shards.run_until(2s, has_order_for_b)
+    expect logged(["no victim"]).size == 1
+  })
+}
+
+test "a cycle that's all protected doesn't keep one that shares its wait from being broken" {
+  with_timeout("1m", () => {
+    var shards = with_stalemate()
+    shards.north.list = "WAIT 31 b/1 c/1\nWAIT 32 c/1 a/1\nWORK c/1 50"
+    expect shards.run_until(2s, has_any_order)
+    expect shards.north.orders == [
+      "ABORT c/1 32 3",
+      "BECAUSE c/1 work 50 aborts 0 cost 51 waits for a/1 on north",
+      "BECAUSE a/1 work 0 aborts 0 cost 1 waits for b/1 on west protected",
+      "BECAUSE b/1 work 5 aborts 0 cost 6 waits for c/1 on north protected",
+    ]
+
+    shards.north.list = ""
+    shards.run_for(3s)
+    expect shards.victims() == ["c/1"] and logged(["no victim"]).size == 1
+  })
+}

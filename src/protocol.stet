@@ -1,7 +1,7 @@
 // Reads and writes the lines of the protocol, which README.md describes.
 import ./finder { Reply }
 import ./refusal { Refusal }
-import ./verdict { Verdict }
+import ./verdict { Step }
 import ./waits { Attempt, Name, Report, Session, Transaction, Wait, WaitId, Work }
 
 pub const max_waits = 100_000  // In one report.
@@ -85,15 +85,21 @@ pub fn format_reply(reply: Reply) -> Text {
 
   for verdict in reply.aborts {
     text.add("ABORT {verdict.victim()} {verdict.link().id} {verdict.cycle.size}\n")
-    for reason in explain(verdict) { text.add("BECAUSE {reason}\n") }
+    for reason in explain(verdict.cycle) { text.add("BECAUSE {reason}\n") }
   }
 
   text + "OK\n"
 }
 
+pub fn with_explanation(take line: LogLine, cycle: [Step]) -> LogLine {
+  // The log cuts each interpolated text at 1,000 bytes, so the reasons are added one at a time.
+  for reason in explain(cycle) { line.add(" {reason}") }
+  line
+}
+
 // Describes each wait around the cycle, with what aborting its waiter would cost.
-pub fn explain(verdict: Verdict) -> List<Text> {
-  verdict.cycle.first_items(max_explained_waits).map(step => {
+fn explain(cycle: [Step]) -> List<Text> {
+  cycle.first_items(max_explained_waits).map(step => {
     Wait { waiter, holder } = step.link.wait
     weights = "work {step.work} aborts {waiter.attempt - 1} cost {step.cost()}"
     protection = if step.is_protected { " protected" } else { "" }

@@ -1,5 +1,5 @@
 import ./samples { links_of, report_of, transaction_of, transactions_of }
-import ./verdict { Step }
+import ./verdict { Step, Verdict }
 
 test "a report's lines are read up to END" {
   var report = report_of(1, []), count = LineCount {}

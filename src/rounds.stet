@@ -2,6 +2,7 @@
 import shared_state
 import tasks
 import ./finder { Shared }
+import ./protocol
 
 const shortest_pause = 20ms
 const pause_after_failure = 1s
@@ -31,5 +32,7 @@ fn run_one(now: MonotonicTime) {
     Log.line("the order to abort {verdict.victim()} is overdue on shard {verdict.link().shard}")
   }
 
-  shared_state.change(Shared, (finder, _) => { _ = finder.run_round(now) })
+  for cycle in shared_state.change(Shared, (finder, _) => finder.run_round(now).stalemates) {
+    Log.line(protocol.with_explanation("a deadlock has no victim:", cycle))
+  }
 }

@@ -102,10 +102,7 @@ fn accept_report(shard: Str, report: Report) -> Reply {
 }
 
 fn describe_victim(verdict: Verdict) -> LogLine {
-  // The log cuts each interpolated text at 1,000 bytes, so the reasons are added one at a time.
-  var line: LogLine = "the victim is {verdict.victim()}:"
-  for reason in protocol.explain(verdict) { line.add(" {reason}") }
-  line
+  protocol.with_explanation("the victim is {verdict.victim()}:", verdict.cycle)
 }
 
 // Reads the lines that follow a heading. A few large reports could use up the server's memory

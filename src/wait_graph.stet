@@ -57,6 +57,15 @@ pub fn find_knots(links: [Link]) -> List<List<Link>> {
   knots.values()
 }
 
+// Returns a shortest cycle through a knot's first waiter.
+pub fn find_cycle(knot: [Link]) -> List<Link> {
+  joined = WaitGraph(knot)
+  path = joined.graph.shortest_path(0, node => node == 0) else panic("a knot is made of cycles")
+  var link_at = Map<(Int, Int), Int>()
+  for at, edge in joined.edges { _ = link_at.get_or_insert(edge, at) }
+  List.filled_by(path.size - 1, at => knot[link_at[(path[at], path[at + 1])]])
+}
+
 // Whether no link is in two of the groups.
 pub spec fn are_disjoint(groups: [List<Link>]) -> Bool {
   every a in 0..groups.size, b in 0..groups.size {
