@@ -4,7 +4,7 @@
 import random
 import ./finder { Finder, Reply }
 import ./samples { transaction_of }
-import ./verdict { Verdict }
+import ./verdict { Step, Verdict }
 import ./waits { Report, Session, Transaction, Wait, WaitId }
 
 const shard_names: List<Text> = ["east", "west", "north"]
@@ -18,6 +18,7 @@ data Answer { shard: Int, session: Session, reply: Reply }
 type Cluster {
   rng: random.Rng,
   has_outages: Bool,
+  has_protections: Bool,
   finder: Finder = Finder(timeout),
   step: Int = 0,
   attempts: List<Int> = List.filled(transaction_count, 1),
@@ -29,11 +30,15 @@ type Cluster {
   arrived_at: Map<(Session, WaitId), Int> = Map(),  // When the finder first had each wait.
   newest: Map<Session, Letter> = Map(),  // The last taken of the lists that have arrived.
   told_at: Map<Transaction, MonotonicTime> = Map(),  // When a reply last named each victim.
+  told_in: Map<Transaction, Session> = Map(),  // Who was sent each victim's latest order.
+  standing: Map<Transaction, Verdict> = Map(),  // The orders that nothing has withdrawn.
+  stalemates: List<List<Step>> = [],  // Those that rounds have told of, and that still hold.
   victims: Int = 0,
+  withdrawals: Int = 0,
 }
 
-fn Cluster.new(seed: Int, has_outages: Bool) -> Cluster {
-  var cluster = Cluster { rng: random.new(seed), has_outages }
+fn Cluster.new(seed: Int, has_outages: Bool, has_protections: Bool) -> Cluster {
+  var cluster = Cluster { rng: random.new(seed), has_outages, has_protections }
   for shard in 0..shard_names.size {
     cluster.truth.push(Report { session: Session(0), number: 0 })
     cluster.restart(shard)
@@ -75,6 +80,13 @@ fn Cluster.change_work(edit self, shard: Int) {
   }
 }
 
+fn Cluster.change_protection(edit self, shard: Int) {
+  transaction = @transaction(@rng.below(transaction_count))
+  if not @truth[shard].protected.swap_remove(transaction) {
+    @truth[shard].protected.add(transaction)
+  }
+}
+
 fn Cluster.transaction(self, index: Int) -> Transaction {
   transaction_of("t{index}/{@attempts[index]}")
 }
@@ -101,6 +113,7 @@ fn Cluster.end(edit self, ended: Transaction) {
   for edit list in @truth {
     list.waits.retain((_, wait) => wait.waiter != ended and wait.holder != ended)
     list.work.swap_remove(ended)
+    list.protected.swap_remove(ended)
   }
 }
 
@@ -109,14 +122,29 @@ fn Cluster.end_any_waiter(edit self, shard: Int) {
   if @rng.choice(@truth[shard].waits.values()) is some(wait) { @end(wait.waiter) }
 }
 
-// Whether any of the waits that had begun by this step is left after all that can end have ended.
+// Whether the waits that had begun by this step have a cycle with an unprotected transaction.
 fn Cluster.is_deadlocked_since(self, step: Int) -> Bool {
   var left = @truth.flat_map(list => list.waits.filter((id, _) => id <= step).values())
   loop {
     blocked = left.filter(wait => left.any(next => next.waiter == wait.holder))
-    if blocked.size == left.size { return not left.is_empty() }
+    if blocked.size == left.size { break }
     left = blocked
   }
+
+  left.any(wait => is_on_cycle(wait, left) and not is_protected(wait.waiter, @truth))
+}
+
+fn is_on_cycle(wait: Wait, all: [Wait]) -> Bool {
+  var reached = Set.of([wait.holder])
+  for _ in all {
+    reached.extend(all.filter(next => reached.has(next.waiter)).map(next => next.holder))
+  }
+
+  reached.has(wait.waiter)
+}
+
+fn is_protected(transaction: Transaction, lists: [Report]) -> Bool {
+  lists.any(list => list.protected.has(transaction))
 }
 
 // ## The network
@@ -140,9 +168,10 @@ fn Cluster.deliver(edit self, letter: Letter) -> Answer? {
   }
 
   expect is_fresh
+  @check_withdrawals(letter.report, reply)
   @newest[session] = letter
   for id, _ in letter.report.waits { _ = @arrived_at.get_or_insert((session, id), @step) }
-  @check_reply(reply)
+  @check_reply(session, reply)
   Answer { shard: letter.shard, session, reply }
 }
 
@@ -150,7 +179,9 @@ fn Cluster.obey(edit self, answer: Answer) {
   edit list = @truth[answer.shard]
   if answer.session != list.session { return }
   list.ticket = max(list.ticket, answer.reply.request?.ticket else 0)
-  for verdict in answer.reply.aborts { @end(verdict.link().wait.waiter) }
+  for verdict in answer.reply.aborts {
+    if not @truth[answer.shard].protected.has(verdict.victim()) { @end(verdict.victim()) }
+  }
 }
 
 // A call that gets through, and is followed by a round.
@@ -170,17 +201,48 @@ fn Cluster.run_round(edit self) {
     @newest.swap_remove(session)
   }
 
-  for verdict in @finder.run_round(@now()).verdicts {
-    @check(verdict)
+  findings = @finder.run_round(@now())
+  for verdict in findings.verdicts {
+    @check(verdict.cycle)
     @check_costs(verdict)
+    victim = verdict.victim()
+    if @told_at.get(victim) is some(told) { expect @now() - told > timeout }
+    @standing.retain((_, order) => order.cycle.all(step => step.link.wait.waiter != victim))
+    @standing[victim] = verdict
+    @told_in.swap_remove(victim)
     @victims += 1
   }
+
+  @stalemates = @stalemates.filter(cycle => @is_stalemate(cycle))
+  for cycle in findings.stalemates {
+    @check(cycle)
+    expect @is_stalemate(cycle)
+    expect not @stalemates.any(told => told.any(step => step.link == cycle[0].link))
+    @stalemates.push(cycle)
+  }
+}
+
+// The newest lists of all the sessions that are going on.
+fn Cluster.newest_lists(self) -> List<Report> {
+  @truth.filter_map(list => @newest.get(list.session)?.report)
+}
+
+fn Cluster.is_listed(self, cycle: [Step]) -> Bool {
+  lists = @newest_lists()
+  cycle.all(
+    step => lists.any(list => list.session == step.link.session and list.waits.has(step.link.id))
+  )
+}
+
+fn Cluster.is_stalemate(self, cycle: [Step]) -> Bool {
+  lists = @newest_lists()
+  @is_listed(cycle) and cycle.all(step => is_protected(step.link.wait.waiter, lists))
 }
 
 // Each wait is in a list that was taken after the finder had the whole cycle. So they all stood at
 // that one moment, and the deadlock was real.
-fn Cluster.check(self, verdict: Verdict) {
-  links = verdict.cycle.map(step => step.link)
+fn Cluster.check(self, cycle: [Step]) {
+  links = cycle.map(step => step.link)
   for at, link in links {
     list = @newest[link.session]
     expect list.report.waits.get(link.id) == link.wait
@@ -189,23 +251,49 @@ fn Cluster.check(self, verdict: Verdict) {
   }
 }
 
-// The victim is the cheapest, by the newest lists of all the sessions that are going on.
+// The victim is the cheapest that isn't protected, by the newest lists.
 fn Cluster.check_costs(self, verdict: Verdict) {
-  lists = @truth.filter_map(list => @newest.get(list.session)?.report)
-  costs = verdict.cycle.map(step => {
+  lists = @newest_lists()
+  expect not is_protected(verdict.victim(), lists)
+  costs = verdict.cycle.filter_map(step => {
     waiter = step.link.wait.waiter
     work = lists.sum(list => Int(list.work.get(waiter) else 0))
     expect step.work == work
-    (work + 1) * waiter.attempt * waiter.attempt
+    expect step.is_protected == is_protected(waiter, lists)
+    if step.is_protected { none } else { (work + 1) * waiter.attempt * waiter.attempt }
   })
 
   expect costs.min() == costs[0]
 }
 
+// A sent order's timeout starts when a protection withdraws it, and ends at once if it's refused.
+fn Cluster.check_withdrawals(edit self, report: Report, reply: Reply) {
+  var withdrawn = Set<Transaction>()
+  for victim in report.protected {
+    if @standing.swap_remove(victim) is some(order)
+        and @is_listed(order.cycle)
+        and @told_in.has(victim) {
+      withdrawn.add(victim)
+      @told_at[victim] = @now()
+    }
+
+    if @told_in.get(victim) == report.session { @told_at.swap_remove(victim) }
+  }
+
+  expect Set.of(reply.withdrawn.map(verdict => copy verdict.victim())) == withdrawn
+  @withdrawals += withdrawn.size
+}
+
 // Any reply may be the one that gets through. So none, not even a repeat, may order an abort for a
 // cycle that holds another victim, until that one has had the timeout in which to go.
-fn Cluster.check_reply(edit self, reply: Reply) {
-  for verdict in reply.aborts { @told_at[verdict.cycle[0].link.wait.waiter] = @now() }
+fn Cluster.check_reply(edit self, session: Session, reply: Reply) {
+  for verdict in reply.aborts {
+    victim = verdict.cycle[0].link.wait.waiter
+    expect @standing.get(victim) == verdict.value and not is_protected(victim, @newest_lists())
+    @told_at[victim] = @now()
+    @told_in[victim] = session
+  }
+
   for verdict in reply.aborts {
     for step in verdict.cycle[1..] {
       if @told_at.get(step.link.wait.waiter) is some(told) { expect @now() - told > timeout }
@@ -229,19 +317,26 @@ fn Cluster.take_random_step(edit self) {
     }
     122..=166 if not @answers.is_empty() => {
       answer = @answers.swap_remove(@rng.below(@answers.size))
+      if @has_protections and @rng.below(3) == 0 {
+        // The victims turn out to be prepared, on the shard that's told or on another.
+        for verdict in answer.reply.aborts { @truth[shard].protected.add(verdict.victim()) }
+      }
+
       if @rng.below(8) > 0 { @obey(answer) }
     }
     167..=172 => @change_work(shard)
     173 if @has_outages and @rng.below(3) == 0 => @quiet_until[shard] = @step + @rng.below(1_500)
+    174..=183 if @has_protections => @change_protection(shard)
     else => @run_round()
   }
 }
 
 test "on a bad network every victim was really deadlocked, and on a good one no deadlock lasts" {
-  has_outages = each(false, true)
-  var victims = 0, drops = 0
-  for seed in 0..300 {
-    var cluster = Cluster(seed, has_outages)
+  set_time_limit(120s)
+  (has_outages, has_protections) = (each(false, true), each(false, true))
+  var victims = 0, drops = 0, withdrawals = 0, stalemates = 0
+  for seed in 0..400 {
+    var cluster = Cluster(seed, has_outages, has_protections)
     for _ in 0..2_000 { cluster.take_random_step() }
     victims += cluster.victims
     drops += cluster.dropped.size
@@ -253,17 +348,25 @@ test "on a bad network every victim was really deadlocked, and on a good one no 
     }
 
     expect not cluster.is_deadlocked_since(cluster.step)
+    withdrawals += cluster.withdrawals
+    stalemates += cluster.stalemates.size
   }
 
   // So the checks weren't idle.
   expect victims > 1_000
   if has_outages { expect drops > 100 }
+  if has_protections { expect withdrawals > 100 and stalemates > 100 }
 }
 
 test "on a good network no deadlock lasts, even though new cycles never stop coming" {
-  some_give_up = each(false, true)
+  set_time_limit(120s)
+  (some_give_up, has_protections) = (each(false, true), each(false, true))
   for seed in 0..100 {
-    var cluster = Cluster(seed, false), began_at = List<Int>()
+    var cluster = Cluster(seed, false, has_protections), began_at = List<Int>()
+    if has_protections {
+      for shard in 0..shard_names.size { cluster.change_protection(shard) }
+    }
+
     for pass in 0..100 {
       began_at.push(cluster.step)
       for shard in 0..shard_names.size {
