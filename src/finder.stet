@@ -83,7 +83,8 @@ pub type Finder {
     }
   }
 
-  // **True amounts.** A new order weighs each transaction by its work in all the latest lists.
+  // **True amounts.** A new order weighs each transaction by its work and its protection in all
+  // the latest lists.
   claim every pub method {
     every name: Text {
       every verdict in @orders_of(name) {
@@ -96,6 +97,13 @@ pub type Finder {
   // it go.
   claim every name: Text {
     every verdict in @orders_of(name) { @set_aside.has(verdict.victim()) }
+  }
+
+  // **Protected.** No victim is protected unless its order has been marked as over.
+  claim every transaction: Transaction {
+    if @set_aside.get(transaction) is some(victim) and @protects(transaction) {
+      victim.was_protected
+    }
   }
 
   claim every pub method except [accept, run_round, note_overdue_orders] {
@@ -211,6 +219,26 @@ pub fn Finder.accept(edit self, name: Str, report: Report, now: MonotonicTime) -
     }
   }
 
+  // **Never the protected.** No reply orders an abort of a transaction that any latest list
+  // protects, or that any report has protected since it was chosen.
+  claim if succeeds {
+    every verdict in result.aborts {
+      not @protects(verdict.victim()) and not @was_protected(verdict.victim())
+    }
+  }
+
+  // **Withdrawn.** A sent order that this report protects its victim from has its timeout start
+  // now.
+  claim if succeeds {
+    every shard: Text {
+      every verdict in (old self).orders_of(shard) {
+        if report.protected.has(verdict.victim()) and (old self).is_under_way(verdict) {
+          result.withdrawn.has(verdict) and @set_aside.get(verdict.victim())?.last_wanted == now
+        }
+      }
+    }
+  }
+
   // An order is new just if its victim wasn't noted as told before.
   claim if succeeds {
     every verdict: Frozen<Verdict> {
@@ -220,10 +248,14 @@ pub fn Finder.accept(edit self, name: Str, report: Report, now: MonotonicTime) -
     }
   }
 
-  // The reply's victims are noted as told, and nothing else about victims changes.
+  // The reply's victims are noted as told, and the report's as protected. Nothing else about
+  // victims changes.
   claim every victim: Transaction {
     if succeeds and result.aborts.any(verdict => verdict.victim() == victim) {
-      @has_told(old self, victim, now)
+      @has_told(old self, victim, report.session, now)
+    } else if succeeds {
+      @set_aside.get(victim)
+        == after_protections((old @set_aside).get(victim), victim, report, result.withdrawn, now)
     } else {
       @set_aside.get(victim) == (old @set_aside).get(victim)
     }
@@ -235,16 +267,20 @@ pub fn Finder.accept(edit self, name: Str, report: Report, now: MonotonicTime) -
   shard.accept(report, now)
   if shard.highest_wait > highest_before { @needs_search = true }
   request = shard.make_request()
-  @note_protections(report, withdrawn, now)
+  for victim in note_protections(edit @set_aside, report, withdrawn, now) {
+    @stale_through.put(victim, @knots_found)
+  }
+
+  spec noted = self
   aborts = @orders_for(name)
   new_aborts = aborts.filter(verdict => not @set_aside.at(verdict.victim()).was_told())
   for at, verdict in aborts {
     invariant every victim: Transaction { @set_aside.has(victim) == (old @set_aside).has(victim) }
     invariant every victim: Transaction {
       if aborts[..at].any(sent => sent.victim() == victim) {
-        @has_told(old self, victim, now)
+        @has_told(noted, victim, report.session, now)
       } else {
-        @set_aside.get(victim) == (old @set_aside).get(victim)
+        @set_aside.get(victim) == noted.set_aside.get(victim)
       }
     }
 
@@ -259,31 +295,70 @@ pub fn Finder.accept(edit self, name: Str, report: Report, now: MonotonicTime) -
 
 // The standing orders to abort any of these, that a reply has had.
 fn Finder.sent_orders_against(self, transactions: Set<Transaction>) -> List<Frozen<Verdict>> {
+  claim every name: Text {
+    every verdict in @orders_of(name) {
+      if transactions.has(verdict.victim()) and @is_under_way(verdict) { result.has(verdict) }
+    }
+  }
+
   told = transactions.filter(transaction => {
     @set_aside.get(transaction) is some(victim) and victim.was_told() and not victim.was_protected
   })
 
   if told.is_empty() { return [] }
-  @orders.keys().flat_map(name => {
-    @orders.at(name).filter(verdict => told.has(verdict.victim()) and @still_stands(verdict))
-  })
+
+  var sent = List<Frozen<Verdict>>()
+  names = @orders.keys()
+  prove every name: Text {
+    if @orders.has(name) { names.has(name) }
+  }
+
+  for at, name in names {
+    invariant every done in names[..at] {
+      every verdict in @orders_of(done) {
+        if told.has(verdict.victim()) and @still_stands(verdict) { sent.has(verdict) }
+      }
+    }
+
+    sent += @orders.at(name)
+      .filter(verdict => told.has(verdict.victim()) and @still_stands(verdict))
+  }
+
+  sent
 }
 
 // Marks the victims that a report protects, since it may be replaced before any round sees it.
-fn Finder.note_protections(
-  edit self,
+// Returns them.
+fn note_protections(
+  edit set_aside: Table<Transaction, Victim>,
   report: Report,
   withdrawn: [Frozen<Verdict>],
   now: MonotonicTime,
-) {
-  wanted_until_now = Set.of(withdrawn.map(verdict => verdict.victim()))
-  for transaction in report.protected {
-    edit victim = @set_aside.get_to_edit(transaction) else continue
+) -> Set<Transaction> {
+  claim every transaction: Transaction {
+    set_aside.get(transaction)
+      == after_protections((old set_aside).get(transaction), transaction, report, withdrawn, now)
+  }
+
+  wanted_until_now = Set.of(withdrawn.map(verdict => copy verdict.victim()))
+  protected = report.protected.filter(transaction => set_aside.has(transaction))
+  for transaction in protected {
+    invariant every other: Transaction {
+      set_aside.get(other)
+        == if _rest.has(other) {
+          (old set_aside).get(other)
+        } else {
+          after_protections((old set_aside).get(other), other, report, withdrawn, now)
+        }
+    }
+
+    edit victim = set_aside.at_to_edit(transaction)
     victim.was_protected = true
     if victim.told_session == report.session { victim.was_refused = true }
     if wanted_until_now.has(transaction) { victim.last_wanted = now }
-    @stale_through.put(transaction, @knots_found)
   }
+
+  protected
 }
 
 // How many lines a shard's latest list has.
@@ -303,6 +378,7 @@ fn Finder.orders_for(self, name: Str) -> List<Frozen<Verdict>> {
   }
 
   claim every verdict in result { not @has_other_victim(verdict) }
+  claim every verdict in result { not @was_protected(verdict.victim()) }
 
   var standing = List<Frozen<Verdict>>()
   for verdict in @orders.get(name) else return [] {
@@ -374,7 +450,7 @@ fn Finder.is_newly_overdue(self, verdict: Verdict, now: MonotonicTime) -> Bool {
 }
 
 pub fn Finder.run_round(edit self, now: MonotonicTime) -> Findings {
-  // A victim whose shard has been told stays set aside for the whole timeout.
+  // A victim whose shard has been told stays set aside for the whole timeout, unless it refuses.
   claim @keeps_victims(old self, now)
 
   // That timeout starts again in each round that its order outlasts.
@@ -562,6 +638,10 @@ fn Finder.settle_knots(edit self, now: MonotonicTime) -> Findings {
 }
 
 fn Finder.settle(edit self, knot: Knot, weights: Weights, now: MonotonicTime) -> List<Verdict> {
+  proved require every transaction: Transaction {
+    if @protects(transaction) { weights.protected.has(transaction) }
+  }
+
   claim every name: Text {
     every verdict in @orders_of(name) {
       (old self).orders_of(name).has(verdict)
@@ -592,6 +672,11 @@ fn Finder.choose_victims(self, knot: Knot, weights: Weights) -> List<Verdict> {
 }
 
 fn Finder.confirmed_links(self, knot: Knot) -> List<Link> {
+  claim every link in result {
+    not @set_aside.has(link.wait.waiter)
+      and any question in knot.questions { question.link == link and @is_confirmed(question) }
+  }
+
   knot.questions
     .filter(question => @is_confirmed(question) and @counts_in(knot, question.link.wait.waiter))
     .map(question => question.link)
@@ -635,8 +720,23 @@ fn Finder.total_work(self) -> Map<Transaction, Int> {
 }
 
 fn Finder.all_protected(self) -> Set<Transaction> {
+  claim every transaction: Transaction { result.has(transaction) == @protects(transaction) }
+
   var protected = Set<Transaction>()
-  for name in @shards.keys() { protected.add_all(@shards.at(name).protected) }
+  names = @shards.keys()
+  prove every name: Text {
+    if @shards.has(name) { names.has(name) }
+  }
+
+  for at, name in names {
+    invariant every transaction in protected { @protects(transaction) }
+    invariant every done in names[..at] {
+      every transaction in @shards.at(done).protected { protected.has(transaction) }
+    }
+
+    protected.add_all(@shards.at(name).protected)
+  }
+
   protected
 }
 
@@ -645,6 +745,7 @@ fn Finder.order_abort(edit self, verdict: Verdict, knot: Knot, now: MonotonicTim
   // **Confirmed.** Each wait was asked about when the cycle was found. The same session of its
   // shard has quoted that ticket since, and still lists that very wait.
   proved require @confirms(knot, verdict)
+  proved require not @protects(verdict.victim())
   claim @set_aside.get(verdict.victim()) == Victim { last_wanted: now }
   claim @has_order_for(verdict.victim())
   claim every other: Transaction {
@@ -688,7 +789,7 @@ fn Finder.retire_victims(edit self, now: MonotonicTime) {
   prove every victim in released {
     renewed.get(victim) is some(row)
       and not wanted.has(victim)
-      and (not row.was_told() or now - row.last_wanted > @timeout)
+      and (not row.was_told() or row.was_refused or now - row.last_wanted > @timeout)
   }
 
   prove every victim: Transaction {

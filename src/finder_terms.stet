@@ -15,6 +15,7 @@ spec fn Finder.has_heard_the_same(self, other: Finder) -> Bool {
     match (@shards.get(name), other.shards.get(name)) {
       (some(ours), some(theirs)) => ours.session == theirs.session
         and identical(ours.waits, theirs.waits)
+        and identical(ours.protected, theirs.protected)
         and ours.highest_wait == theirs.highest_wait
         and ours.ticket_sent == theirs.ticket_sent
         and ours.ticket_quoted == theirs.ticket_quoted
@@ -77,11 +78,52 @@ spec fn Finder.has_told(
   self,
   earlier: Finder,
   transaction: Transaction,
+  session: Session,
   now: MonotonicTime,
 ) -> Bool {
   earlier.set_aside.get(transaction) is some(was)
-    and @set_aside.get(transaction)
-      == Victim { ..was, last_wanted: now, first_told: was.first_told else now }
+    and @set_aside.get(transaction) == Victim {
+      ..was,
+      last_wanted: now,
+      first_told: was.first_told else now,
+      told_session: session,
+    }
+}
+
+// Whether any shard's latest list protects a transaction.
+spec fn Finder.protects(self, transaction: Transaction) -> Bool {
+  any name: Text {
+    @shards.get(name) is some(shard) and shard.protected.has(transaction)
+  }
+}
+
+spec fn Finder.was_protected(self, victim: Transaction) -> Bool {
+  @set_aside.get(victim) is some(row) and row.was_protected
+}
+
+// Whether an order stands, and a reply has had it.
+spec fn Finder.is_under_way(self, verdict: Verdict) -> Bool {
+  @set_aside.get(verdict.victim()) is some(victim) and victim.was_told() and @still_stands(verdict)
+}
+
+// What a report leaves of a transaction's record as a victim, given the orders that it withdraws.
+// Only the session that was told can refuse.
+spec fn after_protections(
+  record: Victim?,
+  transaction: Transaction,
+  report: Report,
+  withdrawn: [Frozen<Verdict>],
+  now: MonotonicTime,
+) -> Victim? {
+  was = try record
+  if not report.protected.has(transaction) { return was }
+  is_withdrawn = withdrawn.any(verdict => verdict.victim() == transaction)
+  Victim {
+    ..was,
+    last_wanted: if is_withdrawn { now } else { was.last_wanted },
+    was_protected: true,
+    was_refused: was.was_refused or was.told_session == report.session,
+  }
 }
 
 // Whether the victims are an earlier state's, with those of these orders noted as overdue.
@@ -96,15 +138,16 @@ spec fn Finder.has_noted_overdue(self, earlier: Finder, orders: [Frozen<Verdict>
   }
 }
 
-// Whether each told victim of an earlier state is still set aside as told, unless its time is up.
+// Whether each told victim of an earlier state is still set aside as told, unless its order was
+// refused or its time is up.
 spec fn Finder.keeps_victims(self, earlier: Finder, now: MonotonicTime) -> Bool {
   every transaction: Transaction {
     if earlier.set_aside.get(transaction) is some(was)
         and was.was_told()
+        and not was.was_refused
         and now - was.last_wanted <= earlier.timeout {
       @set_aside.get(transaction) is some(victim)
-        and victim.first_told == was.first_told
-        and victim.was_overdue == was.was_overdue
+        and victim == Victim { ..was, last_wanted: victim.last_wanted }
         and (victim.last_wanted == was.last_wanted or victim.last_wanted == now)
     }
   }
@@ -139,7 +182,10 @@ spec fn Finder.has_added_victims(self, earlier: Finder, now: MonotonicTime) -> B
 }
 
 spec fn Finder.has_weighed(self, verdict: Verdict) -> Bool {
-  every step in verdict.cycle { step.work == @work_on(@shards.keys(), step.link.wait.waiter) }
+  every step in verdict.cycle {
+    step.work == @work_on(@shards.keys(), step.link.wait.waiter)
+      and step.is_protected == @protects(step.link.wait.waiter)
+  }
 }
 
 // What the latest lists of these shards say that a transaction has done.
