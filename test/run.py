@@ -3,6 +3,7 @@
 
 PROGRAM is its path, and PORT is a free port. WAITS may raise each shard's share, up to 100000.
 """
+import functools
 import os
 import random
 import socket
@@ -126,6 +127,7 @@ def check_loads():
     expect_victims("the largest report", 1, queue, work, {big[0]})
 
 
+@functools.cache
 def longest_names(count):
     return [f"{i:064}/1000000" for i in range(count)]
 
@@ -157,11 +159,19 @@ def check_queue(length, place):
         time.sleep(0.03)
 
 
-def check_protected_queue():
+def check_protected_queue(begins_stuck):
     """The longest queue for the row of `b`, who is the only one that can be aborted."""
     queue = [f"q{at}/1" for at in range(445)] + ["a/1"]
     east = Shard(NAMES[0], waits_in(queue), {}, queue)
     west = Shard(NAMES[1], [("b/1", "a/1")], {"b/1": 5})
+    if begins_stuck:
+        west.protected = ["b/1"]
+        deadline = time.monotonic() + 60
+        while west.ticket < 3:  # So it has been confirmed twice.
+            assert not west.report() and not east.report() and time.monotonic() < deadline
+        assert open("server.log").read().count("no victim") == 1
+        west.protected = []
+
     deadline = time.monotonic() + 10
     while not west.report():
         assert not east.report() and time.monotonic() < deadline
@@ -289,6 +299,8 @@ drawn = [(length, draw.randint(0, length)) for length in draw.sample(range(1, 44
 for length, place in [(446, 0), (446, 446)] + drawn:
     with_server(lambda: check_queue(length, place))
 
-with_server(check_protected_queue)
+for begins_stuck in (False, True):
+    with_server(lambda: check_protected_queue(begins_stuck))
+
 with_server(check_full_memory, STET_MEMORY=str(300 << 20))
 with_server(check_full_memory_with_two_knots, STET_MEMORY=str(300 << 20))
