@@ -70,22 +70,23 @@ Calls and replies are lines of words. A reply's last line begins with `OK` or `E
 | A shard sends | To |
 |-|-|
 | `HELLO token` | Sign in, first thing on each connection. |
-| `JOIN` | Start a session, which ends its last one and drops that one's waits. A session can go on over other connections. |
+| `JOIN` | Start a session, which ends its last one and drops that one's waits and protections. A session can go on over other connections. |
 | `REPORT session number [ticket]`, more lines, `END` | Replace its whole list. Send one regularly, such as every 100 ms, even if it's empty. `number` counts up from 1 in the order that the lists were taken. `ticket` is the highest that this session had received **before it took the list**. |
 | `WAIT id waiter holder` | List a wait, up to 100,000 in a report. A wait keeps its id, and a new one gets an id above all those in the session's earlier lists, even between the same two transactions. |
 | `WORK transaction amount` | Say how much a transaction has done on this shard, up to 10^12, and on up to 200,000 lines. The shards' amounts are added up, and a missing one is 0. |
+| `PROTECT transaction` | Say that this attempt can't be aborted, on up to 200,000 lines, once each. It's protected while any shard's latest list says so, even one where it doesn't wait. |
 
 A transaction is `name/attempt`, and is written the same on every shard. A name has up to 64 letters, digits and `-_.:`. The attempt counts from 1, up to a million, and goes up with each abort. Aborting a transaction costs `(work + 1) × attempt²`.
 
-The longest queue for one row that fits in a report is 446 transactions, if each waits for the holder and for all ahead of it. That's 99,681 waits. The largest report, with the longest names and numbers, needs a server with about 1.4 GB of memory. One with no room answers `busy` to a list that grows.
+The longest queue for one row that fits in a report is 446 transactions, if each waits for the holder and for all ahead of it. That's 99,681 waits. The largest report, with the longest names and numbers, needs a server with about 2.2 GB of memory, or 1.4 GB without its protections. One with no room answers `busy` to a list that grows.
 
 | A report's reply may have | Which means |
 |-|-|
 | `CONFIRM ticket id…` | These waits are on a cycle. Take a fresh list, and report it with this ticket. The waits that it still has are confirmed. |
 | `ABORT transaction id length` | Abort this attempt on all shards. `id` is its wait here, and `length` is the number of waits in its cycle. |
-| `BECAUSE …` | One wait of that cycle, in order, starting with the victim's. |
+| `BECAUSE …` | One wait of that cycle, in order, starting with the victim's. It ends with `protected` if its waiter was when the victim was chosen. |
 
-`CONFIRM` and `ABORT` are repeated while they apply, so a lost reply does no harm. An `ABORT` stops applying once its cycle comes apart or gets another victim. A refused call changes nothing.
+`CONFIRM` and `ABORT` are repeated while they apply, so a lost reply does no harm. An `ABORT` stops applying once its cycle comes apart or gets another victim, or its victim is protected. A refused call changes nothing.
 
 | `ERR` | Why |
 |-|-|
@@ -94,11 +95,26 @@ The longest queue for one row that fits in a report is 446 transactions, if each
 | `ticket`, `reused` | The shard quoted a ticket that it wasn't sent, or gave a wait an old id. |
 | `denied`, `malformed`, `too_large`, `busy` | A wrong token, a bad line, too many lines, or no room in the server. These close the connection. |
 
+## Transactions that can't be aborted
+The victim is the cheapest unprotected transaction in its cycle, however dear, and its order stands even if a cheaper one then loses its protection. A cycle whose transactions are all protected gets no victim until one of them no longer is.
+
+If a victim becomes protected, its order is withdrawn for good, starting with the reply to that very report. Its cycles are then confirmed afresh before they get another victim.
+
+| If | That starts |
+|-|-|
+| No reply has had the order | At once. |
+| A reply has had it | After the timeout, since the abort may be under way. |
+| The session that was sent it protects the victim, then or later | At once. That session has refused the order, and **must never carry it out**. |
+
+Once it's unprotected, the same attempt may get a new order.
+
 ## The log
 | A line | Is written |
 |-|-|
 | `the victim is a/1: …` | Once for each order, when a reply first has it, with the reply's explanation. |
 | `the order to abort a/1 is overdue on shard west` | Once, if an order still stands a whole timeout after that. It's still repeated, and its cycle gets no other victim, so the deadlock stays until someone acts. |
+| `the order to abort a/1 is withdrawn, as shard north protects it` | Once, when protection withdraws an order that a reply has had. That order can't be overdue afterwards. |
+| `a deadlock has no victim: …` | When a cycle whose transactions are all protected is confirmed, with its explanation, and not again while it stays so. Those that share transactions get one line. |
 | `a report from shard east was refused as too_large`, or `busy` | At most once per timeout for each shard, whichever the reason. |
 | `shard east has stopped answering, so its waits are dropped` | When a shard is dropped after the timeout. That happens to one whose reports are all refused, too. |
 
@@ -108,22 +124,25 @@ The proofs are about the reports that the finder is given and the replies that i
 **Proved**
 - **Confirmed after it was found.** When a cycle is found, all its waits are listed, and each is given a ticket that its shard hasn't been sent yet. An abort is ordered only once every one of those tickets has been quoted, in the same session, and a shard can't quote a ticket before a reply has had it. The server has to trust a shard to take its list after it gets the ticket.
 - No reply orders an abort for a cycle that the latest lists show to have come apart.
-- **No revival.** A report that's late, or from another session, is refused and changes no shard's list. Any other that keeps to the rules on tickets and ids replaces its shard's waits and work. A wait that has left the lists, by a report, a `JOIN` or a timeout, never comes back, and only listed waits are searched. In a new session a shard's waits count as new ones. This covers one run of the server, and sessions from before a restart are told apart only by a random number.
-- **One victim for a cycle.** No reply, not even a repeat, orders an abort for a cycle in which another transaction has a standing order, or was named in a reply within the timeout. After that time, a victim whose waits are still listed is taken not to have been aborted. A reply that went out before the second victim was chosen can't be called back, and a restart forgets all victims.
+- **Never the protected.** No reply, not even a repeat, orders an abort of a transaction that any shard's latest list protects.
+- **No revival.** A report that's late, or from another session, is refused and changes no shard's list. Any other that keeps to the rules on tickets and ids replaces its shard's waits, work and protections. A wait that has left the lists, by a report, a `JOIN` or a timeout, never comes back, and only listed waits are searched. In a new session a shard's waits count as new ones. This covers one run of the server, and sessions from before a restart are told apart only by a random number.
+- **One victim for a cycle.** No reply, not even a repeat, orders an abort for a cycle in which another transaction has a standing order, or was named in a reply within the timeout. When protection withdraws an order that was sent, the timeout starts again. It's cut short only if the session that was sent the order protects the victim. After that time, a victim whose waits are still listed is taken not to have been aborted. A reply that went out before the second victim was chosen can't be called back, and a restart forgets all victims.
 - **No pile-up.** Cycles that share transactions are confirmed together, as a knot. A wait is in two open knots at most, however slow its shard is. That a quiet shard then gets two tickets at most for each wait is only tested.
 - After each round of searching, a transaction only counts as a victim if it has an order or a reply has named it.
-- **The amounts.** An order weighs each transaction by the sum of its work in all shards' latest lists, as they were when the victim was chosen. More work, or more earlier aborts, always makes a transaction dearer. The exact formula is only tested.
+- **The amounts.** An order weighs each transaction by the sum of its work in all shards' latest lists, as they were when the victim was chosen, and calls it protected just if one of those lists did. More work, or more earlier aborts, always makes a transaction dearer. The exact formula is only tested.
 - A list that's no longer than the shard's last one passes the check on free memory. Counting the lines is only tested. A full server refuses a longer list, even one that would confirm a cycle.
 - A connection joins and reports only as the shard whose token it gave. Comparing the token is left to Stet's library.
 
 **Checked each time that a victim is named,** by a check that's proved to hold of every order
 - The victim is in the cycle itself, and not behind it.
-- Nobody in that cycle is cheaper.
+- The victim is unprotected, and nobody unprotected in that cycle is cheaper.
 
 **Only tested**
-- That every deadlock is found and broken. A finder that never named a victim would keep all the rules above.
+- That every deadlock with an unprotected transaction is found and broken. A finder that never named a victim would keep all the rules above.
 - Which victims are chosen when cycles share transactions, and how ties go. That's compared with a plain model.
-- The whole finder, against a pretend database whose network loses, repeats and reorders messages, and whose shards restart and go quiet. That test checks rules 1 to 6 in NOTES.md. On a good network, it also checks that no deadlock outlasts ten calls from each shard while new cycles keep coming.
+- The whole finder, against a pretend database whose network loses, repeats and reorders messages, and whose shards restart, go quiet and protect transactions. That test checks rules 1 to 6, 10 and 11 in NOTES.md. On a good network, it also checks that no deadlock outlasts ten calls from each shard while new cycles keep coming.
+- That protections go with a `JOIN` or a timeout.
+- That an order stays withdrawn once the protection is gone, that its cycles are confirmed afresh, and that a refusal starts that at once.
 - The protocol's text, dropping a silent shard, restarts, running short of memory, and that no token is echoed or logged.
 - What's logged, and when. Under random traffic, the log's victims are compared with the replies after every call.
 - The limits on a report, and that a deadlock is broken with a queue of up to 446 behind it or in it. The longest takes a second or two.
