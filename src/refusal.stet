@@ -9,4 +9,5 @@ pub table Refusal | is_fatal: Bool {
   late            | false  // A report with this number or a higher one was accepted already.
   reused          | false  // A wait's id belongs to another wait, or to one that has ended.
   ticket          | false  // The report quotes a ticket that the shard hasn't been sent.
+  resend          | false  // The server doesn't hold the list that a `SAME` refers to.
 }

@@ -72,9 +72,7 @@ pub fn Shard.accept(edit self, report: Report, now: MonotonicTime) {
   // An id never comes to stand for another wait.
   claim every id, wait in old @waits { @waits.get(id) is none or @waits.get(id) == wait }
 
-  if report.session != @session { fail Refusal.session }
-  if report.number <= @report_number { fail Refusal.late }
-  if report.ticket > @ticket_sent { fail Refusal.ticket }
+  @check_heading(report)
   if not @agrees_with(report) { fail Refusal.reused }
 
   has_answered = report.ticket > @ticket_quoted
@@ -89,6 +87,22 @@ pub fn Shard.accept(edit self, report: Report, now: MonotonicTime) {
   // A shard that calls but never confirms would hold up its knots just as a silent one does.
   owes_answer = @unconfirmed.any((ticket, _) => ticket <= @ticket_sent)
   if has_answered or not owes_answer { @last_heard = now }
+}
+
+// Returns the report that a `SAME` with this heading stands for.
+pub fn Shard.expand_same(self, heading: Report) -> Report {
+  @check_heading(heading)
+
+  // If a number was skipped, the shard means a list that never got here, and that may differ.
+  has_previous = @report_number > 0 and @report_number == heading.number - 1
+  if not has_previous { fail Refusal.resend }
+  Report { ..heading, waits: @waits, work: @work, protected: @protected }
+}
+
+fn Shard.check_heading(self, heading: Report) {
+  if heading.session != @session { fail Refusal.session }
+  if heading.number <= @report_number { fail Refusal.late }
+  if heading.ticket > @ticket_sent { fail Refusal.ticket }
 }
 
 // Whether each of a report's waits is either new or just as it was in the last one.

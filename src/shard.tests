@@ -1,4 +1,4 @@
-import ./samples { report_of, wait_of, work_of }
+import ./samples { report_of, transactions_of, wait_of, work_of }
 
 const start = MonotonicTime.distant_past()
 
@@ -105,4 +105,36 @@ test "a wait that's asked about again is named once, and buys its shard no more 
 
   shard.accept(Report { ..report_of(3, ["1 a b"]), ticket: first }, start + 2s)
   expect shard.make_request() == Request { ticket: second, waits: [1] }
+}
+
+// ## Lists that haven't changed
+
+test "SAME stands for all of the previous list, with its own number and ticket" {
+  var shard = new_shard()
+  list = Report {
+    ..report_of(4, ["1 a b", "2 c d"]),
+    work: work_of([("a", 5)]),
+    protected: transactions_of(["c"]),
+  }
+
+  shard.accept(list, start)
+  ticket = shard.ask_about(1)
+  _ = shard.make_request()
+  expect shard.expand_same(Report { ..report_of(5, []), ticket })
+    == Report { ..list, number: 5, ticket }
+}
+
+test "SAME needs the list that was taken just before it" {
+  var shard = new_shard()
+  expect shard.expand_same(report_of(each(1, 2), [])) fails :resend
+  shard.accept(report_of(1, ["1 a b"]), start)
+  expect shard.expand_same(report_of(each(3, Int.max_value()), [])) fails :resend
+}
+
+test "SAME gets a report's refusals first, even if there's no list for it" {
+  shard = new_shard()
+  heading = Report { session: Session(5), number: 0, ticket: 1 }
+  expect shard.expand_same(heading) fails :session
+  expect shard.expand_same(Report { ..heading, session: samples.session }) fails :late
+  expect shard.expand_same(Report { ..heading, session: samples.session, number: 2 }) fails :ticket
 }
