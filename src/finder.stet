@@ -293,6 +293,12 @@ pub fn Finder.accept(edit self, name: Str, report: Report, now: MonotonicTime) -
   Reply { request, aborts, new_aborts, withdrawn }
 }
 
+// Returns the report that a shard's `SAME` stands for.
+pub fn Finder.expand_same(self, name: Str, heading: Report) -> Report {
+  shard = @shards.get(name) else fail Refusal.session
+  shard.expand_same(heading)
+}
+
 // The standing orders to abort any of these, that a reply has had.
 fn Finder.sent_orders_against(self, transactions: Set<Transaction>) -> List<Frozen<Verdict>> {
   claim every name: Text {

@@ -55,6 +55,11 @@ fn Client.report(edit self, lines: Str, ticket: Int = 0) -> Text {
   send(@name, "REPORT {@session} {@number} {ticket}\n{lines}\nEND".replace("\n\n", "\n"))
 }
 
+fn Client.same(edit self, ticket: Int = 0) -> Text {
+  @number += 1
+  send(@name, "SAME {@session} {@number} {ticket}")
+}
+
 test "the shards of a cycle are asked about its waits on their next call, and no others are" {
   with_server(() => {
     var east = Client("east"), west = Client("west"), north = Client("north")
@@ -725,5 +730,96 @@ test "a cycle that's all protected doesn't keep one that shares its wait from be
     shards.north.list = ""
     shards.run_for(3s)
     expect shards.victims() == ["c/1"] and logged(["no victim"]).size == 1
+  })
+}
+
+// ## Lists that haven't changed
+
+test "SAME needs a list from its own session, and its refusals aren't logged" {
+  with_timeout("1m", () => {
+    sign_in("east")
+    first = join("east")
+    log = logged([])
+    expect send("east", "SAME {first} 1") == "ERR resend"
+    expect send("east", "REPORT {first} 2\nEND") == "OK"
+    expect send("east", "SAME {first} 3") == "OK"
+
+    second = join("east")
+    expect send("east", "SAME {first} 4") == "ERR session"
+    expect send("east", "SAME {second} 1 1") == "ERR ticket"
+    expect send("east", "SAME {second} 1") == "ERR resend"
+    expect logged([]) == log
+  })
+}
+
+test "SAME is numbered with the reports, on any connection, and a bad one closes its connection" {
+  with_timeout("1m", () => {
+    sign_in("east")
+    session = join("east")
+    expect send("east", "REPORT {session} 1\nEND") == "OK"
+    expect send("east", "SAME {session} 2") == "OK"
+    expect send("east", "SAME {session} 2") == "ERR late"
+    expect send("east", "REPORT {session} 2\nEND") == "ERR late"
+    expect send("east", "SAME {session} 3 1") == "ERR ticket"
+
+    expect send("spare", "HELLO east-0123456789abcdef") == "OK east"
+    expect send("spare", "SAME {session} 3 0") == "OK"
+    rest = each("", " x", " 4 0 0", " -4", " 4 x", " 9223372036854775808")
+    reply = write_bytes("spare", "SAME {session}{rest}\n", 1s)
+    expect reply.bytes() == "ERR malformed\n" and reply.is_closed()
+  })
+}
+
+test "nobody can send SAME for another shard" {
+  with_server(() => {
+    var east = Client("east"), west = Client("west")
+    expect east.report("") == "OK" and west.report("") == "OK"
+    expect send("west", "SAME {east.session} 2") == "ERR session"
+    expect send("stranger", "SAME {east.session} 2") == "ERR denied"
+    expect east.same() == "OK"
+  })
+}
+
+test "SAME doesn't confirm a wait whose end was in a report that never arrived" {
+  with_server(() => {
+    var east = Client("east"), west = Client("west")
+    expect west.report(a_list) == "OK" and east.report(b_list) == "OK"
+    expect west.same() == "CONFIRM 1 1\nOK" and west.same(ticket: 1) == "OK"
+    expect east.same() == "CONFIRM 1 1\nOK"
+
+    east.number += 1  // This list was empty, and is lost.
+    for _ in 0..3 {
+      expect east.same(ticket: 1) == "ERR resend" and west.same(ticket: 1) == "OK"
+    }
+
+    expect east.report("", ticket: 1) == "OK" and east.same(ticket: 1) == "OK"
+    expect west.same(ticket: 1) == "OK" and logged(["victim"]).is_empty()
+  })
+}
+
+test "a refused SAME doesn't keep its shard from being dropped" {
+  with_timeout("2s", () => {
+    var east = Client("east")
+    expect east.report("") == "OK"
+    wait(1.5s)
+    (heading, refusal) = each(("1", "late"), ("2 1", "ticket"), ("3", "resend"))
+    expect send("east", "SAME {east.session} {heading}") == "ERR {refusal}"
+    wait(1s)
+    expect east.same() == "ERR session"
+  })
+}
+
+test "a full server takes SAME, but not for a refusal that it had no room for" {
+  with_server(() => {
+    var (_, west) = confirm_a_and_b()
+    runtime.simulate_memory_shortage(true)
+    expect west.same(ticket: 1).starts_with("ABORT a/1 1 2\n")
+    expect west.report("{a_list}\nPROTECT a/1", ticket: 1) == "ERR busy"
+    runtime.simulate_memory_shortage(false)
+
+    close("west")
+    sign_in("west")
+    expect west.same(ticket: 1) == "ERR resend"
+    expect west.report(a_list, ticket: 1).starts_with("ABORT a/1 1 2\n")  // The order stood.
   })
 }

@@ -9,8 +9,9 @@ pub const max_work_lines = 2 * max_waits
 const max_protections = 200_000
 const max_explained_waits = 100  // Of one cycle.
 
-// A report is empty at first, and `add_line` fills it from the lines that follow.
-pub type Command = hello(token: Text) | join | report(Report)
+// A report is empty at first, and `add_line` fills it from the lines that follow. A `SAME` has only
+// that heading.
+pub type Command = hello(token: Text) | join | report(Report) | same(Report)
 
 // How many lines of each kind a report has had so far, even if they weren't kept.
 pub data LineCount { waits: Int = 0, work: Int = 0, protections: Int = 0 }
@@ -21,6 +22,8 @@ pub fn parse_command(line: [u8]) -> Command {
     ["JOIN"] => :join
     ["REPORT", session, number] => :report(parse_heading(session, number, "0"))
     ["REPORT", session, number, ticket] => :report(parse_heading(session, number, ticket))
+    ["SAME", session, number] => :same(parse_heading(session, number, "0"))
+    ["SAME", session, number, ticket] => :same(parse_heading(session, number, ticket))
     else => fail Refusal.malformed
   }
 }

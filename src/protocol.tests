@@ -41,6 +41,7 @@ test "a line that's out of range, misspelled or repeated is refused" {
     "PROTECT b",
     "PROTECT b/1 c/1",
     "JOIN",
+    "SAME 7 2",
   )
   expect add_line(edit report, edit count, line) fails :malformed
 }

@@ -82,6 +82,12 @@ fn answer_call(edit connection: Connection, shard: Str) -> Text {
 
       protocol.format_reply(accept_report(shard, report))
     }
+    :same(heading) => {
+      // The list doesn't grow, so it needs no room. If another call replaced it between these two
+      // lines, this one would be refused as `late` or `session`.
+      report = shared_state.read(Shared, finder => finder.expand_same(shard, heading))
+      protocol.format_reply(accept_report(shard, report))
+    }
   }
 }
 
