@@ -521,11 +521,16 @@ type Reporter {
   ticket: Int = 0,
   orders: List<Text> = [],   // The ABORT and BECAUSE lines of its last reply.
   victims: List<Text> = [],  // All that it has been told of.
+  uses_same: Bool = false,
+  last_list: Text? = none,
 }
 
 fn Reporter.call(edit self) {
+  is_same = @uses_same and @last_list == @list
+  reply = if is_same { @client.same(@ticket) } else { @client.report(@list, @ticket) }
+  @last_list = @list
   @orders.clear()
-  for line in @client.report(@list, @ticket).lines() {
+  for line in reply.lines() {
     match line.words().list() {
       ["CONFIRM", ticket, ..] => @ticket = ticket.to_int() else panic("it's a number")
       ["ABORT", victim, ..] => {
@@ -540,12 +545,14 @@ fn Reporter.call(edit self) {
 
 type Trio { west: Reporter, east: Reporter, north: Reporter }
 
-// `a` and `b` wait for each other, and `a` is cheaper.
+// `a` and `b` wait for each other, and `a` is cheaper. Each test runs twice, since it must
+// make no difference whether the shards send SAME for a list that hasn't changed.
 fn Trio.new() -> Trio {
+  uses_same = each(false, true)
   Trio {
-    west: Reporter { client: Client("west"), list: a_list },
-    east: Reporter { client: Client("east"), list: b_list },
-    north: Reporter { client: Client("north") },
+    west: Reporter { client: Client("west"), list: a_list, uses_same },
+    east: Reporter { client: Client("east"), list: b_list, uses_same },
+    north: Reporter { client: Client("north"), uses_same },
   }
 }
 
@@ -821,5 +828,64 @@ test "a full server takes SAME, but not for a refusal that it had no room for" {
     sign_in("west")
     expect west.same(ticket: 1) == "ERR resend"
     expect west.report(a_list, ticket: 1).starts_with("ABORT a/1 1 2\n")  // The order stood.
+  })
+}
+
+test "a deadlock is confirmed and broken by SAME alone" {
+  with_timeout("1m", () => {
+    var east = Client("east"), west = Client("west")
+    expect west.report(a_list) == "OK" and east.report(b_list) == "OK"
+    expect west.same() == "CONFIRM 1 1\nOK" and east.same() == "CONFIRM 1 1\nOK"
+    expect west.same(ticket: 1) == "OK" and east.same(ticket: 1) == "OK"
+
+    order = """
+      ABORT a/1 1 2
+      BECAUSE a/1 work 0 aborts 0 cost 1 waits for b/1 on west
+      BECAUSE b/1 work 5 aborts 0 cost 6 waits for a/1 on east
+      OK
+      """
+    for _ in 0..2 {
+      expect west.same(ticket: 1) == order and east.same(ticket: 1) == "OK"
+    }
+
+    expect story_of_a() == ["the victim is a/1"]
+    expect west.report("", ticket: 1) == "OK" and west.same(ticket: 1) == "OK"
+  })
+}
+
+test "a shard whose SAME never quotes its ticket is dropped" {
+  with_timeout("2s", () => {
+    var east = Client("east")
+    var west = Reporter { client: Client("west"), list: a_list, uses_same: true }
+    began = checkpoint().at
+    expect east.report(b_list) == "OK"
+    west.call()
+    while logged(["east has stopped answering"]).is_empty() {
+      expect checkpoint().at - began < 4_000
+      reply = east.same()
+      was_dropped = not logged(["east has stopped answering"]).is_empty()
+      expect reply == "CONFIRM 1 1\nOK" or (was_dropped and reply == "ERR session")
+      west.call()
+    }
+
+    expect east.same() == "ERR session"
+    for _ in 0..5 { west.call() }
+    expect west.victims.is_empty()
+  })
+}
+
+test "SAME keeps a shard and its protections for longer than the timeout" {
+  with_timeout("2s", () => {
+    var north = Reporter { client: Client("north"), list: "PROTECT a/1", uses_same: true }
+    began = checkpoint().at
+    while checkpoint().at - began < 5_000 { north.call() }
+
+    var shards = Trio {
+      west: Reporter { client: Client("west"), list: a_list, uses_same: true },
+      east: Reporter { client: Client("east"), list: b_list, uses_same: true },
+      north,
+    }
+
+    expect shards.run_until(2s, has_order_for_b)
   })
 }
