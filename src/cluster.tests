@@ -11,20 +11,22 @@ const shard_names: List<Text> = ["east", "west", "north"]
 const transaction_count = 5
 const timeout = 10s
 
-// Times are counted in steps.
-data Letter { shard: Int, report: Report, taken_at: Int }
+// Times are counted in steps. If a letter is a SAME, the finder only gets its report's heading.
+data Letter { shard: Int, report: Report, taken_at: Int, is_same: Bool }
 data Answer { shard: Int, session: Session, reply: Reply }
 
 type Cluster {
   rng: random.Rng,
   has_outages: Bool,
   has_protections: Bool,
+  uses_same: Bool,
   finder: Finder = Finder(timeout),
   step: Int = 0,
   attempts: List<Int> = List.filled(transaction_count, 1),
   truth: List<Report> = [],                                   // What each shard would report now.
   quiet_until: List<Int> = List.filled(shard_names.size, 0),  // When each shard's outage ends.
   dropped: Set<Session> = Set(),
+  previous: Map<Session, Report> = Map(),  // The last list taken, unless it has to be resent.
   letters: List<Letter> = [],
   answers: List<Answer> = [],
   arrived_at: Map<(Session, WaitId), Int> = Map(),  // When the finder first had each wait.
@@ -35,10 +37,12 @@ type Cluster {
   stalemates: List<List<Step>> = [],  // Those that rounds have told of, and that still hold.
   victims: Int = 0,
   withdrawals: Int = 0,
+  sames: Int = 0,
+  resends: Int = 0,
 }
 
-fn Cluster.new(seed: Int, has_outages: Bool, has_protections: Bool) -> Cluster {
-  var cluster = Cluster { rng: random.new(seed), has_outages, has_protections }
+fn Cluster.new(seed: Int, has_outages: Bool, has_protections: Bool, uses_same: Bool) -> Cluster {
+  var cluster = Cluster { rng: random.new(seed), has_outages, has_protections, uses_same }
   for shard in 0..shard_names.size {
     cluster.truth.push(Report { session: Session(0), number: 0 })
     cluster.restart(shard)
@@ -152,7 +156,29 @@ fn is_protected(transaction: Transaction, lists: [Report]) -> Bool {
 fn Cluster.take_list(edit self, shard: Int) -> Letter {
   @step += 1
   @truth[shard].number += 1
-  Letter { shard, report: @truth[shard], taken_at: @step }
+  report = @truth[shard]
+  if not @uses_same {
+    return Letter { shard, report, taken_at: @step, is_same: false }
+  }
+
+  is_same = @previous.get(report.session) is some(last)
+    and last.waits == report.waits
+    and last.work == report.work
+    and last.protected == report.protected
+  @previous[report.session] = report
+  Letter { shard, report, taken_at: @step, is_same }
+}
+
+// A SAME must never be taken for any list but the one that the shard really had.
+fn Cluster.accept(edit self, letter: Letter) -> Reply {
+  name = shard_names[letter.shard]
+  if not letter.is_same { return @finder.accept(name, letter.report, @now()) }
+
+  Report { session, number, ticket, .. } = letter.report
+  report = @finder.expand_same(name, Report { session, number, ticket })
+  expect report == letter.report
+  @sames += 1
+  @finder.accept(name, report, @now())
 }
 
 fn Cluster.deliver(edit self, letter: Letter) -> Answer? {
@@ -161,13 +187,21 @@ fn Cluster.deliver(edit self, letter: Letter) -> Answer? {
   is_fresh = is_current
     and not @dropped.has(session)
     and letter.taken_at > (@newest.get(session)?.taken_at else 0)
-  reply = @finder.accept(shard_names[letter.shard], letter.report, @now()) catch refusal {
+  has_gap = letter.is_same and @newest.get(session)?.report.number != letter.report.number - 1
+  reply = @accept(letter) catch refusal {
+    if is_fresh and has_gap {
+      expect refusal is :resend
+      @previous.swap_remove(session)
+      @resends += 1
+      return none
+    }
+
     expect not is_fresh and refusal is :late | :session
     if is_current and refusal is :session { @join_again(letter.shard) }
     return none
   }
 
-  expect is_fresh
+  expect is_fresh and not has_gap
   @check_withdrawals(letter.report, reply)
   @newest[session] = letter
   for id, _ in letter.report.waits { _ = @arrived_at.get_or_insert((session, id), @step) }
@@ -334,12 +368,15 @@ fn Cluster.take_random_step(edit self) {
 test "on a bad network every victim was really deadlocked, and on a good one no deadlock lasts" {
   set_time_limit(120s)
   (has_outages, has_protections) = (each(false, true), each(false, true))
-  var victims = 0, drops = 0, withdrawals = 0, stalemates = 0
+  uses_same = each(false, true)
+  var victims = 0, drops = 0, withdrawals = 0, stalemates = 0, sames = 0, resends = 0
   for seed in 0..400 {
-    var cluster = Cluster(seed, has_outages, has_protections)
+    var cluster = Cluster(seed, has_outages, has_protections, uses_same)
     for _ in 0..2_000 { cluster.take_random_step() }
     victims += cluster.victims
     drops += cluster.dropped.size
+    sames += cluster.sames
+    resends += cluster.resends
 
     // This lasts for over two timeouts.
     for _ in 0..40 {
@@ -356,13 +393,15 @@ test "on a bad network every victim was really deadlocked, and on a good one no 
   expect victims > 1_000
   if has_outages { expect drops > 100 }
   if has_protections { expect withdrawals > 100 and stalemates > 100 }
+  if uses_same { expect sames > 1_000 and resends > 1_000 }
 }
 
 test "on a good network no deadlock lasts, even though new cycles never stop coming" {
   set_time_limit(120s)
   (some_give_up, has_protections) = (each(false, true), each(false, true))
+  uses_same = each(false, true)
   for seed in 0..100 {
-    var cluster = Cluster(seed, false, has_protections), began_at = List<Int>()
+    var cluster = Cluster(seed, false, has_protections, uses_same), began_at = List<Int>()
     if has_protections {
       for shard in 0..shard_names.size { cluster.change_protection(shard) }
     }
@@ -379,5 +418,7 @@ test "on a good network no deadlock lasts, even though new cycles never stop com
 
       if began_at.get(pass - 10) is some(step) { expect not cluster.is_deadlocked_since(step) }
     }
+
+    expect cluster.resends == 0
   }
 }
