@@ -28,10 +28,11 @@ class Busy(Exception):
 class Shard:
     """One session, whose waits are (waiter, holder) pairs. It aborts whoever it's told to."""
 
-    def __init__(self, name, waits, work, protected=()):
+    def __init__(self, name, waits, work, protected=(), uses_same=False):
         self.waits = dict(enumerate(waits, 1))
         self.work = work
         self.protected = protected
+        self.uses_same = uses_same  # After its first list, which then mustn't change.
         self.number = self.ticket = 0
         self.last_orders = None  # The latest reply that named a victim.
         self.stream = socket.create_connection(("127.0.0.1", PORT), timeout=60).makefile("rw")
@@ -50,6 +51,8 @@ class Shard:
 
     def send_list(self):
         self.number += 1
+        if self.uses_same and self.number > 1:
+            return self.call([f"SAME {self.session} {self.number} {self.ticket}"])
         return self.call(
             [f"REPORT {self.session} {self.number} {self.ticket}"]
             + [f"WAIT {id} {waiter} {holder}" for id, (waiter, holder) in self.waits.items()]
@@ -159,11 +162,11 @@ def check_queue(length, place):
         time.sleep(0.03)
 
 
-def check_protected_queue(begins_stuck):
+def check_protected_queue(begins_stuck, uses_same):
     """The longest queue for the row of `b`, who is the only one that can be aborted."""
     queue = [f"q{at}/1" for at in range(445)] + ["a/1"]
-    east = Shard(NAMES[0], waits_in(queue), {}, queue)
-    west = Shard(NAMES[1], [("b/1", "a/1")], {"b/1": 5})
+    east = Shard(NAMES[0], waits_in(queue), {}, queue, uses_same)
+    west = Shard(NAMES[1], [("b/1", "a/1")], {"b/1": 5}, (), uses_same and not begins_stuck)
     if begins_stuck:
         west.protected = ["b/1"]
         deadline = time.monotonic() + 60
@@ -195,6 +198,9 @@ def check_limits():
     shard = largest_shard(NAMES[0])
     for _ in range(3):  # The first replaces an empty list, and the others one as large.
         assert shard.send_list() == ["OK"]
+    shard.uses_same = True
+    for _ in range(3):
+        assert shard.send_list() == ["OK"]
     check_one_line_too_many()
 
 
@@ -212,13 +218,13 @@ def check_limits_without_room():
     check_one_line_too_many()
 
 
-def check_full_memory():
+def check_full_memory(uses_same):
     """Fills the server with the longest cycles, all of which it must still be able to break."""
     shards = []
     try:
         for name in NAMES:
             ring = [f"{name}-{i:050}/1" for i in range(10_000)]
-            shard = Shard(name, zip(ring, ring[1:] + ring[:1]), {})
+            shard = Shard(name, zip(ring, ring[1:] + ring[:1]), {}, (), uses_same)
             shard.report()
             shards.append(shard)
     except Busy:
@@ -300,7 +306,10 @@ for length, place in [(446, 0), (446, 446)] + drawn:
     with_server(lambda: check_queue(length, place))
 
 for begins_stuck in (False, True):
-    with_server(lambda: check_protected_queue(begins_stuck))
+    for uses_same in (False, True):
+        with_server(lambda: check_protected_queue(begins_stuck, uses_same))
 
-with_server(check_full_memory, STET_MEMORY=str(300 << 20))
+for uses_same in (False, True):
+    with_server(lambda: check_full_memory(uses_same), STET_MEMORY=str(300 << 20))
+
 with_server(check_full_memory_with_two_knots, STET_MEMORY=str(300 << 20))
