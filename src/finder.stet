@@ -295,6 +295,14 @@ pub fn Finder.accept(edit self, name: Str, report: Report, now: MonotonicTime) -
 
 // Returns the report that a shard's `SAME` stands for.
 pub fn Finder.expand_same(self, name: Str, heading: Report) -> Report {
+  // **The same list.** It's this session's list with the number just before, and `accept` takes it.
+  claim succeeds == (@shards.get(name) is some(shard) and shard.would_expand(heading))
+  claim if succeeds {
+    @shards.get(name) is some(shard)
+      and shard.is_repeated_by(result, heading)
+      and shard.would_accept(result)
+  }
+
   shard = @shards.get(name) else fail Refusal.session
   shard.expand_same(heading)
 }

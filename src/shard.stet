@@ -30,6 +30,14 @@ pub type Shard {
   // A ticket that has been sent is never taken for a fresh one again.
   claim every method { @ticket_sent >= old @ticket_sent }
 
+  // Only a report changes the list that's held, or its number.
+  claim every method except [accept] {
+    @report_number == old @report_number
+      and @waits == old @waits
+      and @work == old @work
+      and @protected == old @protected
+  }
+
 // Asks a shard to send a fresh list, which confirms those of these waits that it still has.
 pub data Request { ticket: Int, waits: List<WaitId> }
 
@@ -55,6 +63,21 @@ pub spec fn Shard.holds(self, report: Report) -> Bool {
     and @waits == report.waits
     and @work == report.work
     and @protected == report.protected
+}
+
+// Whether a heading passes a report's checks, and comes straight after the list that's held.
+pub spec fn Shard.would_expand(self, heading: Report) -> Bool {
+  heading.session == @session
+    and heading.ticket <= @ticket_sent
+    and @report_number >= 1
+    and heading.number == @report_number + 1
+}
+
+// Whether a report is the list that's held, under this heading.
+pub spec fn Shard.is_repeated_by(self, report: Report, heading: Report) -> Bool {
+  @holds(Report { ..report, number: heading.number - 1 })
+    and report.number == heading.number
+    and report.ticket == heading.ticket
 }
 
 // Replaces the waiting list with a newer one.
@@ -91,12 +114,29 @@ pub fn Shard.accept(edit self, report: Report, now: MonotonicTime) {
 
 // Returns the report that a `SAME` with this heading stands for.
 pub fn Shard.expand_same(self, heading: Report) -> Report {
+  claim succeeds == @would_expand(heading)
+  claim if succeeds { @is_repeated_by(result, heading) and @would_accept(result) }
+
   @check_heading(heading)
 
   // If a number was skipped, the shard means a list that never got here, and that may differ.
   has_previous = @report_number > 0 and @report_number == heading.number - 1
   if not has_previous { fail Refusal.resend }
   Report { ..heading, waits: @waits, work: @work, protected: @protected }
+}
+
+// However many calls are lost, a SAME never passes an old list off as a fresh one. `taken` is all
+// the lists that the shard took, in order, and the server holds one of them or none.
+pub proof fn same_is_never_stale(shard: Shard, taken: [Report], at: Int) {
+  require every index in 0..taken.size { taken[index].number == index + 1 }
+  require shard.report_number == 0 or taken.any(list => shard.holds(list))
+  require 1 <= at < taken.size
+  require taken[at] == Report { ..taken[at - 1], number: at + 1, ticket: taken[at].ticket }
+  claim if shard.would_expand(taken[at]) {
+    shard.waits == taken[at].waits
+      and shard.work == taken[at].work
+      and shard.protected == taken[at].protected
+  }
 }
 
 fn Shard.check_heading(self, heading: Report) {

@@ -30,6 +30,7 @@ pub fn handle_connection(edit connection: Connection, tokens: config.Tokens) {
   // **Signed in.** A connection only joins or reports as the shard whose token it gave.
   claim before Finder.join(_, name, _) { is_signed_in_as(name) }
   claim before Finder.accept(_, name, _, _) { is_signed_in_as(name) }
+  claim before Finder.expand_same(_, name, _) { is_signed_in_as(name) }
 
   shard = sign_in(edit connection, tokens) catch Refusal(refusal) {
     return connection.send("ERR {refusal.name}\n")
