@@ -72,13 +72,14 @@ Calls and replies are lines of words. A reply's last line begins with `OK` or `E
 | `HELLO token` | Sign in, first thing on each connection. |
 | `JOIN` | Start a session, which ends its last one and drops that one's waits and protections. A session can go on over other connections. |
 | `REPORT session number [ticket]`, more lines, `END` | Replace its whole list. Send one regularly, such as every 100 ms, even if it's empty. `number` counts up from 1 in the order that the lists were taken. `ticket` is the highest that this session had received **before it took the list**. |
+| `SAME session number [ticket]` | Say that it has taken a fresh list, which is just like its previous one. There's no `END`. |
 | `WAIT id waiter holder` | List a wait, up to 100,000 in a report. A wait keeps its id, and a new one gets an id above all those in the session's earlier lists, even between the same two transactions. |
 | `WORK transaction amount` | Say how much a transaction has done on this shard, up to 10^12, and on up to 200,000 lines. The shards' amounts are added up, and a missing one is 0. |
 | `PROTECT transaction` | Say that this attempt can't be aborted, on up to 200,000 lines, once each. It's protected while any shard's latest list says so, even one where it doesn't wait. |
 
 A transaction is `name/attempt`, and is written the same on every shard. A name has up to 64 letters, digits and `-_.:`. The attempt counts from 1, up to a million, and goes up with each abort. Aborting a transaction costs `(work + 1) × attempt²`.
 
-The longest queue for one row that fits in a report is 446 transactions, if each waits for the holder and for all ahead of it. That's 99,681 waits. The largest report, with the longest names and numbers, needs a server with about 2.2 GB of memory, or 1.4 GB without its protections. One with no room answers `busy` to a list that grows.
+The longest queue for one row that fits in a report is 446 transactions, if each waits for the holder and for all ahead of it. That's 99,681 waits. The largest report, with the longest names and numbers, needs a server with about 2.2 GB of memory, or 1.4 GB without its protections. One with no room answers `busy` to a list that grows. That includes a report that refuses an order by adding a `PROTECT` line, and the order then stands.
 
 | A report's reply may have | Which means |
 |-|-|
@@ -90,10 +91,20 @@ The longest queue for one row that fits in a report is 446 transactions, if each
 
 | `ERR` | Why |
 |-|-|
-| `late` | A report with this number or a higher one has been accepted. |
+| `late` | A report or a `SAME` with this number or a higher one has been accepted. |
 | `session` | The session has ended. Join again. |
 | `ticket`, `reused` | The shard quoted a ticket that it wasn't sent, or gave a wait an old id. |
+| `resend` | The server doesn't hold the list that a `SAME` refers to. Send a whole report. |
 | `denied`, `malformed`, `too_large`, `busy` | A wrong token, a bad line, too many lines, or no room in the server. These close the connection. |
+
+## A list that hasn't changed
+A shard whose waits, amounts and protections are all just as in its previous list may send one line in place of a report. In the example, west's last call could have been:
+
+    west> SAME 815 4 1
+
+`number` and `ticket` are as in `REPORT`, and each list that's taken gets the next number, whichever way it's sent. The two calls can be mixed freely. The server takes `SAME` as a report of the list that it holds, so it confirms waits, keeps the shard from being dropped and gets the same reply, whose orders are logged and timed as usual. When memory is short, it counts as a list that hasn't grown.
+
+It's refused as `session`, `late` or `ticket` just as a report is. Otherwise it gets `ERR resend` unless the last call that the session had accepted, by `REPORT` or `SAME`, had **the number just before its own**. That happens straight after a `JOIN`, and after a call that was lost, refused or overtaken, since the server can't know what that one said. `ERR resend` leaves the connection open, and isn't logged.
 
 ## Transactions that can't be aborted
 The victim is the cheapest unprotected transaction in its cycle, however dear, and its order stands even if a cheaper one then loses its protection. A cycle whose transactions are all protected gets no victim until one of them no longer is.
@@ -126,12 +137,13 @@ The proofs are about the reports that the finder is given and the replies that i
 - No reply orders an abort for a cycle that the latest lists show to have come apart.
 - **Never the protected.** No reply, not even a repeat, orders an abort of a transaction that any shard's latest list protects.
 - **No revival.** A report that's late, or from another session, is refused and changes no shard's list. Any other that keeps to the rules on tickets and ids replaces its shard's waits, work and protections. A wait that has left the lists, by a report, a `JOIN` or a timeout, never comes back, and only listed waits are searched. In a new session a shard's waits count as new ones. This covers one run of the server, and sessions from before a restart are told apart only by a random number.
+- **The same list.** A `SAME` is turned into a report just if its session and ticket are good and the list that's held has the number just before its own. That report has the held waits, work and protections, and is one that the finder would accept, so all that's proved of reports holds for it. If a shard numbers its lists in order and only sends `SAME` when nothing has changed, an older list is never taken for its fresh one, whatever calls are lost. Handing that report on to the finder, and which `ERR` a refusal gets, are only tested.
 - **One victim for a cycle.** No reply, not even a repeat, orders an abort for a cycle in which another transaction has a standing order, or was named in a reply within the timeout. When protection withdraws an order that was sent, the timeout starts again. It's cut short only if the session that was sent the order protects the victim. After that time, a victim whose waits are still listed is taken not to have been aborted. A reply that went out before the second victim was chosen can't be called back, and a restart forgets all victims.
 - **No pile-up.** Cycles that share transactions are confirmed together, as a knot. A wait is in two open knots at most, however slow its shard is. That a quiet shard then gets two tickets at most for each wait is only tested.
 - After each round of searching, a transaction only counts as a victim if it has an order or a reply has named it.
 - **The amounts.** An order weighs each transaction by the sum of its work in all shards' latest lists, as they were when the victim was chosen, and calls it protected just if one of those lists did. More work, or more earlier aborts, always makes a transaction dearer. The exact formula is only tested.
 - A list that's no longer than the shard's last one passes the check on free memory. Counting the lines is only tested. A full server refuses a longer list, even one that would confirm a cycle.
-- A connection joins and reports only as the shard whose token it gave. Comparing the token is left to Stet's library.
+- A connection joins, reports and sends `SAME` only as the shard whose token it gave. Comparing the token is left to Stet's library.
 
 **Checked each time that a victim is named,** by a check that's proved to hold of every order
 - The victim is in the cycle itself, and not behind it.
@@ -140,7 +152,8 @@ The proofs are about the reports that the finder is given and the replies that i
 **Only tested**
 - That every deadlock with an unprotected transaction is found and broken. A finder that never named a victim would keep all the rules above.
 - Which victims are chosen when cycles share transactions, and how ties go. That's compared with a plain model.
-- The whole finder, against a pretend database whose network loses, repeats and reorders messages, and whose shards restart, go quiet and protect transactions. That test checks rules 1 to 6, 10 and 11 in NOTES.md. On a good network, it also checks that no deadlock outlasts ten calls from each shard while new cycles keep coming.
+- The whole finder, against a pretend database whose network loses, repeats and reorders messages, and whose shards restart, go quiet and protect transactions, both with `SAME` and without it. That test checks rules 1 to 6, 10, 11 and 13 in NOTES.md. On a good network, it also checks that no deadlock outlasts ten calls from each shard while new cycles keep coming.
+- That `SAME` alone gets a deadlock confirmed and broken, keeps a shard from being dropped, and gets into a full server. It saves sending and parsing the list, but the server still goes through it: for the queue of 446, a `SAME` took about 14 ms where a report took 50.
 - That protections go with a `JOIN` or a timeout.
 - That an order stays withdrawn once the protection is gone, that its cycles are confirmed afresh, and that a refusal starts that at once.
 - The protocol's text, dropping a silent shard, restarts, running short of memory, and that no token is echoed or logged.
