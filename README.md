@@ -130,17 +130,19 @@ Once it's unprotected, the same attempt may get a new order.
 | `shard east has stopped answering, so its waits are dropped` | When a shard is dropped after the timeout. That happens to one whose reports are all refused, too. |
 
 ## What's proved, and what's tested
-The proofs are about the reports that the finder is given and the replies that it makes. Reading and writing them as text is only tested.
+The proofs are about the finder, which is the part of the server that takes reports and makes replies. Two gaps apply to them all:
+- Reading and writing the text is only tested, and nothing is proved about how soon a call is answered.
+- A shard's "latest list" is the last one that the server accepted in its current session. After a `JOIN`, a timeout or a restart it has none until it reports again, so **its protections and its work don't count in that time**. A busy server can time a shard out while its report is still arriving (see REVIEWS.md).
 
 **Proved**
-- **Confirmed after it was found.** When a cycle is found, all its waits are listed, and each is given a ticket that its shard hasn't been sent yet. An abort is ordered only once every one of those tickets has been quoted, in the same session, and a shard can't quote a ticket before a reply has had it. The server has to trust a shard to take its list after it gets the ticket.
+- **Confirmed after it was found.** When a cycle is found, all its waits are listed, and each is given a ticket that its shard hasn't been sent yet. An abort is ordered only once each shard has quoted that ticket or a later one, in the same session. A shard can't quote a ticket above the highest that it was sent. The server has to trust a shard to take its list after it gets the ticket.
 - No reply orders an abort for a cycle that the latest lists show to have come apart.
 - **Never the protected.** No reply, not even a repeat, orders an abort of a transaction that any shard's latest list protects.
 - **No revival.** A report that's late, or from another session, is refused and changes no shard's list. Any other that keeps to the rules on tickets and ids replaces its shard's waits, work and protections. A wait that has left the lists, by a report, a `JOIN` or a timeout, never comes back, and only listed waits are searched. In a new session a shard's waits count as new ones. This covers one run of the server, and sessions from before a restart are told apart only by a random number.
-- **The same list.** A `SAME` is turned into a report just if its session and ticket are good and the list that's held has the number just before its own. That report has the held waits, work and protections, and is one that the finder would accept, so all that's proved of reports holds for it. If a shard numbers its lists in order and only sends `SAME` when nothing has changed, an older list is never taken for its fresh one, whatever calls are lost. Handing that report on to the finder, and which `ERR` a refusal gets, are only tested.
+- **The same list.** A `SAME` is taken exactly when its session and ticket are good and the server holds the list numbered just before it. It becomes a valid report of that list's waits, work and protections, so all that's proved of reports holds for it. If a shard numbers its lists in order and only sends `SAME` when nothing has changed, an older list is never taken for its fresh one, whatever calls are lost. Handing that report on to the finder, and which `ERR` a refusal gets, are only tested.
 - **One victim for a cycle.** No reply, not even a repeat, orders an abort for a cycle in which another transaction has a standing order, or was named in a reply within the timeout. When protection withdraws an order that was sent, the timeout starts again. It's cut short only if the session that was sent the order protects the victim. After that time, a victim whose waits are still listed is taken not to have been aborted. A reply that went out before the second victim was chosen can't be called back, and a restart forgets all victims.
-- **No pile-up.** Cycles that share transactions are confirmed together, as a knot. A wait is in two open knots at most, however slow its shard is. That a quiet shard then gets two tickets at most for each wait is only tested.
-- After each round of searching, a transaction only counts as a victim if it has an order or a reply has named it.
+- **No pile-up.** However slow a shard is, each of its waits is in at most two of the groups of cycles that are awaiting confirmation. That a quiet shard then gets two tickets at most for each wait is only tested.
+- After each round of searching, nobody is still treated as a victim unless there's an order to abort it, or a reply has had one.
 - **The amounts.** An order weighs each transaction by the sum of its work in all shards' latest lists, as they were when the victim was chosen, and calls it protected just if one of those lists did. More work, or more earlier aborts, always makes a transaction dearer. The exact formula is only tested.
 - A list that's no longer than the shard's last one passes the check on free memory. Counting the lines is only tested. A full server refuses a longer list, even one that would confirm a cycle.
 - A connection joins, reports and sends `SAME` only as the shard whose token it gave. Comparing the token is left to Stet's library.
