@@ -889,3 +889,56 @@ test "SAME keeps a shard and its protections for longer than the timeout" {
     expect shards.run_until(2s, has_order_for_b)
   })
 }
+
+// ## Short-lived deadlocks
+
+// The lines for the readers that are there after `elapsed`. One comes in each `gap`, and gets
+// between `b` and `a` until it gives up.
+fn readers_at(elapsed: Duration, gap: Duration, stay: Duration) -> Text {
+  first = elapsed.ms() / gap.ms() + 2
+  lines = List.filled_by(stay.ms() / gap.ms(), at => {
+    n = first + at
+    "WAIT {2 * n} b/1 r{n}/1\nWAIT {2 * n + 1} r{n}/1 a/1\nWORK r{n}/1 5"
+  })
+
+  lines.join("\n")
+}
+
+const work_of_the_rest = "WORK b/1 5\nWORK c/1 5\nWORK d/1 5"
+
+test "a lasting deadlock is broken promptly while readers come and go" {
+  with_server(() => {
+    var shards = Trio()
+    (gap, length) = each((50ms, 4), (10ms, 4), (50ms, 3))
+    back_to_a = if length == 4 { "WAIT 1 c/1 d/1\nWAIT 2 d/1 a/1" } else { "WAIT 1 c/1 a/1" }
+    shards.east.list = "{back_to_a}\n{work_of_the_rest}"
+    for call in 0..20 {
+      var lines: List<Text> = [a_list, "WAIT 2 b/1 c/1", readers_at(100ms * call, gap, 1s)]
+      if length == 3 { lines.swap(1, 2) }
+      shards.west.list = lines.join("\n")
+      shards.run_for(100ms)
+      if shards.west.orders.first() is some(order) {
+        expect order == "ABORT a/1 1 3" or order == "ABORT a/1 1 {length}"
+      }
+    }
+
+    expect shards.west.victims == ["a/1"] and shards.victims() == ["a/1"]
+  })
+}
+
+test "a shard that calls once a second is told of its victim while readers come and go elsewhere" {
+  with_server(() => {
+    var west = Reporter { client: Client("west"), list: a_list }
+    var east = Reporter { client: Client("east") }
+    lasting = "WAIT 1 c/1 d/1\nWAIT 2 d/1 a/1\nWAIT 3 b/1 c/1\n{work_of_the_rest}"
+    for call in 0..80 {
+      east.list = "{lasting}\n{readers_at(100ms * call, 500ms, 5s)}"
+      var callers = [east, west]
+      tasks.each(edit callers[..if call % 10 == 0 { 2 } else { 1 }], (_, caller) => caller.call())
+      east = callers[0]
+      west = callers[1]
+    }
+
+    expect west.victims == ["a/1"] and east.victims.is_empty()
+  })
+}
