@@ -5,7 +5,7 @@ import random
 import ./finder { Finder, Reply }
 import ./samples { transaction_of }
 import ./verdict { Step, Verdict }
-import ./waits { Report, Session, Transaction, Wait, WaitId }
+import ./waits { Report, Session, Transaction, Wait, WaitId, Work }
 
 const shard_names: List<Text> = ["east", "west", "north"]
 const transaction_count = 5
@@ -421,4 +421,91 @@ test "on a good network no deadlock lasts, even though new cycles never stop com
 
     expect cluster.resends == 0
   }
+}
+
+// ## Waits that come and go
+
+// A steady flow of newcomers. One regular transaction waits for each, and it waits for another or
+// the same one, until it gives up. Times are counted in passes.
+data Stream { from: Int, to: Int, shards: (Int, Int), gap: Int, stay: Int, work: Work }
+
+type Listing = oldest_first | newest_first | shuffled
+
+fn Cluster.draw_stream(edit self, length: Int) -> Stream {
+  (from, shard) = (@rng.below(length), @rng.below(shard_names.size))
+  Stream {
+    from,
+    to: if @rng.below(2) == 0 { from } else { @rng.below(length) },
+    shards: (shard, if @rng.below(4) > 0 { shard } else { @rng.below(shard_names.size) }),
+    gap: 1 + @rng.below(3),
+    stay: 1 + @rng.below(if @rng.below(4) > 0 { 5 } else { 40 }),
+    work: @rng.below(40),
+  }
+}
+
+fn Cluster.flow(edit self, streams: [Stream], pass: Int) {
+  for at, stream in streams {
+    if pass >= stream.stay { @end(transaction_of("z{at}-{pass - stream.stay}")) }
+    if pass % stream.gap > 0 { continue }
+
+    newcomer = transaction_of("z{at}-{pass}")
+    id = transaction_count + 1 + 2 * (pass * streams.size + at)
+    (first, second) = stream.shards
+    @truth[first].waits[id] = Wait { waiter: @transaction(stream.from), holder: newcomer }
+    @truth[second].waits[id + 1] = Wait { waiter: newcomer, holder: @transaction(stream.to) }
+    @truth[second].work[newcomer] = stream.work
+  }
+}
+
+fn Cluster.reorder(edit self, shard: Int, listing: Listing) {
+  var waits = @truth[shard].waits.entry_list().sorted_by(entry => entry.key)
+  match listing {
+    :oldest_first => {}
+    :newest_first => waits.reverse()
+    :shuffled => @rng.shuffle(edit waits)
+  }
+
+  @truth[shard].waits = Map.of(waits, entry => (entry.key, entry.value))
+}
+
+// Deadlocks the first few regular transactions, of which `t0` is never protected.
+fn Cluster.begin_ring(edit self, length: Int) {
+  for at in 0..length {
+    wait = Wait { waiter: @transaction(at), holder: @transaction((at + 1) % length) }
+    edit list = @truth[@rng.below(shard_names.size)]
+    list.waits[at + 1] = wait
+    list.work[wait.waiter] = @rng.below(20)
+    if @has_protections and at > 0 and @rng.below(3) == 0 { list.protected.add(wait.waiter) }
+  }
+}
+
+test "a lasting deadlock is soon broken, whatever passes through it and however shards call" {
+  set_time_limit(120s)
+  listing = each(Listing.all)
+  var stuck_seeds = List<Int>()
+  for seed in 0..3_000 {
+    var cluster = Cluster(seed, false, has_protections: seed % 4 == 0, uses_same: false)
+    length = 2 + cluster.rng.below(transaction_count - 1)
+    cluster.begin_ring(length)
+    streams = List.filled_by(1 + cluster.rng.below(4), _ => cluster.draw_stream(length))
+    periods = shard_names.map(_ => [1, 1, 1, 2, 3, 4][cluster.rng.below(6)])
+    slowest = periods.max() else panic("there are shards")
+
+    // The streams are flowing before the first call. Only an abort ends a regular transaction.
+    for pass in 0..40 { cluster.flow(streams, pass) }
+    for pass in 40..40 + 15 * slowest {
+      cluster.flow(streams, pass)
+      for shard, period in periods {
+        if (pass + shard) % period > 0 { continue }
+        cluster.reorder(shard, listing)
+        cluster.call(shard)
+      }
+
+      if cluster.attempts.has(2) { break }
+    }
+
+    if not cluster.attempts.has(2) { stuck_seeds.push(seed) }
+  }
+
+  expect stuck_seeds == []
 }
