@@ -9,7 +9,7 @@ There are none.
 3. A late report never revives a wait that has ended.
 4. The victim was the cheapest unprotected transaction in its cycle when it was chosen, weighing work lost and earlier aborts.
 5. Nobody is aborted for a cycle that another victim already breaks.
-6. Every real deadlock that has an unprotected transaction is broken, even while other deadlocks keep coming or can't be broken, as long as its shards' reports are accepted and they carry out their orders.
+6. Every real deadlock that has an unprotected transaction is broken, whatever short-lived waits pass through it, and even while other deadlocks keep coming or can't be broken, as long as its shards' reports are accepted and they carry out their orders.
 7. In a server with room, a report within the limits is never refused for its size, and no queue that fits keeps a deadlock from being broken.
 8. The log names a victim exactly when a reply has first carried its order.
 9. A slow shard's waits are each held for confirmation twice at most, however long the traffic goes on.
@@ -29,6 +29,7 @@ There are none.
 - The protected are spared first, and then the dearest. Each cycle loses its cheapest unprotected one, even if that takes many to spare one: 2,000 that cost 1 each are aborted to spare one that costs 2.
 - At most 64 victims are named at once among cycles that share transactions, and fewer if the cycles are very long. The rest are confirmed again first, so a huge tangle may be slow, and its cheapest cycles wait longest.
 - An order to abort is withdrawn once any wait in its cycle has ended, or another transaction in that cycle becomes a victim. The later victim's order stands, so if the earlier one had already been sent, both may be aborted.
+- If a victim is still deadlocked when its order is withdrawn, and no reply has had that order, the cycles that its tangle has then go first. Until replies have named their victims, or they end, nobody in them is named for a newer cycle.
 - A victim's waits are ignored while its order stands, and for the timeout after that, while other shards hear of the abort. So if it never was aborted, its next deadlock may take that much longer to break. There's no such delay if its order was withdrawn before any reply had it, or was refused.
 - An order is logged as withdrawn if it stood until the report that protects its victim, even if that report also ends one of its waits. One that was already withdrawn for another reason can still be refused, but that isn't logged.
 - The shards of a cycle whose transactions are all protected are asked to confirm it over and over, for as long as it lasts.

@@ -1,6 +1,6 @@
 // The state that all connections share, and the rounds in which cycles are found and broken. A
 // change runs on a draft, so if it fails or panics, the state stays as it was.
-part finder_terms
+part finder_retries, finder_terms
 
 import shared_state { SharedState, Table, Visitor }
 import ./refusal { Refusal }
@@ -35,6 +35,9 @@ pub type Finder {
   // The last knot that had been found when each victim became protected. Its cycles have to be
   // confirmed afresh, so its waits don't count in that knot or any earlier one.
   stale_through: Table<Transaction, Int> = Table(),
+
+  // The tangles that are being tried again, since a victim in them was let off.
+  retries: Frozen<Retries> = Frozen.of(Retries {}),
 
   // The waits of the stalemates that a round has told of, so that no round does again.
   stuck: Table<(Session, WaitId), Link> = Table(),
@@ -473,10 +476,12 @@ pub fn Finder.run_round(edit self, now: MonotonicTime) -> Findings {
   // Nobody's waits are ignored for an abort that can't be coming.
   claim @has_reason_for_each_victim()
 
-  @retire_victims(now)
+  let_off = @retire_victims(now)
   @forget_ended_stalemates()
+  answered = @answered_knots()
+  if @needs_search or not answered.is_empty() { @retries = Frozen.of(@next_retries(let_off)) }
   knots_before = @knots.size()
-  findings = @settle_knots(now)
+  findings = @settle_knots(answered, now)
   has_settled_only_some = 0 < @knots.size() < knots_before
   if @needs_search { @search() }
   if has_settled_only_some { @search_widely() }
@@ -587,11 +592,21 @@ fn Finder.links_except(self, left_out: Map<(Session, WaitId), Int>) -> List<Link
   claim every link in result { @is_listed(link) and not @has_ended(link) }
   claim every link in result { not left_out.has(link.key()) }
 
+  @links_where((key, waiter) => not left_out.has(key) and not @set_aside.has(waiter))
+}
+
+// The listed waits whose key and waiter pass a test.
+fn Finder.links_where(
+  self,
+  is_wanted: pure fn((Session, WaitId), Transaction) -> Bool,
+) -> List<Link> {
+  claim every link in result { @is_listed(link) and is_wanted(link.key(), link.wait.waiter) }
+
   var links = List<Link>()
   for name in @shards.keys().sorted() {
     shard = @shards.at(name)
     for id, wait in shard.waits {
-      if not left_out.has((shard.session, id)) and not @set_aside.has(wait.waiter) {
+      if is_wanted((shard.session, id), wait.waiter) {
         links.push(Link { shard: name, session: shard.session, id, wait })
       }
     }
@@ -602,9 +617,16 @@ fn Finder.links_except(self, left_out: Map<(Session, WaitId), Int>) -> List<Link
 
 // ## Naming victims
 
-// Closes each knot whose waits have all been confirmed or have ended, and breaks what's left of its
-// cycles. Waiting for the whole knot lets one victim serve for several of them.
-fn Finder.settle_knots(edit self, now: MonotonicTime) -> Findings {
+// The knots whose waits have all been confirmed or have ended. Waiting for the whole knot lets one
+// victim serve for several of its cycles.
+fn Finder.answered_knots(self) -> List<Int> {
+  @knots.keys_where((_, knot) => {
+    knot.questions.all(question => @is_confirmed(question) or not @is_listed(question.link))
+  })
+}
+
+// Closes these knots, and breaks what's left of their cycles.
+fn Finder.settle_knots(edit self, answered: [Int], now: MonotonicTime) -> Findings {
   claim every id: Int {
     @knots.get(id) is none or @knots.get(id) == (old @knots).get(id)
   }
@@ -617,10 +639,6 @@ fn Finder.settle_knots(edit self, now: MonotonicTime) -> Findings {
   }
 
   claim @has_added_victims(old self, now)
-
-  answered = @knots.keys_where((_, knot) => {
-    knot.questions.all(question => @is_confirmed(question) or not @is_listed(question.link))
-  })
 
   if answered.is_empty() { return Findings {} }
 
@@ -682,7 +700,7 @@ fn Finder.choose_victims(self, knot: Knot, weights: Weights) -> List<Verdict> {
   claim every verdict in result { @confirms(knot, verdict) and verdict.is_weighed_by(weights) }
   claim every verdict in result { not @set_aside.has(verdict.victim()) }
 
-  victims.choose(@confirmed_links(knot), weights)
+  @retries.choose_victims(@confirmed_links(knot), weights)
 }
 
 fn Finder.confirmed_links(self, knot: Knot) -> List<Link> {
@@ -779,7 +797,8 @@ fn Finder.order_abort(edit self, verdict: Verdict, knot: Knot, now: MonotonicTim
 }
 
 // Drops the orders that no longer stand, and lets go of the victims whose abort can't be coming.
-fn Finder.retire_victims(edit self, now: MonotonicTime) {
+// Returns those of them that no reply has named.
+fn Finder.retire_victims(edit self, now: MonotonicTime) -> List<Transaction> {
   claim @keeps_victims(old self, now) and @has_renewed_victims(now)
   claim @has_reason_for_each_victim()
   claim every name: Text {
@@ -799,6 +818,7 @@ fn Finder.retire_victims(edit self, now: MonotonicTime) {
     not wanted.has(transaction) and not victim.may_be_aborted(now, @timeout)
   })
 
+  let_off = released.filter(victim => not @set_aside.at(victim).was_told())
   spec renewed = @set_aside
   prove every victim in released {
     renewed.get(victim) is some(row)
@@ -822,6 +842,7 @@ fn Finder.retire_victims(edit self, now: MonotonicTime) {
 
   // Any of them that's still waiting was never aborted.
   if not released.is_empty() { @needs_search = true }
+  let_off
 }
 
 fn Finder.withdraw_orders(edit self) {

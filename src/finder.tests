@@ -565,3 +565,53 @@ test "a cycle through two stalemates is broken, though they're never confirmed t
   scene.list("east", ["1 a b", "2 b a", "3 b c", "4 d x", "5 x a"])
   expect scene.next_victims() == ["x"] and scene.stalemates == ["a b", "c d"]
 }
+
+// ## Retries
+
+// `a` has been let off, as its cycle with `d` ended. It's still deadlocked with `b`.
+fn with_retry() -> Scene {
+  var scene = Scene {}
+  scene.list("west", ["1 a d", "2 a b"])
+  scene.list("east", ["1 d a", "2 b a"])
+  scene.lists["east"].work = work_of([("b", 5), ("c", 50), ("d", 50), ("y", 5), ("z", 5)])
+  scene.confirm(["west", "east"])
+  scene.list("east", ["2 b a"])
+  expect scene.finder.retries.waiters == transactions_of(["a", "b"])
+  scene
+}
+
+test "a retry holds up a newer deadlock only if its victim is retried, and only until a reply" {
+  var scene = with_retry()
+  scene.list("north", ["1 b c", "2 c b", "3 c e", "4 e c"])
+  scene.confirm(["west", "east"])
+  for _ in 0..3 { scene.confirm(["north"]) }
+  expect scene.victims_on("north") == ["e"] and scene.victims_on("west") == ["a"]
+
+  for _ in 0..2 { scene.confirm(["north"]) }
+  expect scene.victims_on("north") == ["e", "b"]
+}
+
+test "a retry doesn't wait for a shard that leaves a hundred orders standing" {
+  var scene = with_retry()
+  for n in 3..103 { scene.lists["west"].waits[n] = wait_of("t{n}", "t{n}") }
+  for _ in 0..2 { scene.confirm(["west"]) }
+  scene.confirm(["east"])
+  expect scene.finder.set_aside.size() == 101 and not scene.victims_on("west").has("a")
+
+  scene.list("north", ["1 b c", "2 c b"])
+  scene.confirm(["north"])
+  expect scene.victims_on("north") == ["b"]
+}
+
+test "a tangle that touches a retry gets its own when that one ends, however it ends" {
+  var scene = with_retry()
+  scene.list("north", ["1 x z", "2 z x", "3 x y", "4 y x"])
+  scene.confirm(["north"])
+  scene.list("north", ["3 x y", "4 y x", "5 y b", "6 b y"])
+  expect scene.finder.retries.waiters == transactions_of(["a", "b"])
+
+  if each(false, true) { scene.protect("east", ["a", "b"]) }
+  scene.confirm(["east", "west", "west"])
+  scene.list("south", ["1 s t"])
+  expect scene.finder.retries.waiters.has_all(transactions_of(["b", "x", "y"]))
+}
