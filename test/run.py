@@ -3,7 +3,9 @@
 
 PROGRAM is its path, and PORT is a free port. WAITS may raise each shard's share, up to 100000.
 """
+import contextlib
 import functools
+import multiprocessing
 import os
 import random
 import socket
@@ -139,14 +141,14 @@ def waits_in(queue):
     return [(waiter, ahead) for at, waiter in enumerate(queue) for ahead in ["b/1"] + queue[:at]]
 
 
-def check_queue(length, place):
+def check_queue(length, place, seconds=10):
     """Queues for the row of `b`, which is deadlocked with `a`. At place 0, `a` isn't in line."""
     queue = ["a/1" if at == place else f"q{at}/1" for at in range(1, length + 1)]
     waits = [] if place else [("a/1", "b/1")]
     waits += waits_in(queue)
     east = Shard(NAMES[0], waits, {"a/1": 1, "b/1": 5})
     west = Shard(NAMES[1], [("b/1", "a/1")], {})
-    deadline = time.monotonic() + 10
+    deadline = time.monotonic() + seconds
     while not east.report():
         assert not west.report() and time.monotonic() < deadline, (length, place)
         time.sleep(0.03)
@@ -277,10 +279,53 @@ def check_full_memory_with_two_knots():
             aborted.update(shard.report())
 
 
-def with_server(check, **settings):
+def keep_calling(make_shard, name, has_reported, should_stop):
+    shard = make_shard(name)
+    while not should_stop.is_set():
+        began = time.monotonic()
+        shard.report()
+        has_reported.set()
+        time.sleep(max(0, began + 0.1 - time.monotonic()))
+
+
+@contextlib.contextmanager
+def crowd_of(count, make_shard):
+    """Has shards join one after another, and call every 100 ms from processes of their own."""
+    forking = multiprocessing.get_context("fork")
+    should_stop, callers = forking.Event(), []
+    for name in NAMES[-count:]:
+        has_reported = forking.Event()
+        arguments = (make_shard, name, has_reported, should_stop)
+        callers.append(forking.Process(target=keep_calling, args=arguments, daemon=True))
+        callers[-1].start()
+        assert has_reported.wait(60), f"{name}'s first report wasn't accepted"
+
+    yield
+    should_stop.set()
+    for caller in callers:
+        caller.join()
+        assert caller.exitcode == 0
+
+
+def check_queue_beside_same():
+    """Sixteen shards send SAME for the longest queue, and mustn't get another shard dropped."""
+
+    def with_queue(name):
+        queue = [f"{name}-{at}/1" for at in range(447)]
+        waits = [(waiter, ahead) for at, waiter in enumerate(queue) for ahead in queue[:at]]
+        return Shard(name, waits, {}, uses_same=True)
+
+    with crowd_of(16, with_queue):
+        began = time.monotonic()
+        check_queue(446, 0, seconds=30)
+        print(f"a queue beside sixteen that send SAME: {time.monotonic() - began:.1f} s")
+        assert "stopped answering" not in open("server.log").read()
+
+
+def with_server(check, timeout="2m", **settings):
     tokens = ",".join(f"{name}:{token_of(name)}" for name in NAMES + LONG_NAMES)
     server = subprocess.Popen(
-        [os.environ["PROGRAM"], "--listen", f"127.0.0.1:{PORT}", "--timeout", "2m"],
+        [os.environ["PROGRAM"], "--listen", f"127.0.0.1:{PORT}", "--timeout", timeout],
         env={**os.environ, "TOKENS": tokens, **settings},
         stdout=subprocess.PIPE,
         stderr=open("server.log", "w"),
@@ -313,3 +358,4 @@ for uses_same in (False, True):
     with_server(lambda: check_full_memory(uses_same), STET_MEMORY=str(300 << 20))
 
 with_server(check_full_memory_with_two_knots, STET_MEMORY=str(300 << 20))
+with_server(check_queue_beside_same, timeout="10s")
