@@ -18,6 +18,7 @@ There are none.
 12. A shard whose list stays the same needs to send it only once, as long as its calls are accepted in order. Its deadlocks are confirmed and broken by `SAME` alone, with the same victims and explanations.
 13. `SAME` never stands for any list but the one that the shard took just before it. If that one was lost, refused or overtaken, the shard has to resend, even if nothing has changed. Otherwise a wait that has ended could be confirmed, against rule 1.
 14. A refused `SAME` changes nothing.
+15. `SAME` holds up other shards no more than whole reports would. Where every shard would be kept if all sent whole reports, none is dropped because some send `SAME`.
 
 ## Other rules
 - Cycles are looked for every 20 ms or so, in the background. So the report that completes or confirms a cycle never gets the news in its own reply.

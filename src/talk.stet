@@ -16,6 +16,7 @@ import ./waits { Report }
 const max_line_size = 512
 const round_memory_per_line = 3_000  // What a round may need, with the longest names.
 const lines_per_room_check = 1_000
+const lines_per_turn = 1_000  // About how many are read in the millisecond before others may run.
 
 pub const options: listener.Options = listener.Options {
   files_per_connection: 0,
@@ -39,14 +40,11 @@ pub fn handle_connection(edit connection: Connection, tokens: config.Tokens) {
   connection.send("OK {shard}\n")
   loop {
     connection.mark_idle()  // A shutdown doesn't wait for a connection that is between calls.
-    reply = answer_call(edit connection, shard) catch Refusal(refusal) {
+    answer_call(edit connection, shard) catch Refusal(refusal) {
       refusal_log.note(shard, refusal)
       connection.send("ERR {refusal.name}\n")
       if refusal.is_fatal { return }
-      continue
     }
-
-    connection.send(reply)
   }
 }
 
@@ -68,12 +66,12 @@ fn sign_in(edit connection: Connection, tokens: config.Tokens) -> Text {
   }
 }
 
-fn answer_call(edit connection: Connection, shard: Str) -> Text {
+fn answer_call(edit connection: Connection, shard: Str) {
   match protocol.parse_command(connection.read_line(max_line_size)) {
     :hello(_) => fail Refusal.malformed
     :join => {
       session = shared_state.change(Shared, (finder, _) => finder.join(shard, Clock.monotonic()))
-      "OK {session}\n"
+      connection.send("OK {session}\n")
     }
     :report(heading) => {
       report = read_report(edit connection, shard, heading) catch EndReason.full {
@@ -81,14 +79,27 @@ fn answer_call(edit connection: Connection, shard: Str) -> Text {
         fail EndReason.full
       }
 
-      protocol.format_reply(accept_report(shard, report))
+      connection.send(protocol.format_reply(accept_report(shard, report)))
     }
     :same(heading) => {
       // The list doesn't grow, so it needs no room. If another call replaced it between these two
       // lines, this one would be refused as `late` or `session`.
       report = shared_state.read(Shared, finder => finder.expand_same(shard, heading))
-      protocol.format_reply(accept_report(shard, report))
+      connection.send(protocol.format_reply(accept_report(shard, report)))
+      give_way(edit connection, shard)
     }
+  }
+}
+
+// Connections take turns, and a long report needs many to be read. A call of one line that goes
+// through the shard's whole list does so in a single turn, and a few shards could crowd that report
+// out. So the call then sits out the turns that reading the list would have taken, which is almost
+// no time unless others are busy.
+fn give_way(edit connection: Connection, shard: Str) {
+  turns = shared_state.read(Shared, finder => finder.lines_of(shard)) / lines_per_turn
+  if turns > 0 { connection.flush() }  // The reply's orders could be withdrawn during the wait.
+  for _ in 0..turns {
+    if tasks.sleep(0s) is not :woke { break }
   }
 }
 
