@@ -523,6 +523,7 @@ type Reporter {
   victims: List<Text> = [],  // All that it has been told of.
   uses_same: Bool = false,
   last_list: Text? = none,
+  is_quiet: Bool = false,  // Whether a Trio leaves it out.
 }
 
 fn Reporter.call(edit self) {
@@ -562,7 +563,7 @@ fn Trio.run_until(edit self, limit: Duration, is_done: fn(Trio) -> Bool) -> Bool
   while checkpoint().at - began < limit.ms() {
     if is_done(self) { return true }
     var callers = [@west, @east, @north]
-    tasks.each(edit callers, (_, caller) => caller.call())
+    tasks.each(edit callers, (_, caller) => if not caller.is_quiet { caller.call() })
     self = Trio { west: callers[0], east: callers[1], north: callers[2] }
   }
 
@@ -737,6 +738,57 @@ test "a cycle that's all protected doesn't keep one that shares its wait from be
     shards.north.list = ""
     shards.run_for(3s)
     expect shards.victims() == ["c/1"] and logged(["no victim"]).size == 1
+  })
+}
+
+fn Reporter.join_again(edit self) {
+  @client = Client { name: @client.name, session: join(@client.name) }
+  @ticket = 0
+  @last_list = none
+}
+
+// North has protected `a` and joined again, and now makes no calls. East protects `b`.
+fn with_stalemate_after_join() -> Trio {
+  var shards = Trio()
+  shards.north.list = "PROTECT a/1"
+  shards.north.call()
+  shards.east.list += "\nPROTECT b/1"
+  expect shards.run_until(2s, _ => logged(["no victim"]).size == 1)
+  shards.north.join_again()
+  shards.north.is_quiet = true
+  shards
+}
+
+test "protections are kept through several JOINs, until the next report" {
+  with_timeout("1m", () => {
+    var shards = with_stalemate_after_join()
+    shards.north.join_again()
+    expect shards.north.client.same() == "ERR resend"
+    shards.run_for(3s)
+    expect shards.victims().is_empty() and logged(["no victim"]).size == 1
+
+    shards.north.list = ""
+    shards.north.call()
+    expect shards.run_until(2s, has_order_for_a)
+  })
+}
+
+test "a JOIN keeps a shard's protections, but not its work" {
+  with_timeout("1m", () => {
+    var shards = Trio()
+    expect shards.north.client.report("PROTECT a/1\nWORK b/1 100") == "OK"
+    shards.north.join_again()
+    shards.north.is_quiet = true
+    expect shards.run_until(2s, has_order_for_b) and shards.victims() == ["b/1"]
+  })
+}
+
+test "protections that a JOIN kept go when their shard is dropped" {
+  with_timeout("3s", () => {
+    var shards = with_stalemate_after_join()
+    expect not shards.run_until(2.5s, has_any_order)
+    expect shards.run_until(2.5s, has_order_for_a)
+    expect logged(["shard north has stopped answering"]).size == 1
   })
 }
 
