@@ -31,6 +31,7 @@ type Cluster {
   answers: List<Answer> = [],
   arrived_at: Map<(Session, WaitId), Int> = Map(),  // When the finder first had each wait.
   newest: Map<Session, Letter> = Map(),  // The last taken of the lists that have arrived.
+  protecting: Map<Text, Report> = Map(),  // Each shard's last accepted list, until it's dropped.
   told_at: Map<Transaction, MonotonicTime> = Map(),  // When a reply last named each victim.
   told_in: Map<Transaction, Session> = Map(),  // Who was sent each victim's latest order.
   standing: Map<Transaction, Verdict> = Map(),  // The orders that nothing has withdrawn.
@@ -204,6 +205,7 @@ fn Cluster.deliver(edit self, letter: Letter) -> Answer? {
   expect is_fresh and not has_gap
   @check_withdrawals(letter.report, reply)
   @newest[session] = letter
+  @protecting[shard_names[letter.shard]] = letter.report
   for id, _ in letter.report.waits { _ = @arrived_at.get_or_insert((session, id), @step) }
   @check_reply(session, reply)
   Answer { shard: letter.shard, session, reply }
@@ -233,6 +235,7 @@ fn Cluster.run_round(edit self) {
     session = @truth[shard_names.find(name) else panic("it's a shard")].session
     @dropped.add(session)
     @newest.swap_remove(session)
+    @protecting.swap_remove(name)
   }
 
   findings = @finder.run_round(@now())
@@ -269,8 +272,12 @@ fn Cluster.is_listed(self, cycle: [Step]) -> Bool {
 }
 
 fn Cluster.is_stalemate(self, cycle: [Step]) -> Bool {
-  lists = @newest_lists()
-  @is_listed(cycle) and cycle.all(step => is_protected(step.link.wait.waiter, lists))
+  @is_listed(cycle) and cycle.all(step => @is_known_as_protected(step.link.wait.waiter))
+}
+
+// A list's protections outlast its session.
+fn Cluster.is_known_as_protected(self, transaction: Transaction) -> Bool {
+  @protecting.any((_, list) => list.protected.has(transaction))
 }
 
 // Each wait is in a list that was taken after the finder had the whole cycle. So they all stood at
@@ -288,12 +295,12 @@ fn Cluster.check(self, cycle: [Step]) {
 // The victim is the cheapest that isn't protected, by the newest lists.
 fn Cluster.check_costs(self, verdict: Verdict) {
   lists = @newest_lists()
-  expect not is_protected(verdict.victim(), lists)
+  expect not @is_known_as_protected(verdict.victim())
   costs = verdict.cycle.filter_map(step => {
     waiter = step.link.wait.waiter
     work = lists.sum(list => Int(list.work.get(waiter) else 0))
     expect step.work == work
-    expect step.is_protected == is_protected(waiter, lists)
+    expect step.is_protected == @is_known_as_protected(waiter)
     if step.is_protected { none } else { (work + 1) * waiter.attempt * waiter.attempt }
   })
 
@@ -323,7 +330,7 @@ fn Cluster.check_withdrawals(edit self, report: Report, reply: Reply) {
 fn Cluster.check_reply(edit self, session: Session, reply: Reply) {
   for verdict in reply.aborts {
     victim = verdict.cycle[0].link.wait.waiter
-    expect @standing.get(victim) == verdict.value and not is_protected(victim, @newest_lists())
+    expect @standing.get(victim) == verdict.value and not @is_known_as_protected(victim)
     @told_at[victim] = @now()
     @told_in[victim] = session
   }

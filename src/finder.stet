@@ -109,6 +109,13 @@ pub type Finder {
     }
   }
 
+  // **Protections last.** Only a report or a timeout changes what a shard protects.
+  claim every pub method except [accept, drop_silent_shards] {
+    every name: Text, transaction: Transaction {
+      @is_protected_by(name, transaction) == (old self).is_protected_by(name, transaction)
+    }
+  }
+
   claim every pub method except [accept, run_round, note_overdue_orders] {
     identical(@set_aside, old @set_aside)
   }
@@ -434,8 +441,32 @@ fn Finder.is_protected(self, transaction: Transaction) -> Bool {
 // Ends the sessions of shards that have stopped answering, so that their waits don't hold up the
 // other cycles in their knots. Returns their names.
 pub fn Finder.drop_silent_shards(edit self, now: MonotonicTime) -> List<Text> {
+  // A shard is dropped just if the whole timeout has passed, and is otherwise left as it was.
+  claim every name: Text {
+    if (old @shards).get(name) is some(shard) and now - shard.last_heard <= @timeout {
+      identical(@shards.get(name), (old @shards).get(name))
+    } else {
+      not @shards.has(name)
+    }
+  }
+
   silent = @shards.keys_where((_, shard) => now - shard.last_heard > @timeout)
-  for name in silent { @shards.remove(name) }
+  prove every name: Text {
+    silent.has(name) == (@shards.get(name) is some(shard) and now - shard.last_heard > @timeout)
+  }
+
+  for at, name in silent {
+    invariant every other: Text {
+      if silent[..at].has(other) {
+        not @shards.has(other)
+      } else {
+        identical(@shards.get(other), (old @shards).get(other))
+      }
+    }
+
+    @shards.remove(name)
+  }
+
   silent
 }
 

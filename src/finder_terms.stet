@@ -92,9 +92,11 @@ spec fn Finder.has_told(
 
 // Whether any shard's latest list protects a transaction.
 spec fn Finder.protects(self, transaction: Transaction) -> Bool {
-  any name: Text {
-    @shards.get(name) is some(shard) and shard.protected.has(transaction)
-  }
+  any name: Text { @is_protected_by(name, transaction) }
+}
+
+spec fn Finder.is_protected_by(self, name: Str, transaction: Transaction) -> Bool {
+  @shards.get(name) is some(shard) and shard.protected.has(transaction)
 }
 
 spec fn Finder.was_protected(self, victim: Transaction) -> Bool {
