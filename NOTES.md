@@ -13,7 +13,7 @@ There are none.
 7. In a server with room, a report within the limits is never refused for its size, and no queue that fits keeps a deadlock from being broken.
 8. The log names a victim exactly when a reply has first carried its order.
 9. A slow shard's waits are each held for confirmation twice at most, however long the traffic goes on.
-10. No reply, not even a repeat, orders an abort of a transaction that the latest lists protect.
+10. No reply, not even a repeat, orders an abort of a transaction that a shard's last accepted list protects, in whichever session, unless that shard has since been dropped or the server restarted.
 11. Protection never costs a deadlock two aborts. Once an order has been sent, that cycle brings no other order until this one is refused, or a whole timeout has passed since it was withdrawn.
 12. A shard whose list stays the same needs to send it only once, as long as its calls are accepted in order. Its deadlocks are confirmed and broken by `SAME` alone, with the same victims and explanations.
 13. `SAME` never stands for any list but the one that the shard took just before it. If that one was lost, refused or overtaken, the shard has to resend, even if nothing has changed. Otherwise a wait that has ended could be confirmed, against rule 1.
@@ -24,7 +24,7 @@ There are none.
 - Cycles are looked for every 20 ms or so, in the background. So the report that completes or confirms a cycle never gets the news in its own reply.
 - Cycles that share a transaction may be confirmed together, and one that shares a wait with a cycle that's being confirmed has to wait its turn. So a slow shard can hold up all of them until it answers or is dropped.
 - A shard may be asked about the same wait again, with a higher ticket.
-- A shard is dropped after the timeout if it's silent, or if it keeps calling without answering a `CONFIRM`. A `SAME` that gets `ERR resend` doesn't count as a call.
+- A shard is dropped after the timeout if it's silent, or if it keeps calling without answering a `CONFIRM`. A `SAME` that gets `ERR resend` doesn't count as a call. A `JOIN` does, so a shard that keeps joining and never reports keeps its old protections.
 - Earlier aborts are counted by the attempt number, so `pay/3` has had two, of any cause. An order to abort `pay/2` doesn't apply to `pay/3`.
 - Among equal costs, the victim is the name that sorts last, and then the lower attempt.
 - The protected are spared first, and then the dearest. Each cycle loses its cheapest unprotected one, even if that takes many to spare one: 2,000 that cost 1 each are aborted to spare one that costs 2.

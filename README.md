@@ -70,12 +70,12 @@ Calls and replies are lines of words. A reply's last line begins with `OK` or `E
 | A shard sends | To |
 |-|-|
 | `HELLO token` | Sign in, first thing on each connection. |
-| `JOIN` | Start a session, which ends its last one and drops that one's waits and protections. A session can go on over other connections. |
+| `JOIN` | Start a session, which ends its last one and drops that one's waits and work. The shard's protections are kept until its next accepted report, or until it's dropped after the timeout. A session can go on over other connections. |
 | `REPORT session number [ticket]`, more lines, `END` | Replace its whole list. Send one regularly, such as every 100 ms, even if it's empty. `number` counts up from 1 in the order that the lists were taken. `ticket` is the highest that this session had received **before it took the list**. |
 | `SAME session number [ticket]` | Say that it has taken a fresh list, which is just like its previous one. There's no `END`. |
 | `WAIT id waiter holder` | List a wait, up to 100,000 in a report. A wait keeps its id, and a new one gets an id above all those in the session's earlier lists, even between the same two transactions. |
 | `WORK transaction amount` | Say how much a transaction has done on this shard, up to 10^12, and on up to 200,000 lines. The shards' amounts are added up, and a missing one is 0. |
-| `PROTECT transaction` | Say that this attempt can't be aborted, on up to 200,000 lines, once each. It's protected while any shard's latest list says so, even one where it doesn't wait. |
+| `PROTECT transaction` | Say that this attempt can't be aborted, on up to 200,000 lines, once each. It's protected while any shard's last accepted list says so, in whichever session, even a shard where it doesn't wait. |
 
 A transaction is `name/attempt`, and is written the same on every shard. A name has up to 64 letters, digits and `-_.:`. The attempt counts from 1, up to a million, and goes up with each abort. Aborting a transaction costs `(work + 1) × attempt²`.
 
@@ -132,12 +132,12 @@ Once it's unprotected, the same attempt may get a new order.
 ## What's proved, and what's tested
 The proofs are about the finder, which is the part of the server that takes reports and makes replies. Two gaps apply to them all:
 - Reading and writing the text is only tested, and nothing is proved about how soon a call is answered.
-- A shard's "latest list" is the last one that the server accepted in its current session. After a `JOIN`, a timeout or a restart it has none until it reports again, so **its protections and its work don't count in that time**. A busy server can time a shard out while its report is still arriving (see REVIEWS.md).
+- A shard's "latest list" is the last one that the server accepted from it, of which a `JOIN` leaves only the protections. After a timeout or a restart it has none until it reports again, so **its protections don't count in that time**. An overloaded server can time a shard out while its report is still arriving.
 
 **Proved**
 - **Confirmed after it was found.** When a cycle is found, all its waits are listed, and each is given a ticket that its shard hasn't been sent yet. An abort is ordered only once each shard has quoted that ticket or a later one, in the same session. A shard can't quote a ticket above the highest that it was sent. The server has to trust a shard to take its list after it gets the ticket.
 - No reply orders an abort for a cycle that the latest lists show to have come apart.
-- **Never the protected.** No reply, not even a repeat, orders an abort of a transaction that any shard's latest list protects.
+- **Never the protected.** No reply, not even a repeat, orders an abort of a transaction that any shard's latest list protects. What a shard protects changes only when its own report is accepted, or when it's dropped, and so never by a `JOIN`. It's dropped only a whole timeout after it was last heard from. Which calls count as hearing from it is only tested.
 - **No revival.** A report that's late, or from another session, is refused and changes no shard's list. Any other that keeps to the rules on tickets and ids replaces its shard's waits, work and protections. A wait that has left the lists, by a report, a `JOIN` or a timeout, never comes back, and only listed waits are searched. In a new session a shard's waits count as new ones. This covers one run of the server, and sessions from before a restart are told apart only by a random number.
 - **The same list.** A `SAME` is taken exactly when its session and ticket are good and the server holds the list numbered just before it. It becomes a valid report of that list's waits, work and protections, so all that's proved of reports holds for it. If a shard numbers its lists in order and only sends `SAME` when nothing has changed, an older list is never taken for its fresh one, whatever calls are lost. Handing that report on to the finder, and which `ERR` a refusal gets, are only tested.
 - **One victim for a cycle.** No reply, not even a repeat, orders an abort for a cycle in which another transaction has a standing order, or was named in a reply within the timeout. When protection withdraws an order that was sent, the timeout starts again. It's cut short only if the session that was sent the order protects the victim. After that time, a victim whose waits are still listed is taken not to have been aborted. A reply that went out before the second victim was chosen can't be called back, and a restart forgets all victims.
@@ -158,7 +158,6 @@ The proofs are about the finder, which is the part of the server that takes repo
 - That a lasting deadlock is broken while short-lived ones pass through it. With 3,000 drawn mixes of them, each listed in three orders, it has to take at most 15 calls of the slowest shard.
 - That `SAME` alone gets a deadlock confirmed and broken, keeps a shard from being dropped, and gets into a full server. It saves sending and parsing the list, but the server still goes through it: for the queue of 446, a `SAME` took about 14 ms where a report took 50.
 - That `SAME` holds up other shards no more than whole reports would. That's timed on the built server, with an allowance for noise, and sixteen shards that send it for the queue of 446 must get nobody dropped.
-- That protections go with a `JOIN` or a timeout.
 - That an order stays withdrawn once the protection is gone, that its cycles are confirmed afresh, and that a refusal starts that at once.
 - The protocol's text, dropping a silent shard, restarts, running short of memory, and that no token is echoed or logged.
 - What's logged, and when. Under random traffic, the log's victims are compared with the replies after every call.

@@ -182,13 +182,19 @@ pub fn new(timeout: Timeout) -> SharedState<Finder> {
 
 // ## Calls from shards
 
-// Starts a session, and forgets all that the shard said in any earlier one.
+// Starts a session, and forgets the shard's waits and work. Its protections are kept, since a
+// prepared transaction outlasts a session.
 pub fn Finder.join(edit self, name: Str, now: MonotonicTime) -> Session {
   claim Int(result) > old @last_session and Int(result) == @last_session
+  claim @shards.get(name) is some(shard)
+    and shard.waits.is_empty()
+    and shard.work.is_empty()
+    and shard.report_number == 0
 
   @last_session += 1
   session = Session(@last_session)
-  @shards.put(name, Shard(session, now))
+  protected = @shards.get(name)?.protected else Set()
+  @shards.put(name, Shard(session, now, protected))
   session
 }
 

@@ -438,9 +438,12 @@ test "a protection lasts for as long as any shard's latest list has it" {
   has_another = each(false, true)
   if has_another { scene.protect("east", ["b"]) }
 
-  match each("leaves it out", "joins again", "is dropped") {
+  match each("leaves it out", "joins again and leaves it out", "is dropped") {
     "leaves it out" => scene.protect("north", [])
-    "joins again" => scene.join("north")
+    "joins again and leaves it out" => {
+      scene.join("north")
+      scene.protect("north", [])
+    }
     else => expect scene.finder.drop_silent_shards(scene.now) == ["north"]
   }
 
@@ -526,12 +529,12 @@ fn with_stalemate() -> Scene {
 
 test "a stalemate is told of again if it ends and comes back" {
   var scene = with_stalemate()
-  match each("a wait ends", "a protection ends", "a session ends") {
+  match each("a wait ends", "a protection ends", "a new session reports") {
     "a wait ends" => scene.list("east", ["2 a b"])
     "a protection ends" => scene.protect("north", ["a"])
     else => {
       scene.join("north")
-      _ = scene.call("east")
+      _ = scene.call("north")
     }
   }
 

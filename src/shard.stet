@@ -8,8 +8,8 @@ pub type Shard {
   pub readonly report_number: Int = 0,
   pub readonly waits: Map<WaitId, Wait> = Map(),
   pub readonly work: Map<Transaction, Work> = Map(),
-  pub readonly protected: Set<Transaction> = Set(),
-  pub readonly highest_wait: Int = 0,  // The highest id that any accepted report has had.
+  pub readonly protected: Set<Transaction>,  // Until its first report, an earlier session's.
+  pub readonly highest_wait: Int = 0,        // The highest id that any accepted report has had.
 
   // Tickets count up from 1. A report that quotes one was taken after the shard received it.
   pub readonly ticket_issued: Int = 0,
@@ -41,8 +41,8 @@ pub type Shard {
 // Asks a shard to send a fresh list, which confirms those of these waits that it still has.
 pub data Request { ticket: Int, waits: List<WaitId> }
 
-pub fn Shard.new(session: Session, now: MonotonicTime) -> Shard {
-  Shard { session, last_heard: now }
+pub fn Shard.new(session: Session, now: MonotonicTime, take protected: Set<Transaction>) -> Shard {
+  Shard { session, last_heard: now, protected }
 }
 
 // This includes a wait that began and ended without being in any report that arrived in time.

@@ -2,7 +2,7 @@ import ./samples { report_of, transactions_of, wait_of, work_of }
 
 const start = MonotonicTime.distant_past()
 
-fn new_shard() -> Shard { Shard(samples.session, start) }
+fn new_shard() -> Shard { Shard(samples.session, start, Set()) }
 
 test "a report replaces the waiting list" {
   var shard = new_shard()

@@ -72,6 +72,7 @@ fn answer_call(edit connection: Connection, shard: Str) {
     :join => {
       session = shared_state.change(Shared, (finder, _) => finder.join(shard, Clock.monotonic()))
       connection.send("OK {session}\n")
+      give_way(edit connection, shard)
     }
     :report(heading) => {
       report = read_report(edit connection, shard, heading) catch EndReason.full {
