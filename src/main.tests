@@ -377,6 +377,31 @@ test "a shard that's refused for both reasons still gets one line per timeout" {
   })
 }
 
+test "the log says that a shard's reports are malformed, but never what they said" {
+  with_timeout("2s", () => {
+    var east = Client("east")
+    began = checkpoint().at
+    while checkpoint().at - began < 3_000 {
+      expect east.report("WAIT 1 job@7/1 b/1") == "ERR malformed"
+      close("east")
+      sign_in("east")
+    }
+
+    refused = "a report from shard east was refused as malformed"
+    dropped = "shard east has stopped answering, so its waits are dropped"
+    expect logged(["east"]) == [refused, dropped, refused]
+    expect logged(["job@7"]).is_empty()
+
+    var west = Client("west")
+    expect west.report("x".repeat(1_000)) == "ERR malformed"
+    expect logged(["west"]) == ["a report from shard west was refused as malformed"]
+
+    log = logged([])
+    expect send("stranger", "x".repeat(1_000)) == "ERR malformed"
+    expect logged([]) == log
+  })
+}
+
 test "a report that protects a transaction twice is malformed" {
   with_server(() => {
     var north = Client("north")
