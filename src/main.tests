@@ -342,9 +342,36 @@ test "the log names each shard whose report is too large, but not each time" {
   })
 }
 
+// Makes a call that ends the connection, and returns the reason that the shard is given.
+fn send_refused_call(shard: Str, session: Str, edit rng: random.Rng) -> Text {
+  if rng.below(3) == 0 {
+    send_to_full_server(shard, session)
+    return "busy"
+  }
+
+  token = "{shard}-0123456789abcdef"
+  bad_lines: List<Text> = [
+    "",
+    token,
+    token.repeat(50),
+    "HELLO {token}",
+    "JOIN {token}",
+    "REPORT {session} {token}",
+    "SAME {session} {token}",
+    "WAIT 1 {token} b/1",
+    "WORK a/1 {token}",
+    "PROTECT {token}/1\nPROTECT {token}/1",
+  ]
+
+  heading = if rng.below(2) == 0 { "REPORT {session} 1\n" } else { "" }
+  expect send(shard, heading + bad_lines[rng.below(bad_lines.size)]) == "ERR malformed"
+  close(shard)
+  "malformed"
+}
+
 test "however shards come and go, each one's refusals are logged once per timeout" {
   with_timeout("2s", () => {
-    var rng = random.new(each(0..4)), logged_at = Map<Text, Int>(), expected = List<Text>()
+    var rng = random.new(each(0..12)), logged_at = Map<Text, Int>(), expected = List<Text>()
     for _ in 0..60 {
       shard = if rng.below(2) == 0 { "east" } else { "west" }
       wait(100ms * rng.below(15))
@@ -358,14 +385,16 @@ test "however shards come and go, each one's refusals are logged once per timeou
       }
 
       now = checkpoint().at
-      send_to_full_server(shard, session)
+      reason = send_refused_call(shard, session, edit rng)
       if not (logged_at.get(shard) is some(last) and now - last < 2_000) {
         logged_at[shard] = now
-        expected.push("a report from shard {shard} was refused as busy")
+        expected.push("a report from shard {shard} was refused as {reason}")
       }
 
       expect logged(["refused"]) == expected
     }
+
+    expect logged(["0123456789abcdef"]).is_empty()
   })
 }
 
