@@ -126,7 +126,7 @@ Once it's unprotected, the same attempt may get a new order.
 | `the order to abort a/1 is overdue on shard west` | Once, if an order still stands a whole timeout after that. It's still repeated, and its cycle gets no other victim, so the deadlock stays until someone acts. |
 | `the order to abort a/1 is withdrawn, as shard north protects it` | Once, when protection withdraws an order that a reply has had. That order can't be overdue afterwards. |
 | `a deadlock has no victim: …` | When a cycle whose transactions are all protected is confirmed, with its explanation, and not again while it stays so. Those that share transactions get one line. |
-| `a report from shard east was refused as too_large`, or `busy` | At most once per timeout for each shard, whichever the reason. |
+| `a report from shard east was refused as too_large`, `busy` or `malformed` | When a shard that has signed in gets that `ERR`, but at most once per timeout for each shard, whichever the reason. The bad line is never logged, since it could hold a token. |
 | `shard east has stopped answering, so its waits are dropped` | When a shard is dropped after the timeout. That happens to one whose reports are all refused, too. |
 
 ## What's proved, and what's tested

@@ -1,5 +1,6 @@
-// Tells whoever is on call that a shard's reports don't fit. It's kept apart from the finder, as it
-// has to outlast a shard's connections and sessions, and to work while the finder can't grow.
+// Tells whoever is on call that a shard's reports are malformed or don't fit. It's kept apart from
+// the finder, as it has to outlast a shard's connections and sessions, and to work while the finder
+// can't grow.
 import ./refusal { Refusal }
 
 pub shared port Refusals = RefusalLog { take_turn }
@@ -16,7 +17,7 @@ pub fn RefusalLog.take_turn(edit self, shard: Str, now: MonotonicTime) -> Bool {
 }
 
 pub fn note(shard: Str, refusal: Refusal) {
-  if refusal is :too_large | :busy and Refusals.take_turn(shard, Clock.monotonic()) {
+  if refusal.is_fatal and Refusals.take_turn(shard, Clock.monotonic()) {
     Log.line("a report from shard {shard} was refused as {refusal.name}")
   }
 }

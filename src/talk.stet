@@ -67,7 +67,7 @@ fn sign_in(edit connection: Connection, tokens: config.Tokens) -> Text {
 }
 
 fn answer_call(edit connection: Connection, shard: Str) {
-  match protocol.parse_command(connection.read_line(max_line_size)) {
+  match protocol.parse_command(read_line(edit connection, shard)) {
     :hello(_) => fail Refusal.malformed
     :join => {
       session = shared_state.change(Shared, (finder, _) => finder.join(shard, Clock.monotonic()))
@@ -89,6 +89,13 @@ fn answer_call(edit connection: Connection, shard: Str) {
       connection.send(protocol.format_reply(accept_report(shard, report)))
       give_way(edit connection, shard)
     }
+  }
+}
+
+fn read_line(edit connection: Connection, shard: Str) -> List<u8> {
+  connection.read_line(max_line_size) catch EndReason.too_long {
+    refusal_log.note(shard, :malformed)  // That's what `send_goodbye` tells the shard.
+    fail EndReason.too_long
   }
 }
 
@@ -128,7 +135,7 @@ fn describe_victim(verdict: Verdict) -> LogLine {
 // before they end, so once one is found not to fit, its lines are only counted.
 fn read_report(edit connection: Connection, shard: Str, heading: Report) -> Report {
   var report = heading, count = LineCount {}, fits = true
-  while protocol.add_line(edit report, edit count, connection.read_line(max_line_size)) {
+  while protocol.add_line(edit report, edit count, read_line(edit connection, shard)) {
     if (count.waits + count.work + count.protections) % lines_per_room_check == 0 {
       fits = fits and has_room_for(shard, report)
       if not fits { report = heading }
