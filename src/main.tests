@@ -795,6 +795,36 @@ test "a cycle that's all protected doesn't keep one that shares its wait from be
   })
 }
 
+test "a deadlock that's all protected gets another line if it outlasts the cycle in its first" {
+  with_server(() => {
+    var shards = Trio()
+    pairs = [("a/1", "b/1"), ("b/1", "c/1"), ("c/1", "d/1")]
+    out = List.filled_by(3, at => "WAIT {at + 1} {pairs[at].0} {pairs[at].1}")
+    back = List.filled_by(3, at => "WAIT {at + 1} {pairs[at].1} {pairs[at].0}")
+    protections = "\nPROTECT a/1\nPROTECT b/1\nPROTECT c/1\nPROTECT d/1"
+    shards.west.list = out.join("\n")
+    shards.east.list = back.join("\n") + protections
+    shards.run_for(2s)
+    expect logged(["no victim"]).size == 1
+    first = pairs.find_where(pair => lines_on(pair) == 1) else panic("it explains a pair")
+
+    left = each(0..3)
+    shards.west.list = out[left]
+    shards.east.list = back[left] + protections
+    for time in [2s, 3s] {
+      shards.run_for(time)
+      expect lines_on(pairs[left]) == 1
+      expect logged(["no victim"]).size == if left == first { 1 } else { 2 }
+    }
+
+    expect shards.victims().is_empty()
+  })
+}
+
+fn lines_on(pair: (Str, Str)) -> Int {
+  logged(["no victim", "waits for {pair.1} on west", "waits for {pair.0} on east"]).size
+}
+
 fn Reporter.join_again(edit self) {
   @client = Client { name: @client.name, session: join(@client.name) }
   @ticket = 0
