@@ -139,13 +139,15 @@ fn Cluster.is_deadlocked_since(self, step: Int) -> Bool {
   left.any(wait => is_on_cycle(wait, left) and not is_protected(wait.waiter, @truth))
 }
 
-fn is_on_cycle(wait: Wait, all: [Wait]) -> Bool {
-  var reached = Set.of([wait.holder])
+fn is_on_cycle(wait: Wait, all: [Wait]) -> Bool { leads_to(wait.holder, wait.waiter, all) }
+
+fn leads_to(from: Transaction, to: Transaction, all: [Wait]) -> Bool {
+  var reached = Set.of([from])
   for _ in all {
     reached.extend(all.filter(next => reached.has(next.waiter)).map(next => next.holder))
   }
 
-  reached.has(wait.waiter)
+  reached.has(to)
 }
 
 fn is_protected(transaction: Transaction, lists: [Report]) -> Bool {
@@ -254,7 +256,7 @@ fn Cluster.run_round(edit self) {
   for cycle in findings.stalemates {
     @check(cycle)
     expect @is_stalemate(cycle)
-    expect not @stalemates.any(told => told.any(step => step.link == cycle[0].link))
+    expect not @has_line_for(cycle[0].link.wait.waiter)
     @stalemates.push(cycle)
   }
 }
@@ -273,6 +275,20 @@ fn Cluster.is_listed(self, cycle: [Step]) -> Bool {
 
 fn Cluster.is_stalemate(self, cycle: [Step]) -> Bool {
   @is_listed(cycle) and cycle.all(step => @is_known_as_protected(step.link.wait.waiter))
+}
+
+fn Cluster.protected_waits(self) -> List<Wait> {
+  waits = @newest_lists().flat_map(list => list.waits.values())
+  waits.filter(wait => @is_known_as_protected(wait.waiter))
+}
+
+// Whether a stalemate that was told of still holds, and is in this transaction's group.
+fn Cluster.has_line_for(self, member: Transaction) -> Bool {
+  waits = @protected_waits()
+  @stalemates.any(cycle => {
+    named = cycle[0].link.wait.waiter
+    leads_to(member, named, waits) and leads_to(named, member, waits)
+  })
 }
 
 // A list's protections outlast its session.
@@ -427,6 +443,37 @@ test "on a good network no deadlock lasts, even though new cycles never stop com
     }
 
     expect cluster.resends == 0
+  }
+}
+
+test "however stalemates grow, join and split, each group soon has a line that's still true" {
+  set_time_limit(120s)
+  for seed in 0..100 {
+    var cluster = Cluster(seed, false, has_protections: true, uses_same: false)
+    for _ in 0..40 {
+      for index in 0..transaction_count {
+        cluster.truth[0].protected.add(cluster.transaction(index))
+      }
+
+      for _ in 0..=cluster.rng.below(6) {
+        shard = cluster.rng.below(shard_names.size)
+        cluster.step += 1
+        if cluster.truth[shard].waits.keys().get(cluster.rng.below(6)) is some(id) {
+          cluster.truth[shard].waits.swap_remove(id)
+        } else {
+          cluster.begin_wait(shard)
+        }
+
+        if cluster.rng.below(40) == 0 { cluster.change_protection(shard) }
+        if cluster.rng.below(2) == 0 { cluster.call(shard) }
+      }
+
+      for call in 0..6 * shard_names.size { cluster.call(call % shard_names.size) }
+
+      // A victim's waits are ignored for a while, even once it's protected.
+      waits = cluster.protected_waits().filter(wait => not cluster.told_at.has(wait.waiter))
+      expect waits.all(wait => not is_on_cycle(wait, waits) or cluster.has_line_for(wait.waiter))
+    }
   }
 }
 
