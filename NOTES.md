@@ -34,7 +34,7 @@ There are none.
 - A victim's waits are ignored while its order stands, and for the timeout after that, while other shards hear of the abort. So if it never was aborted, its next deadlock may take that much longer to break. There's no such delay if its order was withdrawn before any reply had it, or was refused.
 - An order is logged as withdrawn if it stood until the report that protects its victim, even if that report also ends one of its waits. One that was already withdrawn for another reason can still be refused, but that isn't logged.
 - The shards of a cycle whose transactions are all protected are asked to confirm it over and over, for as long as it lasts.
-- Such cycles that share transactions get one line in the log, which serves while any of them stays. One that joins them later is logged only if it outlasts them all. A cycle that loses a protection and gets it back is logged again, unless that was too quick for the search to see.
+- Such cycles that share transactions get one line in the log, even if they form or are confirmed at different times. Those that split off from the cycle that it explains get a new one. A cycle that loses a protection and gets it back is logged again, unless that was too quick for the search to see.
 - A shard that goes silent after it's sent an order is dropped first, which withdraws the order. So the log says that it has stopped answering, and not that the order is overdue.
 - A transaction that waits for itself is a cycle of one.
 - A reply has at most 100 orders, and explains the first 100 waits of each cycle.

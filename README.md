@@ -125,7 +125,7 @@ Once it's unprotected, the same attempt may get a new order.
 | `the victim is a/1: …` | Once for each order, when a reply first has it, with the reply's explanation. |
 | `the order to abort a/1 is overdue on shard west` | Once, if an order still stands a whole timeout after that. It's still repeated, and its cycle gets no other victim, so the deadlock stays until someone acts. |
 | `the order to abort a/1 is withdrawn, as shard north protects it` | Once, when protection withdraws an order that a reply has had. That order can't be overdue afterwards. |
-| `a deadlock has no victim: …` | When a cycle whose transactions are all protected is confirmed, with its explanation, and not again while it stays so. Those that share transactions get one line. |
+| `a deadlock has no victim: …` | When a cycle whose transactions are all protected is confirmed, with its explanation, and not again while it stays so. Those that share transactions get one line, which serves only while the very cycle that it explains stays, all protected. After that, each group that's left gets a new line when it's next confirmed, unless another line still serves it. |
 | `a report from shard east was refused as too_large`, `busy` or `malformed` | When a shard that has signed in gets that `ERR`, but at most once per timeout for each shard, whichever the reason. The bad line is never logged, since it could hold a token. |
 | `shard east has stopped answering, so its waits are dropped` | When a shard is dropped after the timeout. That happens to one whose reports are all refused, too. |
 
@@ -160,6 +160,6 @@ The proofs are about the finder, which is the part of the server that takes repo
 - That `SAME` holds up other shards no more than whole reports would. That's timed on the built server, with an allowance for noise, and sixteen shards that send it for the queue of 446 must get nobody dropped.
 - That an order stays withdrawn once the protection is gone, that its cycles are confirmed afresh, and that a refusal starts that at once.
 - The protocol's text, dropping a silent shard, restarts, running short of memory, and that no token is echoed or logged.
-- What's logged, and when. Under random traffic, the log's victims are compared with the replies after every call.
+- What's logged, and when. Under random traffic, the log's victims are compared with the replies after every call, and each group of all-protected cycles has to have a line that's still true, and get no other meanwhile.
 - The limits on a report, and that a deadlock is broken with a queue of up to 446 behind it or in it. The longest takes a second or two.
 - Size. With 100 shards and 100,000 waits, one long cycle or 50,000 short ones are reported and broken in a few seconds. A million waits were tried by hand: that took about 1 GB, and 16 seconds for one long cycle. Calls wait while a search runs, so raise `--timeout` at such sizes. Thousands of cycles that are tangled together take far longer: 100,000 random waits among 30,000 transactions needed 7,000 victims and nearly 6 minutes.

@@ -39,8 +39,8 @@ pub type Finder {
   // The tangles that are being tried again, since a victim in them was let off.
   retries: Frozen<Retries> = Frozen.of(Retries {}),
 
-  // The waits of the stalemates that a round has told of, so that no round does again.
-  stuck: Table<(Session, WaitId), Link> = Table(),
+  // The stalemates that a round has told of and that still hold, each under its first wait.
+  stuck: Table<(Session, WaitId), List<Link>> = Table(),
 }
   claim every name: Text {
     if @shards.get(name) is some(shard) { Int(shard.session) <= @last_session }
@@ -927,33 +927,47 @@ fn Finder.victims_with_orders(self) -> Set<Transaction> {
 // found and confirmed again. So its waits are free for other cycles, and it gets a victim once it
 // can have one.
 
-// Returns one cycle from each tangle of stalemates in these knots, unless it touches a noted one.
+// Returns one cycle from each group of stalemates in these knots, unless it has a noted one.
 fn Finder.note_stalemates(edit self, knot_ids: [Int], weights: Weights) -> List<List<Step>> {
   if weights.protected.is_empty() { return [] }
 
-  var noted = Set<Transaction>(), cycles = List<List<Step>>()
-  @stuck.each((_, link) => noted.add(link.wait.waiter))
-  for id in knot_ids {
+  var noted = Set<Transaction>()
+  @stuck.each((_, cycle) => noted.add(cycle[0].wait.waiter))
+  tangles = knot_ids.flat_map(id => {
     links = @confirmed_links(@knots.at(id)).filter(link => weights.protected.has(link.wait.waiter))
-    for tangle in wait_graph.find_knots(links) {
-      if tangle.any(link => noted.has(link.wait.waiter)) { continue }
-      cycles.push(wait_graph.find_cycle(tangle).map(link => weights.weigh(link)))
-      for link in tangle {
-        noted.add(link.wait.waiter)
-        @stuck.put(link.key(), link)
-      }
-    }
+    wait_graph.find_knots(links)
+      .filter(tangle => not tangle.any(link => noted.has(link.wait.waiter)))
+  })
+
+  if tangles.is_empty() { return [] }
+
+  // A knot may have only part of a group.
+  group_of = @stalemate_groups(weights.protected)
+  var served = Set.of(noted.keys().map(waiter => group_of[waiter])), cycles = List<List<Step>>()
+  for tangle in tangles {
+    if not served.add(group_of[tangle[0].wait.waiter]) { continue }
+    cycle = wait_graph.find_cycle(tangle)
+    cycles.push(cycle.map(link => weights.weigh(link)))
+    @stuck.put(cycle[0].key(), cycle)
   }
 
   cycles
 }
 
+// Numbers the groups of stalemates that share transactions, and gives each transaction's number.
+fn Finder.stalemate_groups(self, protected: Set<Transaction>) -> Map<Transaction, Int> {
+  var group_of = Map<Transaction, Int>()
+  for group, links in wait_graph.find_knots(@links_where((_, waiter) => protected.has(waiter))) {
+    for link in links { group_of[link.wait.waiter] = group }
+  }
+
+  group_of
+}
+
 fn Finder.forget_ended_stalemates(edit self) {
-  ended = @stuck.keys_where((_, link) => not (@is_listed(link) and @is_protected(link.wait.waiter)))
-  if ended.is_empty() { return }
+  ended = @stuck.keys_where((_, cycle) => {
+    not cycle.all(link => @is_listed(link) and @is_protected(link.wait.waiter))
+  })
 
   for key in ended { @stuck.remove(key) }
-  tangles = wait_graph.find_knots(@stuck.keys().map(key => @stuck.at(key)))
-  on_cycles = Set.of(tangles.flat_map(tangle => tangle.map(link => link.key())))
-  @stuck.retain((key, _) => on_cycles.has(key))
 }

@@ -551,13 +551,15 @@ test "a stalemate that joins another is told of only if it outlasts that one" {
   expect scene.next_victims().is_empty() and scene.stalemates == ["a b", "b c"]
 }
 
-test "stalemates that were told of together aren't told of again when one ends" {
+test "stalemates that were told of together are told of again just if the one explained ends" {
   var scene = Scene {}
   scene.protect("west", ["a", "b", "c"])
   scene.list("east", ["1 a b", "2 b a", "3 b c", "4 c b"])
-  expect scene.next_victims().is_empty() and scene.stalemates.size == 1
-  scene.list("east", each(["1 a b", "2 b a"], ["3 b c", "4 c b"]))
-  expect scene.next_victims().is_empty() and scene.stalemates.size == 1
+  expect scene.next_victims().is_empty() and scene.stalemates == ["a b"]
+  stays = each(false, true)
+  scene.list("east", if stays { ["1 a b", "2 b a"] } else { ["3 b c", "4 c b"] })
+  expect scene.next_victims().is_empty()
+  expect scene.stalemates.join(", ") == if stays { "a b" } else { "a b, b c" }
 }
 
 test "a cycle through two stalemates is broken, though they're never confirmed together" {
