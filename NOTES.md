@@ -5,16 +5,16 @@ There are none.
 
 ## Rules that must always hold
 1. A transaction is aborted only when every wait in its cycle was confirmed after the cycle was found.
-2. A transaction that's merely stuck behind a cycle is never a victim.
+2. A transaction that's merely stuck behind a cycle is never a victim. One that's queued inside a deadlock is on a cycle, so it can be, even if that deadlock is all protected and stays.
 3. A late report never revives a wait that has ended.
 4. The victim was the cheapest unprotected transaction in its cycle when it was chosen, weighing work lost and earlier aborts.
-5. Nobody is aborted for a cycle that another victim already breaks.
-6. Every real deadlock that has an unprotected transaction is broken, whatever short-lived waits pass through it, and even while other deadlocks keep coming or can't be broken, as long as its shards' reports are accepted and they carry out their orders.
+5. Nobody is aborted for a cycle that another victim already breaks, unless the server has restarted in between.
+6. Every real deadlock that has an unprotected transaction is broken, whatever short-lived waits pass through it, and even while other deadlocks keep coming or can't be broken, as long as its shards' reports are accepted and they carry out their orders. It waits while dearer deadlocks join its tangle faster than victims can be named for them, or while its victim's shard leaves 100 orders standing.
 7. In a server with room, a report within the limits is never refused for its size, and no queue that fits keeps a deadlock from being broken.
 8. The log names a victim exactly when a reply has first carried its order.
 9. A slow shard's waits are each held for confirmation twice at most, however long the traffic goes on.
 10. No reply, not even a repeat, orders an abort of a transaction that a shard's last accepted list protects, in whichever session, unless that shard has since been dropped or the server restarted.
-11. Protection never costs a deadlock two aborts. Once an order has been sent, that cycle brings no other order until this one is refused, or a whole timeout has passed since it was withdrawn.
+11. Protection never costs a deadlock two aborts in one run of the server. Once an order has been sent, that cycle brings no other order until this one is refused, or a whole timeout has passed since it was withdrawn.
 12. A shard whose list stays the same needs to send it only once, as long as its calls are accepted in order. Its deadlocks are confirmed and broken by `SAME` alone, with the same victims and explanations.
 13. `SAME` never stands for any list but the one that the shard took just before it. If that one was lost, refused or overtaken, the shard has to resend, even if nothing has changed. Otherwise a wait that has ended could be confirmed, against rule 1.
 14. A refused `SAME` changes nothing.

@@ -129,6 +129,12 @@ Once it's unprotected, the same attempt may get a new order.
 | `a report from shard east was refused as too_large`, `busy` or `malformed` | When a shard that has signed in gets that `ERR`, but at most once per timeout for each shard, whichever the reason. The bad line is never logged, since it could hold a token. |
 | `shard east has stopped answering, so its waits are dropped` | When a shard is dropped after the timeout. That happens to one whose reports are all refused, too. |
 
+## Limits
+- A restart forgets protections until each shard reports again. It forgets withdrawn orders too, so across one a deadlock may lose two transactions.
+- Unprotected transactions that are queued inside an all-protected deadlock are on cycles, so they're aborted though it stays.
+- If dearer deadlocks join one tangle faster than victims can be named for them, a cheap one waits until that eases.
+- While a shard leaves 100 orders standing, it isn't sent later ones.
+
 ## What's proved, and what's tested
 The proofs are about the finder, which is the part of the server that takes reports and makes replies. Two gaps apply to them all:
 - Reading and writing the text is only tested, and nothing is proved about how soon a call is answered.
@@ -152,7 +158,7 @@ The proofs are about the finder, which is the part of the server that takes repo
 - The victim is unprotected, and nobody unprotected in that cycle is cheaper.
 
 **Only tested**
-- That every deadlock with an unprotected transaction is found and broken. A finder that never named a victim would keep all the rules above.
+- That every deadlock with an unprotected transaction is found and broken, within the limits above. A finder that never named a victim would keep all the rules above.
 - Which victims are chosen when cycles share transactions, and how ties go. That's compared with a plain model.
 - The whole finder, against a pretend database whose network loses, repeats and reorders messages, and whose shards restart, go quiet and protect transactions, both with `SAME` and without it. That test checks rules 1 to 6, 10, 11 and 13 in NOTES.md. On a good network, it also checks that no deadlock outlasts ten calls from each shard while new cycles keep coming.
 - That a lasting deadlock is broken while short-lived ones pass through it. With 3,000 drawn mixes of them, each listed in three orders, it has to take at most 15 calls of the slowest shard.
