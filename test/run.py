@@ -188,6 +188,27 @@ def check_protected_queue(begins_stuck, uses_same):
         time.sleep(0.03)
 
 
+def check_readers():
+    """A lasting deadlock, with as many readers passing through it as one report can list."""
+    east = Shard(NAMES[0], [("c/2", "d/2"), ("d/2", "a/1")], {})
+    west = Shard(NAMES[1], [("a/1", "b/2"), ("b/2", "c/2")], {})
+
+    def add_reader(n):
+        west.waits |= {2 * n + 1: ("b/2", f"r{n}/2"), 2 * n + 2: (f"r{n}/2", "a/1")}
+
+    for n in range(1, 50_000):
+        add_reader(n)
+    for oldest in range(1, 100):
+        assert not east.report()
+        if victims := west.report():
+            break
+        del west.waits[2 * oldest + 1], west.waits[2 * oldest + 2]
+        add_reader(oldest + 49_999)
+        time.sleep(0.1)
+
+    assert victims == ["a/1"]
+
+
 def largest_shard(name, more_waits=0, more_work=0, more_protections=0):
     """Returns a shard with the longest names and numbers, whose waits make no cycle."""
     big = longest_names(200_000 + more_work)
@@ -203,6 +224,8 @@ def check_limits():
     shard.uses_same = True
     for _ in range(3):
         assert shard.send_list() == ["OK"]
+    for _ in range(3):  # Each keeps all of its protections.
+        assert shard.call(["JOIN"])[0].startswith("OK ")
     check_one_line_too_many()
 
 
@@ -379,6 +402,7 @@ def with_server(check, timeout="2m", **settings):
 
 
 with_server(check_loads)
+with_server(check_readers)
 with_server(check_limits)
 with_server(check_limits_without_room, STET_MEMORY=str(32 << 20))
 
