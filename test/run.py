@@ -4,6 +4,7 @@
 PROGRAM is its path, and PORT is a free port. WAITS may raise each shard's share, up to 100000.
 """
 import functools
+import itertools
 import os
 import random
 import socket
@@ -25,21 +26,28 @@ class Busy(Exception):
     pass
 
 
+def sign_in(name):
+    stream = socket.create_connection(("127.0.0.1", PORT), timeout=60).makefile("rw")
+    print(f"HELLO {token_of(name)}", file=stream, flush=True)
+    assert stream.readline() == f"OK {name}\n"
+    return stream
+
+
 class Shard:
     """One session, whose waits are (waiter, holder) pairs. It aborts whoever it's told to."""
 
-    def __init__(self, name, waits, work, protected=(), uses_same=False):
+    def __init__(self, name, waits, work, protected=(), uses_same=False, connections=1):
         self.waits = dict(enumerate(waits, 1))
         self.work = work
         self.protected = protected
         self.uses_same = uses_same  # After its first list, which then mustn't change.
         self.number = self.ticket = 0
         self.last_orders = None  # The latest reply that named a victim.
-        self.stream = socket.create_connection(("127.0.0.1", PORT), timeout=60).makefile("rw")
-        assert self.call([f"HELLO {token_of(name)}"]) == [f"OK {name}"]
+        self.pool = itertools.cycle([sign_in(name) for _ in range(connections)])
         self.session = self.call(["JOIN"])[0].removeprefix("OK ")
 
     def call(self, lines):
+        self.stream = next(self.pool)
         self.stream.write("\n".join(lines) + "\n")
         self.stream.flush()
         reply = []

@@ -8,6 +8,8 @@ import time
 sys.dont_write_bytecode = True
 from run import NAMES, Shard, check_queue, waits_in, with_server
 
+POOL_SIZE = 48  # Of connections, which a shard uses in rotation.
+
 
 def keep_calling(make_shard, name, period, has_reported, should_stop):
     shard = make_shard(name)
@@ -37,18 +39,19 @@ def crowd_of(count, make_shard, period):
         assert caller.exitcode == 0
 
 
-def check_queue_beside_same():
+def check_queue_beside_same(connections):
     """Sixteen shards send SAME for the longest queue, and mustn't get another shard dropped."""
 
     def with_queue(name):
         queue = [f"{name}-{at}/1" for at in range(447)]
         waits = [(waiter, ahead) for at, waiter in enumerate(queue) for ahead in queue[:at]]
-        return Shard(name, waits, {}, uses_same=True)
+        return Shard(name, waits, {}, uses_same=True, connections=connections)
 
     with crowd_of(16, with_queue, period=0.1):
         began = time.monotonic()
         check_queue(446, 0, seconds=30)
-        print(f"a queue beside sixteen that send SAME: {time.monotonic() - began:.1f} s")
+        took = time.monotonic() - began
+        print(f"a queue beside sixteen that send SAME, on {connections} each: {took:.1f} s")
         assert "stopped answering" not in open("server.log").read()
 
 
@@ -89,6 +92,7 @@ def check_same_is_no_worse(kind):
     assert same < 2 * whole + 0.5, kind  # The rest is for noise.
 
 
-with_server(check_queue_beside_same, timeout="10s")
+for connections in (1, POOL_SIZE):
+    with_server(lambda: check_queue_beside_same(connections), timeout="10s")
 for kind in lists_of_each_kind("any"):
     check_same_is_no_worse(kind)
