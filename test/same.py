@@ -81,15 +81,16 @@ def time_long_report(make_other):
 
 
 def check_same_is_no_worse(kind):
-    """Whatever a list holds, SAME mustn't hold up another shard more than reporting it would."""
+    """SAME mustn't hold up another shard more than reports, whatever the list or the connection."""
 
-    def beside(uses_same):
-        make_other = lambda name: Shard(name, *lists_of_each_kind(name)[kind], uses_same)
-        return with_server(lambda: time_long_report(make_other))
+    def beside(uses_same, connections):
+        other = lambda name: Shard(name, *lists_of_each_kind(name)[kind], uses_same, connections)
+        return with_server(lambda: time_long_report(other))
 
-    whole, same = beside(False), beside(True)
-    print(f"a long report beside {kind}: {whole:.2f} s with REPORT, {same:.2f} s with SAME")
-    assert same < 2 * whole + 0.5, kind  # The rest is for noise.
+    for connections in (1, POOL_SIZE):
+        whole, same = beside(False, connections), beside(True, connections)
+        print(f"beside {kind}, on {connections}: {whole:.2f} s with REPORT, {same:.2f} s with SAME")
+        assert same < 2 * whole + 0.5, (kind, connections)  # The rest is for noise.
 
 
 for connections in (1, POOL_SIZE):
