@@ -102,7 +102,7 @@ A shard whose waits, amounts and protections are all just as in its previous lis
 
     west> SAME 815 4 1
 
-`number` and `ticket` are as in `REPORT`, and each list that's taken gets the next number, whichever way it's sent. The two calls can be mixed freely. The server takes `SAME` as a report of the list that it holds, so it confirms waits, keeps the shard from being dropped and gets the same reply, whose orders are logged and timed as usual. When memory is short, it counts as a list that hasn't grown. When the server is busy, the next call on its connection waits for about as long as the whole report would have taken to read, so that other shards get their turns.
+`number` and `ticket` are as in `REPORT`, and each list that's taken gets the next number, whichever way it's sent. The two calls can be mixed freely. The server takes `SAME` as a report of the list that it holds, so it confirms waits, keeps the shard from being dropped and gets the same reply, whose orders are logged and timed as usual. When memory is short, it counts as a list that hasn't grown. When the server is busy, the next call on its connection, and the shard's next `SAME` on any, wait for about as long as the whole report would have taken to read, so that other shards get their turns.
 
 It's refused as `session`, `late` or `ticket` just as a report is. Otherwise it gets `ERR resend` unless the last call that the session had accepted, by `REPORT` or `SAME`, had **the number just before its own**. That happens straight after a `JOIN`, and after a call that was lost, refused or overtaken, since the server can't know what that one said. `ERR resend` leaves the connection open, and isn't logged.
 
@@ -163,7 +163,7 @@ The proofs are about the finder, which is the part of the server that takes repo
 - The whole finder, against a pretend database whose network loses, repeats and reorders messages, and whose shards restart, go quiet and protect transactions, both with `SAME` and without it. That test checks rules 1 to 6, 10, 11 and 13 in NOTES.md. On a good network, it also checks that no deadlock outlasts ten calls from each shard while new cycles keep coming.
 - That a lasting deadlock is broken while short-lived ones pass through it. With 3,000 drawn mixes of them, each listed in three orders, it has to take at most 15 calls of the slowest shard.
 - That `SAME` alone gets a deadlock confirmed and broken, keeps a shard from being dropped, and gets into a full server. It saves sending and parsing the list, but the server still goes through it: for the queue of 446, a `SAME` took about 14 ms where a report took 50.
-- That `SAME` holds up other shards no more than whole reports would. That's timed on the built server, with an allowance for noise, and sixteen shards that send it for the queue of 446 must get nobody dropped.
+- That `SAME` holds up other shards no more than whole reports would. That's timed on the built server, over one connection and over a pool of them, with an allowance for noise, and sixteen shards that send it for the queue of 446 must get nobody dropped.
 - That an order stays withdrawn once the protection is gone, that its cycles are confirmed afresh, and that a refusal starts that at once.
 - The protocol's text, dropping a silent shard, restarts, running short of memory, and that no token is echoed or logged.
 - What's logged, and when. Under random traffic, the log's victims are compared with the replies after every call, and each group of all-protected cycles has to have a line that's still true, and get no other meanwhile.

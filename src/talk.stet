@@ -6,6 +6,7 @@ import tasks
 import server/auth_throttle
 import server/config
 import server/listener { Connection, EndReason }
+import server/slots
 import ./finder { Finder, Reply, Shared }
 import ./protocol { LineCount }
 import ./refusal { Refusal }
@@ -83,6 +84,8 @@ fn answer_call(edit connection: Connection, shard: Str) {
       connection.send(protocol.format_reply(accept_report(shard, report)))
     }
     :same(heading) => {
+      sit_out(edit connection, shard, turns: 0)  // Its last call may still be giving way.
+
       // The list doesn't grow, so it needs no room. If another call replaced it between these two
       // lines, this one would be refused as `late` or `session`.
       report = shared_state.read(Shared, finder => finder.expand_same(shard, heading))
@@ -105,10 +108,19 @@ fn read_line(edit connection: Connection, shard: Str) -> List<u8> {
 // no time unless others are busy.
 fn give_way(edit connection: Connection, shard: Str) {
   turns = shared_state.read(Shared, finder => finder.lines_of(shard)) / lines_per_turn
-  if turns > 0 { connection.flush() }  // The reply's orders could be withdrawn during the wait.
-  for _ in 0..turns {
-    if tasks.sleep(0s) is not :woke { break }
-  }
+  if turns > 0 { sit_out(edit connection, shard, turns) }
+}
+
+// A shard's calls do this one at a time, or it could skip the wait by using another connection.
+fn sit_out(edit connection: Connection, shard: Str, turns: Int) {
+  // A reply's orders could be withdrawn during the wait. This is outside the slot, so that a dead
+  // connection can't hold up the shard's others.
+  connection.flush()
+  _ = slots.run_when_free(shard, () => 1, forever, () => {
+    for _ in 0..turns {
+      if tasks.sleep(0s) is not :woke { break }
+    }
+  })
 }
 
 // The log is written with the change, so a victim is in it just if its order has been noted as

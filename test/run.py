@@ -26,11 +26,14 @@ class Busy(Exception):
     pass
 
 
-def sign_in(name):
-    stream = socket.create_connection(("127.0.0.1", PORT), timeout=60).makefile("rw")
-    print(f"HELLO {token_of(name)}", file=stream, flush=True)
-    assert stream.readline() == f"OK {name}\n"
-    return stream
+def sign_in(name, connections):
+    """Opens them all before it reads a reply, which is far quicker on a busy server."""
+    sockets = [socket.create_connection(("127.0.0.1", PORT), 60) for _ in range(connections)]
+    pool = [opened.makefile("rw") for opened in sockets]
+    for stream in pool:
+        print(f"HELLO {token_of(name)}", file=stream, flush=True)
+    assert all(stream.readline() == f"OK {name}\n" for stream in pool)
+    return pool
 
 
 class Shard:
@@ -43,7 +46,7 @@ class Shard:
         self.uses_same = uses_same  # After its first list, which then mustn't change.
         self.number = self.ticket = 0
         self.last_orders = None  # The latest reply that named a victim.
-        self.pool = itertools.cycle([sign_in(name) for _ in range(connections)])
+        self.pool = itertools.cycle(sign_in(name, connections))
         self.session = self.call(["JOIN"])[0].removeprefix("OK ")
 
     def call(self, lines):

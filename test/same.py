@@ -93,6 +93,26 @@ def check_same_is_no_worse(kind):
         assert same < 2 * whole + 0.5, (kind, connections)  # The rest is for noise.
 
 
+def check_dead_connection():
+    """A connection whose replies are never read mustn't hold up its shard's SAME on another."""
+    ring = [f"t{at}/1" for at in range(2_000)]
+    shard = Shard(NAMES[0], zip(ring, ring[1:] + ring[:1]), {}, connections=2)
+    while not shard.ticket:
+        shard.report()
+
+    # None of these quotes the ticket, so each reply asks about all the waits again.
+    numbers = range(shard.number + 1, shard.number + 5_000)
+    dead = next(shard.pool)
+    dead.writelines(f"SAME {shard.session} {number}\n" for number in numbers)
+    dead.flush()
+    time.sleep(2)  # The replies fill the socket's buffers.
+    began = time.monotonic()
+    assert shard.call([f"SAME {shard.session} {numbers.stop}"]) == ["ERR resend"]
+    assert time.monotonic() - began < 5
+    dead.close()
+
+
+with_server(check_dead_connection)
 for connections in (1, POOL_SIZE):
     with_server(lambda: check_queue_beside_same(connections), timeout="10s")
 for kind in lists_of_each_kind("any"):
