@@ -80,17 +80,16 @@ def time_long_report(make_other):
     return sorted(times)[1]
 
 
-def check_same_is_no_worse(kind):
+def check_same_is_no_worse(kind, connections):
     """SAME mustn't hold up another shard more than reports, whatever the list or the connection."""
 
-    def beside(uses_same, connections):
+    def beside(uses_same):
         other = lambda name: Shard(name, *lists_of_each_kind(name)[kind], uses_same, connections)
         return with_server(lambda: time_long_report(other))
 
-    for connections in (1, POOL_SIZE):
-        whole, same = beside(False, connections), beside(True, connections)
-        print(f"beside {kind}, on {connections}: {whole:.2f} s with REPORT, {same:.2f} s with SAME")
-        assert same < 2 * whole + 0.5, (kind, connections)  # The rest is for noise.
+    whole, same = beside(False), beside(True)
+    print(f"beside {kind}, on {connections}: {whole:.2f} s with REPORT, {same:.2f} s with SAME")
+    assert same < 2 * whole + 0.5, (kind, connections)  # The rest is for noise.
 
 
 def check_dead_connection():
@@ -112,8 +111,13 @@ def check_dead_connection():
     dead.close()
 
 
-with_server(check_dead_connection)
-for connections in (1, POOL_SIZE):
+def check_crowds(connections):
     with_server(lambda: check_queue_beside_same(connections), timeout="10s")
-for kind in lists_of_each_kind("any"):
-    check_same_is_no_worse(kind)
+    for kind in lists_of_each_kind("any"):
+        check_same_is_no_worse(kind, connections)
+
+
+if __name__ == "__main__":
+    check_crowds(1)
+    check_same_is_no_worse("waits", POOL_SIZE)  # slow/same_pooled.py has the rest.
+    with_server(check_dead_connection)
