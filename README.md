@@ -160,7 +160,7 @@ The proofs are about the finder, which is the part of the server that takes repo
 **Only tested**
 - That every deadlock with an unprotected transaction is found and broken, within the limits above. A finder that never named a victim would keep all the rules above.
 - Which victims are chosen when cycles share transactions, and how ties go. That's compared with a plain model.
-- The whole finder, against a pretend database whose network loses, repeats and reorders messages, and whose shards restart, go quiet and protect transactions, both with `SAME` and without it. That test checks rules 1 to 6, 10, 11 and 13 in NOTES.md. On a good network, it also checks that no deadlock outlasts ten calls from each shard while new cycles keep coming.
+- The whole finder, against a pretend database whose network loses, repeats and reorders messages, and whose shards restart, go quiet and protect transactions, both with `SAME` and without it. That test checks rules 1 to 6, 10 and 11 in NOTES.md. On a good network, it also checks that no deadlock outlasts ten calls from each shard while new cycles keep coming.
 - That a lasting deadlock is broken while short-lived ones pass through it. With 3,000 drawn mixes of them, each listed in three orders, it has to take at most 15 calls of the slowest shard.
 - That `SAME` alone gets a deadlock confirmed and broken, keeps a shard from being dropped, and gets into a full server. It saves sending and parsing the list, but the server still goes through it: for the queue of 446, a `SAME` took about 14 ms where a report took 50.
 - That `SAME` holds up other shards no more than whole reports would. That's timed on the built server, over one connection and over a pool of them, with an allowance for noise, and sixteen shards that send it for the queue of 446 must get nobody dropped. Most of the pooled runs are in slow/same_pooled.py, which the gate doesn't run.
