@@ -101,6 +101,23 @@ test "a confirmed cycle's victim is named and explained, until its wait is gone"
   })
 }
 
+test "a transaction that waits for itself is a victim, and a reply's request comes before orders" {
+  with_timeout("1m", () => {
+    var east = Client("east")
+    expect east.report("WAIT 1 a/1 a/1") == "OK"
+    expect east.same() == "CONFIRM 1 1\nOK"
+    expect east.same(ticket: 1) == "OK"
+
+    order = """
+      ABORT a/1 1 1
+      BECAUSE a/1 work 0 aborts 0 cost 1 waits for a/1 on east
+      OK
+      """
+    expect east.report("WAIT 1 a/1 a/1\nWAIT 2 b/1 b/1", ticket: 1) == order
+    expect east.same(ticket: 1) == "CONFIRM 2 2\n{order}"
+  })
+}
+
 test "a queue behind a deadlock doesn't keep it from being broken" {
   with_server(() => {
     var east = Client("east"), west = Client("west")
@@ -511,6 +528,29 @@ test "a late report is refused, even on another connection, and the next one is 
   })
 }
 
+test "a report that's late, quotes an unsent ticket or reuses an id changes nothing" {
+  with_timeout("1m", () => {
+    session = Client("east").session
+    log = logged([])
+    expect send("east", "REPORT {session} 1\nWAIT 1 a/1 b/1\nEND") == "OK"
+    expect send("east", "REPORT {session} 2\nEND") == "OK"
+    expect send("east", "REPORT {session} 2 1\nWAIT 1 a/1 b/1\nEND") == "ERR late"
+    expect send("east", "REPORT {session} 3 1\nWAIT 1 a/1 b/1\nEND") == "ERR ticket"
+    expect send("east", "REPORT {session} 3\nWAIT 1 a/1 b/1\nEND") == "ERR reused"
+    expect send("east", "SAME {session} 3") == "OK"
+    expect logged([]) == log
+  })
+}
+
+test "a wait is the same wait whatever its line endings, spaces and leading zeros" {
+  with_timeout("1m", () => {
+    session = Client("east").session
+    expect send("east", "REPORT  {session}  01\r\n WAIT 007 a/01 b/1 \r\nEND\r") == "OK"
+    expect send("east", "REPORT {session} 2\nWAIT 7 a/1 b/1\nEND") == "OK"
+    expect send("east", "REPORT {session} 3\nWAIT 7 a/2 b/1\nEND") == "ERR reused"
+  })
+}
+
 test "a report from before the shard or the server restarted is refused" {
   with_server(() => {
     sign_in("east")
@@ -553,6 +593,17 @@ test "a shard's name has to be one word" {
     since = checkpoint()
     start(["--listen", "127.0.0.1:8090"])
     expect since.exit_codes() == [2]
+  })
+}
+
+test "the exit code is 2 for a bad option, and 1 if the port is in use" {
+  scenarios.run(main, autostart: false, settings: [tokens], () => {
+    since = checkpoint()
+    start(["--timeout", "1m"])
+    start(["--listen", "127.0.0.1:8090", "--timeout", "0s"])
+    scenarios.listen_at("another program", 8090)
+    start(["--listen", "127.0.0.1:8090"])
+    expect since.exit_codes() == [2, 2, 1]
   })
 }
 
@@ -640,6 +691,30 @@ fn has_any_order(shards: Trio) -> Bool {
 
 fn has_order_for_a(shards: Trio) -> Bool { shards.west.orders.has("ABORT a/1 1 2") }
 fn has_order_for_b(shards: Trio) -> Bool { shards.east.orders == order_for_b }
+
+test "the largest costs are exact, so one unit of work decides" {
+  with_timeout("1m", () => {
+    var shards = Trio()
+    shards.west.list = """
+      WAIT 1 a/1000000 b/1000000
+      WORK a/1000000 1000000000000
+      WORK b/1000000 1000000000000
+      """
+    shards.east.list = """
+      WAIT 1 b/1000000 a/1000000
+      WORK a/1000000 999999999999
+      WORK b/1000000 1000000000000
+      """
+    expect shards.run_until(2s, has_any_order) and shards.victims() == ["a/1000000"]
+    expect shards.west.orders == [
+      "ABORT a/1000000 1 2",
+      "BECAUSE a/1000000 work 1999999999999 aborts 999999 cost 2000000000000000000000000"
+        + " waits for b/1000000 on west",
+      "BECAUSE b/1000000 work 2000000000000 aborts 999999 cost 2000000000001000000000000"
+        + " waits for a/1000000 on east",
+    ]
+  })
+}
 
 test "a transaction that any shard protects is passed over, and the order outlasts that" {
   with_timeout("1m", () => {
@@ -795,6 +870,21 @@ test "a cycle that's all protected doesn't keep one that shares its wait from be
   })
 }
 
+test "a transaction that's queued inside an all-protected deadlock is aborted, and nobody else" {
+  with_timeout("1m", () => {
+    var shards = Trio()
+    lasting = "WAIT 2 a/1 b/1\nPROTECT a/1\nPROTECT b/1"
+    shards.east.list = "WAIT 1 q/1 b/1\n{lasting}\nWAIT 3 a/1 q/1"
+    shards.west.list = "WAIT 1 b/1 a/1"
+    expect shards.run_until(2s, now => now.east.orders.has("ABORT q/1 1 3"))
+
+    shards.east.list = lasting
+    shards.east.call()
+    expect not shards.run_until(2s, has_any_order)
+    expect shards.victims() == ["q/1"] and logged(["no victim"]).size == 1
+  })
+}
+
 test "a deadlock that's all protected gets another line if it outlasts the cycle in its first" {
   with_server(() => {
     var shards = Trio()
@@ -872,6 +962,25 @@ test "protections that a JOIN kept go when their shard is dropped" {
     var shards = with_stalemate_after_join()
     expect not shards.run_until(2.5s, has_any_order)
     expect shards.run_until(2.5s, has_order_for_a)
+    expect logged(["shard north has stopped answering"]).size == 1
+  })
+}
+
+test "a shard that only joins is kept, with its protections, until it goes silent" {
+  with_timeout("2s", () => {
+    var shards = Trio()
+    expect shards.north.client.report("PROTECT a/1") == "OK"
+    shards.north.is_quiet = true
+    shards.east.list += "\nPROTECT b/1"
+    for _ in 0..12 {
+      shards.north.join_again()
+      shards.run_for(400ms)
+    }
+
+    expect shards.victims().is_empty() and logged(["stopped answering"]).is_empty()
+    expect logged(["no victim"]).size == 1
+
+    expect shards.run_until(3.5s, has_order_for_a)
     expect logged(["shard north has stopped answering"]).size == 1
   })
 }
