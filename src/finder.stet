@@ -157,6 +157,7 @@ pub data Findings {
   stalemates: List<List<Step>> = [],  // New cycles whose transactions are all protected.
 }
 
+// Names victims for the cycles that have been confirmed, and looks for new cycles.
 pub fn Finder.run_round(edit self, now: MonotonicTime) -> Findings {
   // A victim whose shard has been told stays set aside for the whole timeout, unless it refuses.
   claim @keeps_victims(old self, now)
@@ -167,14 +168,25 @@ pub fn Finder.run_round(edit self, now: MonotonicTime) -> Findings {
   // Nobody's waits are ignored for an abort that can't be coming.
   claim @has_reason_for_each_victim()
 
+  // What's over goes first, so that it can't sway this round. A victim that's let go has its waits
+  // counted again, and a stalemate that has ended no longer stands in for others in the log.
   let_off = @retire_victims(now)
   @forget_ended_stalemates()
+
+  // The retries say which cycles get their victims first, so they're updated before any is named.
   answered = @answered_knots()
   if @needs_search or not answered.is_empty() { @retries = Frozen.of(@next_retries(let_off)) }
+
+  // Settling comes before the search, since it frees its knots' waits for other cycles, and sets
+  // aside the victims whose waits the search has to ignore.
   knots_before = @knots.size()
   findings = @settle_knots(answered, now)
   has_settled_only_some = 0 < @knots.size() < knots_before
   if @needs_search { @search() }
+
+  // That search may have put the freed waits straight into new knots, while older knots still hold
+  // theirs. A cycle through both kinds could go on like that, and never have all its waits free at
+  // once. There's no such risk if no knot closed, or if they all did and every wait was searched.
   if has_settled_only_some { @search_widely() }
   findings
 }

@@ -25,6 +25,7 @@ pub fn Finder.join(edit self, name: Str, now: MonotonicTime) -> Session {
   session
 }
 
+// Makes a report its shard's list, and returns the reply.
 pub fn Finder.accept(edit self, name: Str, report: Report, now: MonotonicTime) -> Reply {
   // **Late reports.** One is refused if it was overtaken or its session has ended, and then no
   // shard's record changes. Any other that keeps to the protocol becomes its shard's list.
@@ -104,6 +105,8 @@ pub fn Finder.accept(edit self, name: Str, report: Report, now: MonotonicTime) -
     }
   }
 
+  // This looks at the old list, since the new one may also end a wait of an order that it
+  // withdraws.
   withdrawn = @sent_orders_against(report.protected)
   edit shard = @shards.get_to_edit(name) else fail Refusal.session
   highest_before = shard.highest_wait
@@ -114,25 +117,9 @@ pub fn Finder.accept(edit self, name: Str, report: Report, now: MonotonicTime) -
     @stale_through.put(victim, @knots_found)
   }
 
-  spec noted = self
   aborts = @orders_for(name)
   new_aborts = aborts.filter(verdict => not @set_aside.at(verdict.victim()).was_told())
-  for at, verdict in aborts {
-    invariant every victim: Transaction { @set_aside.has(victim) == (old @set_aside).has(victim) }
-    invariant every victim: Transaction {
-      if aborts[..at].any(sent => sent.victim() == victim) {
-        @has_told(noted, victim, report.session, now)
-      } else {
-        @set_aside.get(victim) == noted.set_aside.get(victim)
-      }
-    }
-
-    edit told = @set_aside.at_to_edit(verdict.victim())
-    told.last_wanted = now
-    told.first_told = told.first_told else now
-    told.told_session = report.session
-  }
-
+  @note_sent(aborts, report.session, now)
   Reply { request, aborts, new_aborts, withdrawn }
 }
 

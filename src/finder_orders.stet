@@ -77,6 +77,21 @@ fn Finder.has_other_victim(self, verdict: Verdict) -> Bool {
   verdict.cycle[1..].any(step => @set_aside.has(step.link.wait.waiter))
 }
 
+// Notes that a reply to this session has these orders.
+fn Finder.note_sent(edit self, aborts: [Frozen<Verdict>], session: Session, now: MonotonicTime) {
+  claim identical(self, Finder { ..old self, set_aside: @set_aside })
+  claim @has_noted_sent(old self, aborts, session, now)
+
+  for at, verdict in aborts {
+    invariant @has_noted_sent(old self, aborts[..at], session, now)
+
+    edit told = @set_aside.at_to_edit(verdict.victim())
+    told.last_wanted = now
+    told.first_told = told.first_told else now
+    told.told_session = session
+  }
+}
+
 // ## It may become overdue
 
 // Returns the orders that still stand a whole timeout after a reply first had them, each only once.

@@ -90,6 +90,23 @@ spec fn Finder.has_told(
     }
 }
 
+// Whether the victims are an earlier state's, with those of these orders noted as told.
+spec fn Finder.has_noted_sent(
+  self,
+  earlier: Finder,
+  orders: [Frozen<Verdict>],
+  session: Session,
+  now: MonotonicTime,
+) -> Bool {
+  every transaction: Transaction {
+    if orders.any(verdict => verdict.victim() == transaction) {
+      @has_told(earlier, transaction, session, now)
+    } else {
+      @set_aside.get(transaction) == earlier.set_aside.get(transaction)
+    }
+  }
+}
+
 // Whether any shard's latest list protects a transaction.
 spec fn Finder.protects(self, transaction: Transaction) -> Bool {
   any name: Text { @is_protected_by(name, transaction) }
