@@ -282,7 +282,7 @@ fn Cluster.protected_waits(self) -> List<Wait> {
   waits.filter(wait => @is_known_as_protected(wait.waiter))
 }
 
-// Whether a stalemate that was told of still holds, and is in this transaction's group.
+// Whether a stalemate that was told of still holds, and is in this transaction's tangle.
 fn Cluster.has_line_for(self, member: Transaction) -> Bool {
   waits = @protected_waits()
   @stalemates.any(cycle => {
@@ -446,7 +446,7 @@ test "on a good network no deadlock lasts, even though new cycles never stop com
   }
 }
 
-test "however stalemates grow, join and split, each group soon has a line that's still true" {
+test "however stalemates grow, join and split, each tangle soon has a line that's still true" {
   set_time_limit(120s)
   for seed in 0..100 {
     var cluster = Cluster(seed, false, has_protections: true, uses_same: false)
@@ -536,7 +536,7 @@ fn Cluster.begin_ring(edit self, length: Int) {
 test "a lasting deadlock is soon broken, whatever passes through it and however shards call" {
   set_time_limit(120s)
   listing = each(Listing.all)
-  var stuck_seeds = List<Int>()
+  var unbroken_seeds = List<Int>()
   for seed in 0..3_000 {
     var cluster = Cluster(seed, false, has_protections: seed % 4 == 0, uses_same: false)
     length = 2 + cluster.rng.below(transaction_count - 1)
@@ -558,8 +558,8 @@ test "a lasting deadlock is soon broken, whatever passes through it and however 
       if cluster.attempts.has(2) { break }
     }
 
-    if not cluster.attempts.has(2) { stuck_seeds.push(seed) }
+    if not cluster.attempts.has(2) { unbroken_seeds.push(seed) }
   }
 
-  expect stuck_seeds == []
+  expect unbroken_seeds == []
 }

@@ -1,6 +1,13 @@
 // The state that all connections share, and the rounds in which cycles are found and broken. A
 // change runs on a draft, so if it fails or panics, the state stays as it was.
 //
+// Some words have one meaning throughout:
+// - A *link* is a wait, with the shard and session that listed it.
+// - A *tangle* is the links of some cycles that share transactions.
+// - A *knot* is a tangle that has been found, and awaits confirmation.
+// - A *verdict* is a victim and its cycle. It's an *order* once it's kept for a shard to be told.
+// - A *stalemate* is a cycle whose transactions are all protected.
+//
 // Each job has a part of its own, in the order that a deadlock meets them:
 // - finder_calls takes the shards' lists, and makes the replies.
 // - finder_search finds cycles, and asks the shards to confirm them.
@@ -18,7 +25,7 @@ import ./shard { Request, Shard }
 import ./verdict { Step, Verdict, Weights }
 import ./victims
 import ./wait_graph
-import ./waits { Link, Report, Session, Transaction, WaitId }
+import ./waits { Link, LinkKey, Report, Session, Transaction }
 
 const max_aborts_per_reply = 100  // Any others follow as these are carried out.
 
@@ -30,7 +37,7 @@ pub type Finder {
   timeout: Timeout,
   last_session: Int,  // Sessions count up, so none is given out twice.
   shards: Table<Text, Shard> = Table(),
-  knots: Table<Int, Knot> = Table(),  // Those that have been found, and await confirmation.
+  knots: Table<Int, Knot> = Table(),  // The open ones, by id.
   knots_found: Int = 0,
   needs_search: Bool = false,  // Whether a cycle may have appeared since the last search.
 
@@ -50,7 +57,7 @@ pub type Finder {
   retries: Frozen<Retries> = Frozen.of(Retries {}),
 
   // The stalemates that a round has told of and that still hold, each under its first wait.
-  stuck: Table<(Session, WaitId), List<Link>> = Table(),
+  stalemates: Table<LinkKey, List<Link>> = Table(),
 }
   claim every name: Text {
     if @shards.get(name) is some(shard) { Int(shard.session) <= @last_session }
@@ -140,7 +147,7 @@ fn Finder.visit_tables(edit self, edit visitor: Visitor) {
   @orders.visit(edit visitor)
   @set_aside.visit(edit visitor)
   @stale_through.visit(edit visitor)
-  @stuck.visit(edit visitor)
+  @stalemates.visit(edit visitor)
 }
 
 pub fn new(timeout: Timeout) -> SharedState<Finder> {

@@ -340,7 +340,7 @@ test "a deadlock is broken even if each of its waits is always on some newer cyc
 
 // The most times that any one wait is in the open knots.
 fn Scene.most_copies(self) -> Int {
-  var copies = Map<(Session, WaitId), Int>()
+  var copies = Map<LinkKey, Int>()
   @finder.knots.each((_, knot) => {
     for question in knot.questions { copies.increment(question.link.key()) }
   })
@@ -538,7 +538,7 @@ test "a stalemate is told of again if it ends and comes back" {
     }
   }
 
-  expect scene.finder.stuck.is_empty()
+  expect scene.finder.stalemates.is_empty()
   scene.protect("north", ["a", "b"])
   expect scene.next_victims().is_empty() and scene.stalemates == ["a b", "a b"]
 }

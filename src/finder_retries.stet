@@ -8,7 +8,7 @@
 part of finder
 
 data Retries {
-  waits: Map<(Session, WaitId), Link> = Map(),
+  waits: Map<LinkKey, Link> = Map(),
   waiters: Set<Transaction> = Set(),  // Of those waits.
   queued: Set<Transaction> = Set(),   // Those let off whose tangles touch an earlier retry.
 }
@@ -48,14 +48,14 @@ fn Finder.next_retries(self, let_off: [Transaction]) -> Retries {
   due = @victims_due()
   left = @retries.waits.values()
     .filter(link => @is_listed(link) and @is_unresolved(link.wait.waiter, due))
-  for tangle in wait_graph.find_knots(left) {
+  for tangle in wait_graph.find_tangles(left) {
     if @is_breakable(tangle) { next.add(tangle) }
   }
 
   to_retry = @retries.queued.union(Set.of(let_off)).difference(next.waiters)
   if to_retry.is_empty() { return next }
 
-  for tangle in wait_graph.find_knots(@links_where((_, waiter) => @is_unresolved(waiter, due))) {
+  for tangle in wait_graph.find_tangles(@links_where((_, waiter) => @is_unresolved(waiter, due))) {
     theirs = tangle.filter(link => to_retry.has(link.wait.waiter))
     if theirs.is_empty() or not @is_breakable(tangle) { continue }
 

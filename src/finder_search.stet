@@ -1,8 +1,8 @@
 // Finds the cycles among the listed waits, and asks their shards to confirm them.
 part of finder
 
-// The waits of some cycles that share transactions. A wait is in two knots at most, of which one
-// is wide.
+// A tangle as it was when it was found, while its shards are being asked to confirm it. A wait is
+// in two knots at most, of which one is wide.
 data Knot {
   id: Int,  // They count up, in the order that knots are found.
   questions: List<Question>,
@@ -16,7 +16,7 @@ data Question { link: Link, ticket: Int }
 fn Finder.search(edit self) {
   claim @has_heard_the_same(old self) and @has_opened_knots_from(old self)
 
-  @open_knots(wait_graph.find_knots(@links_except(@knots_by_wait())), is_wide: false)
+  @open_knots(wait_graph.find_tangles(@links_except(@knots_by_wait())), is_wide: false)
   @needs_search = false
 }
 
@@ -32,27 +32,29 @@ fn Finder.search_widely(edit self) {
   }
 
   knot_of = @knots_by_wait()
-  split = wait_graph.find_knots(@links_except(Map())).filter(links => {
-    knots = links.map(link => knot_of.get(link.key()) else 0)
-    knots.min() != knots.max()
-  })
-
+  split = wait_graph.find_tangles(@links_except(Map())).filter(tangle => is_split(tangle, knot_of))
   @open_knots(split, is_wide: true)
 }
 
-// Makes a knot of each group, and asks its shards about it.
-fn Finder.open_knots(edit self, groups: [List<Link>], is_wide: Bool) {
-  proved require every links in groups {
+// Whether a tangle has waits in different knots, or some in a knot and some in none.
+fn is_split(tangle: [Link], knot_of: Map<LinkKey, Int>) -> Bool {
+  first = knot_of.get(tangle[0].key())
+  tangle.any(link => knot_of.get(link.key()) != first)
+}
+
+// Makes a knot of each tangle, and asks its shards about it.
+fn Finder.open_knots(edit self, tangles: [List<Link>], is_wide: Bool) {
+  proved require every links in tangles {
     every link in links { @is_listed(link) and @is_free(link, is_wide) }
   }
 
-  proved require wait_graph.are_disjoint(groups)
+  proved require wait_graph.are_disjoint(tangles)
   claim @has_heard_the_same(old self) and @has_opened_knots_from(old self)
 
-  for at, links in groups {
+  for at, links in tangles {
     invariant @has_heard_the_same(old self) and @has_opened_knots_from(old self)
-    invariant every later in at..groups.size {
-      every link in groups[later] { @is_free(link, is_wide) }
+    invariant every later in at..tangles.size {
+      every link in tangles[later] { @is_free(link, is_wide) }
     }
 
     var questions = List<Question>()
@@ -79,12 +81,12 @@ fn Finder.ask_about(edit self, link: Link) -> Question {
 }
 
 // The id of a knot that each wait is in.
-fn Finder.knots_by_wait(self) -> Map<(Session, WaitId), Int> {
+fn Finder.knots_by_wait(self) -> Map<LinkKey, Int> {
   claim every id: Int, link: Link, is_wide: Bool {
     if @knot_holds(id, link, is_wide) { result.has(link.key()) }
   }
 
-  var knot_of = Map<(Session, WaitId), Int>()
+  var knot_of = Map<LinkKey, Int>()
   ids = @knots.keys()
   prove every id: Int {
     if @knots.has(id) { ids.has(id) }
@@ -109,7 +111,7 @@ fn Finder.knots_by_wait(self) -> Map<(Session, WaitId), Int> {
 }
 
 // The waits to search, which never include a victim's.
-fn Finder.links_except(self, left_out: Map<(Session, WaitId), Int>) -> List<Link> {
+fn Finder.links_except(self, left_out: Map<LinkKey, Int>) -> List<Link> {
   // Only waits that are in the latest lists are searched.
   claim every link in result { @is_listed(link) and not @has_ended(link) }
   claim every link in result { not left_out.has(link.key()) }
@@ -118,10 +120,7 @@ fn Finder.links_except(self, left_out: Map<(Session, WaitId), Int>) -> List<Link
 }
 
 // The listed waits whose key and waiter pass a test.
-fn Finder.links_where(
-  self,
-  is_wanted: pure fn((Session, WaitId), Transaction) -> Bool,
-) -> List<Link> {
+fn Finder.links_where(self, is_wanted: pure fn(LinkKey, Transaction) -> Bool) -> List<Link> {
   claim every link in result { @is_listed(link) and is_wanted(link.key(), link.wait.waiter) }
 
   var links = List<Link>()

@@ -1,4 +1,4 @@
-// Chooses the victims that break a knot's cycles.
+// Chooses the victims that break the cycles among some waits.
 //
 // The protected are spared first, and then the rest from the dearest to the cheapest. One of those
 // is a victim only if it would close a cycle among those already spared. So a victim is the
@@ -9,8 +9,8 @@ import ./verdict { cost_of, Verdict, Weights }
 import ./wait_graph { WaitGraph }
 import ./waits { Link, Transaction }
 
-// These bound the time and memory that a huge knot takes at once. Once either is reached, the rest
-// of its cycles are left for the next search to find.
+// These bound the time and memory that a huge tangle takes at once. Once either is reached, the
+// rest of its cycles are left for the next search to find.
 const max_victims = 64
 const max_steps = 10_000
 

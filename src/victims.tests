@@ -38,7 +38,7 @@ test "a cheap transaction is spared if its cycle is broken by a dearer one that 
 
 test "a transaction that waits for itself is a victim" { expect cycles_among(["a a"]) == ["a"] }
 
-test "a huge knot's victims are chosen a few at a time" {
+test "a huge tangle's victims are chosen a few at a time" {
   pairs = List.filled_by(100, n => n).flat_map(n => ["hub r{n}", "r{n} hub"])
   expect cycles_among(pairs.map(pair => pair[..]), [("hub", 1)]).size == 64
 }

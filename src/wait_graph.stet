@@ -28,21 +28,21 @@ pub fn WaitGraph.new(links: [Link]) -> WaitGraph {
   WaitGraph { transactions: nodes.keys(), edges, graph: joined }
 }
 
-// Returns the links that lie on cycles, in groups. Cycles that share a transaction are in the same
-// group, which is called a knot.
-pub fn find_knots(links: [Link]) -> List<List<Link>> {
-  claim every knot in result {
-    every link in knot { links.has(link) }
+// Returns the links that lie on cycles, as tangles. A tangle has the links of a cycle, and of all
+// the cycles that are joined to it by shared transactions.
+pub fn find_tangles(links: [Link]) -> List<List<Link>> {
+  claim every tangle in result {
+    every link in tangle { links.has(link) }
   }
 
   claim are_disjoint(result)
 
   joined = WaitGraph(links)
   component_of = joined.graph.strongly_connected_components().labels
-  var knots = Map<u32, List<Link>>()
+  var tangles = Map<u32, List<Link>>()
   for at, (waiter, holder) in joined.edges {
-    invariant every component, knot in knots {
-      every link in knot {
+    invariant every component, tangle in tangles {
+      every link in tangle {
         any from in 0..at {
           links[from] == link and component_of[joined.edges[from].0] == component
         }
@@ -50,25 +50,25 @@ pub fn find_knots(links: [Link]) -> List<List<Link>> {
     }
 
     if component_of[waiter] == component_of[holder] {
-      knots.get_or_insert(component_of[waiter], []).push(links[at])
+      tangles.get_or_insert(component_of[waiter], []).push(links[at])
     }
   }
 
-  knots.values()
+  tangles.values()
 }
 
-// Returns a shortest cycle through a knot's first waiter.
-pub fn find_cycle(knot: [Link]) -> List<Link> {
-  joined = WaitGraph(knot)
-  path = joined.graph.shortest_path(0, node => node == 0) else panic("a knot is made of cycles")
+// Returns a shortest cycle through a tangle's first waiter.
+pub fn find_cycle(tangle: [Link]) -> List<Link> {
+  joined = WaitGraph(tangle)
+  path = joined.graph.shortest_path(0, node => node == 0) else panic("a tangle is made of cycles")
   var link_at = Map<(Int, Int), Int>()
   for at, edge in joined.edges { _ = link_at.get_or_insert(edge, at) }
-  List.filled_by(path.size - 1, at => knot[link_at[(path[at], path[at + 1])]])
+  List.filled_by(path.size - 1, at => tangle[link_at[(path[at], path[at + 1])]])
 }
 
-// Whether no link is in two of the groups.
-pub spec fn are_disjoint(groups: [List<Link>]) -> Bool {
-  every a in 0..groups.size, b in 0..groups.size {
-    a == b or every link in groups[a] { not groups[b].has(link) }
+// Whether no link is in two of the tangles.
+pub spec fn are_disjoint(tangles: [List<Link>]) -> Bool {
+  every a in 0..tangles.size, b in 0..tangles.size {
+    a == b or every link in tangles[a] { not tangles[b].has(link) }
   }
 }

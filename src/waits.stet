@@ -44,4 +44,6 @@ pub data Report {
 pub data Link { shard: Text, session: Session, id: WaitId, wait: Wait }
 
 // Tells a wait from all others, since no two shards have the same session.
-pub fn Link.key(self) -> (Session, WaitId) { (@session, @id) }
+pub type LinkKey = (Session, WaitId)
+
+pub fn Link.key(self) -> LinkKey { (@session, @id) }
