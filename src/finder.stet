@@ -121,9 +121,7 @@ pub type Finder {
 
   // **Protected.** No victim is protected unless its order has been marked as over.
   claim every transaction: Transaction {
-    if @set_aside.get(transaction) is some(victim) and @protects(transaction) {
-      victim.was_protected
-    }
+    if @set_aside.has(transaction) and @protects(transaction) { @was_protected(transaction) }
   }
 
   // **Protections last.** Only a report or a timeout changes what a shard protects.

@@ -88,7 +88,7 @@ pub fn Finder.accept(edit self, name: Str, report: Report, now: MonotonicTime) -
     every verdict: Frozen<Verdict> {
       result.new_aborts.has(verdict)
         == (result.aborts.has(verdict)
-          and (old @set_aside).get(verdict.victim())?.first_told is none)
+          and (old @set_aside).get(verdict.victim())?.stage is some(:chosen))
     }
   }
 

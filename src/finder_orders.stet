@@ -1,20 +1,43 @@
 // Follows an order to abort from when it's made until its victim is let go.
 part of finder
 
+// How far a victim's order has got. A victim has only one order, so it never goes back a stage.
+//
+//     chosen ---a reply---> sent ---the timeout---> overdue
+//        |                    |                        |
+//        |                    +-----------+------------+
+//   a protection                     a protection
+//        |                                |
+//        v                                v
+//     protected_unsent           protected_once_sent ---the told session protects it---> refused
+//
+// If the session that was told is the first to protect it, it's refused at once. An order also ends
+// when its cycle comes apart or gets another victim. That's no stage, and `still_stands` looks for
+// it.
+type Stage =
+  | chosen
+  | sent(session: Session, first_at: MonotonicTime)
+  | overdue(session: Session)
+  | protected_unsent
+  | protected_once_sent(session: Session)
+  | refused
+
 data Victim {
-  last_wanted: MonotonicTime,         // When its order was last sent, or last seen to stand.
-  first_told: MonotonicTime? = none,  // When a reply first had its order. It only ever has one.
-  told_session: Session? = none,      // Whose reply that was.
-  was_overdue: Bool = false,          // Whether its order has been noted as overdue.
-  was_protected: Bool = false,        // By any report since it was chosen, which ends its order.
-  was_refused: Bool = false,          // Whether the session that was told has protected it.
+  stage: Stage = :chosen,
+  last_wanted: MonotonicTime,  // When its order was last sent, or last seen to stand.
 }
 
-fn Victim.was_told(self) -> Bool { @first_told is not none }
+// Whether a reply has had its order.
+fn Victim.was_told(self) -> Bool { @stage is not :chosen | :protected_unsent }
+
+// Whether any report has protected it since it was chosen, which ends its order.
+fn Victim.was_protected(self) -> Bool {
+  @stage is :protected_unsent | :protected_once_sent(_) | :refused
+}
 
 // Whether an order that no longer stands may yet take effect.
 fn Victim.may_be_aborted(self, now: MonotonicTime, timeout: Timeout) -> Bool {
-  @was_told() and not @was_refused and now - @last_wanted <= timeout
+  @was_told() and @stage is not :refused and now - @last_wanted <= timeout
 }
 
 // ## A round makes the order
@@ -69,7 +92,7 @@ fn Finder.still_stands(self, verdict: Verdict) -> Bool {
   verdict.cycle.all(step => @is_listed(step.link))
     and not @has_other_victim(verdict)
     and @set_aside.get(verdict.victim()) is some(victim)
-    and not victim.was_protected
+    and not victim.was_protected()
 }
 
 // A transaction that was spared in one cycle can become the victim of one that's found later.
@@ -85,10 +108,17 @@ fn Finder.note_sent(edit self, aborts: [Frozen<Verdict>], session: Session, now:
   for at, verdict in aborts {
     invariant @has_noted_sent(old self, aborts[..at], session, now)
 
-    edit told = @set_aside.at_to_edit(verdict.victim())
-    told.last_wanted = now
-    told.first_told = told.first_told else now
-    told.told_session = session
+    edit victim = @set_aside.at_to_edit(verdict.victim())
+    victim = Victim { stage: victim.stage.after_reply(session, now), last_wanted: now }
+  }
+}
+
+fn Stage.after_reply(self, session: Session, now: MonotonicTime) -> Stage {
+  match self {
+    :chosen => :sent(session, now)
+    :sent(_, first_at) => :sent(session, first_at)
+    :overdue(_) => :overdue(session)
+    :protected_unsent | :protected_once_sent(_) | :refused => panic("its order no longer stands")
   }
 }
 
@@ -107,17 +137,16 @@ pub fn Finder.note_overdue_orders(edit self, now: MonotonicTime) -> List<Frozen<
   for at, verdict in overdue {
     invariant @has_noted_overdue(old self, overdue[..at])
 
-    @set_aside.at_to_edit(verdict.victim()).was_overdue = true
+    edit victim = @set_aside.at_to_edit(verdict.victim())
+    if victim.stage is :sent(session, _) { victim.stage = :overdue(session) }
   }
 
   overdue
 }
 
 fn Finder.is_newly_overdue(self, verdict: Verdict, now: MonotonicTime) -> Bool {
-  @set_aside.get(verdict.victim()) is some(victim)
-    and not victim.was_overdue
-    and victim.first_told is some(told)
-    and now - told > @timeout
+  @set_aside.get(verdict.victim())?.stage is some(:sent(_, first_at))
+    and now - first_at > @timeout
     and @still_stands(verdict)
 }
 
@@ -132,7 +161,7 @@ fn Finder.sent_orders_against(self, transactions: Set<Transaction>) -> List<Froz
   }
 
   told = transactions.filter(transaction => {
-    @set_aside.get(transaction) is some(victim) and victim.was_told() and not victim.was_protected
+    @set_aside.get(transaction)?.stage is some(:sent(_, _) | :overdue(_))
   })
 
   if told.is_empty() { return [] }
@@ -183,12 +212,23 @@ fn note_protections(
     }
 
     edit victim = set_aside.at_to_edit(transaction)
-    victim.was_protected = true
-    if victim.told_session == report.session { victim.was_refused = true }
+    victim.stage = victim.stage.after_protection_by(report.session)
     if wanted_until_now.has(transaction) { victim.last_wanted = now }
   }
 
   protected
+}
+
+fn Stage.after_protection_by(self, protector: Session) -> Stage {
+  match self {
+    :chosen | :protected_unsent => :protected_unsent
+    :sent(told, _) | :overdue(told) | :protected_once_sent(told) => if protector == told {
+      :refused
+    } else {
+      :protected_once_sent(told)
+    }
+    :refused => :refused
+  }
 }
 
 // ## A round retires it
@@ -220,7 +260,7 @@ fn Finder.retire_victims(edit self, now: MonotonicTime) -> List<Transaction> {
   prove every victim in released {
     renewed.get(victim) is some(row)
       and not wanted.has(victim)
-      and (not row.was_told() or row.was_refused or now - row.last_wanted > @timeout)
+      and (not row.was_told() or row.stage is :refused or now - row.last_wanted > @timeout)
   }
 
   prove every victim: Transaction {

@@ -82,11 +82,13 @@ spec fn Finder.has_told(
   now: MonotonicTime,
 ) -> Bool {
   earlier.set_aside.get(transaction) is some(was)
-    and @set_aside.get(transaction) == Victim {
-      ..was,
-      last_wanted: now,
-      first_told: was.first_told else now,
-      told_session: session,
+    and @set_aside.get(transaction) is some(victim)
+    and victim.last_wanted == now
+    and match was.stage {
+      :chosen => victim.stage == :sent(session, now)
+      :sent(_, first_at) => victim.stage == :sent(session, first_at)
+      :overdue(_) => victim.stage == :overdue(session)
+      :protected_unsent | :protected_once_sent(_) | :refused => false
     }
 }
 
@@ -117,7 +119,8 @@ spec fn Finder.is_protected_by(self, name: Str, transaction: Transaction) -> Boo
 }
 
 spec fn Finder.was_protected(self, victim: Transaction) -> Bool {
-  @set_aside.get(victim) is some(row) and row.was_protected
+  @set_aside.get(victim) is some(row)
+    and row.stage is :protected_unsent | :protected_once_sent(_) | :refused
 }
 
 // Whether an order stands, and a reply has had it.
@@ -137,12 +140,15 @@ spec fn after_protections(
   was = try record
   if not report.protected.has(transaction) { return was }
   is_withdrawn = withdrawn.any(verdict => verdict.victim() == transaction)
-  Victim {
-    ..was,
-    last_wanted: if is_withdrawn { now } else { was.last_wanted },
-    was_protected: true,
-    was_refused: was.was_refused or was.told_session == report.session,
+  stage: Stage = match was.stage {
+    :chosen => :protected_unsent
+    :sent(told, _) | :overdue(told) | :protected_once_sent(told) if told == report.session =>
+      :refused
+    :sent(told, _) | :overdue(told) => :protected_once_sent(told)
+    :protected_unsent | :protected_once_sent(_) | :refused => was.stage
   }
+
+  Victim { stage, last_wanted: if is_withdrawn { now } else { was.last_wanted } }
 }
 
 // Whether the victims are an earlier state's, with those of these orders noted as overdue.
@@ -150,7 +156,8 @@ spec fn Finder.has_noted_overdue(self, earlier: Finder, orders: [Frozen<Verdict>
   every transaction: Transaction {
     if earlier.set_aside.get(transaction) is some(was)
         and orders.any(verdict => verdict.victim() == transaction) {
-      @set_aside.get(transaction) == Victim { ..was, was_overdue: true }
+      was.stage is :sent(session, _)
+        and @set_aside.get(transaction) == Victim { ..was, stage: :overdue(session) }
     } else {
       @set_aside.get(transaction) == earlier.set_aside.get(transaction)
     }
@@ -163,7 +170,7 @@ spec fn Finder.keeps_victims(self, earlier: Finder, now: MonotonicTime) -> Bool 
   every transaction: Transaction {
     if earlier.set_aside.get(transaction) is some(was)
         and was.was_told()
-        and not was.was_refused
+        and was.stage is not :refused
         and now - was.last_wanted <= earlier.timeout {
       @set_aside.get(transaction) is some(victim)
         and victim == Victim { ..was, last_wanted: victim.last_wanted }
