@@ -5,7 +5,7 @@ import random
 import ./finder { Finder, Reply }
 import ./samples { transaction_of }
 import ./verdict { Step, Verdict }
-import ./waits { Report, Session, Transaction, Wait, WaitId, Work }
+import ./waits { Heading, Report, Session, Transaction, Wait, WaitId, WaitingList, Work }
 
 const shard_names: List<Text> = ["east", "west", "north"]
 const transaction_count = 5
@@ -23,15 +23,18 @@ type Cluster {
   finder: Finder = Finder(timeout),
   step: Int = 0,
   attempts: List<Int> = List.filled(transaction_count, 1),
-  truth: List<Report> = [],                                   // What each shard would report now.
+  // What each shard would list now.
+  truth: List<WaitingList> = List.filled(shard_names.size, WaitingList {}),
+  headings: List<Heading> = [],  // Of each shard's last list, but with its latest ticket.
   quiet_until: List<Int> = List.filled(shard_names.size, 0),  // When each shard's outage ends.
   dropped: Set<Session> = Set(),
-  previous: Map<Session, Report> = Map(),  // The last list taken, unless it has to be resent.
+  previous: Map<Session, WaitingList> = Map(),  // The last list taken, unless it has to be resent.
   letters: List<Letter> = [],
   answers: List<Answer> = [],
   arrived_at: Map<(Session, WaitId), Int> = Map(),  // When the finder first had each wait.
   newest: Map<Session, Letter> = Map(),  // The last taken of the lists that have arrived.
-  protecting: Map<Text, Report> = Map(),  // Each shard's last accepted list, until it's dropped.
+  // Each shard's last accepted list, until it's dropped.
+  protecting: Map<Text, WaitingList> = Map(),
   told_at: Map<Transaction, MonotonicTime> = Map(),  // When a reply last named each victim.
   told_in: Map<Transaction, Session> = Map(),  // Who was sent each victim's latest order.
   standing: Map<Transaction, Verdict> = Map(),  // The orders that nothing has withdrawn.
@@ -45,7 +48,7 @@ type Cluster {
 fn Cluster.new(seed: Int, has_outages: Bool, has_protections: Bool, uses_same: Bool) -> Cluster {
   var cluster = Cluster { rng: random.new(seed), has_outages, has_protections, uses_same }
   for shard in 0..shard_names.size {
-    cluster.truth.push(Report { session: Session(0), number: 0 })
+    cluster.headings.push(Heading { session: Session(0), number: 0 })
     cluster.restart(shard)
   }
 
@@ -58,13 +61,13 @@ fn Cluster.now(self) -> MonotonicTime { MonotonicTime.distant_past() + 10ms * @s
 
 fn Cluster.restart(edit self, shard: Int) {
   @step += 1
-  @truth[shard] = Report { session: @finder.join(shard_names[shard], @now()), number: 0 }
+  @truth[shard] = WaitingList {}
+  @join_again(shard)
 }
 
 // A shard whose session was ended starts another, and still has its waits.
 fn Cluster.join_again(edit self, shard: Int) {
-  session = @finder.join(shard_names[shard], @now())
-  @truth[shard] = Report { ..@truth[shard], session, number: 0, ticket: 0 }
+  @headings[shard] = Heading { session: @finder.join(shard_names[shard], @now()), number: 0 }
 }
 
 fn Cluster.begin_wait(edit self, shard: Int) {
@@ -150,7 +153,7 @@ fn leads_to(from: Transaction, to: Transaction, all: [Wait]) -> Bool {
   reached.has(to)
 }
 
-fn is_protected(transaction: Transaction, lists: [Report]) -> Bool {
+fn is_protected(transaction: Transaction, lists: [WaitingList]) -> Bool {
   lists.any(list => list.protected.has(transaction))
 }
 
@@ -158,17 +161,14 @@ fn is_protected(transaction: Transaction, lists: [Report]) -> Bool {
 
 fn Cluster.take_list(edit self, shard: Int) -> Letter {
   @step += 1
-  @truth[shard].number += 1
-  report = @truth[shard]
+  @headings[shard].number += 1
+  report = Report { heading: @headings[shard], list: @truth[shard] }
   if not @uses_same {
     return Letter { shard, report, taken_at: @step, is_same: false }
   }
 
-  is_same = @previous.get(report.session) is some(last)
-    and last.waits == report.waits
-    and last.work == report.work
-    and last.protected == report.protected
-  @previous[report.session] = report
+  is_same = @previous.get(report.heading.session) == report.list
+  @previous[report.heading.session] = report.list
   Letter { shard, report, taken_at: @step, is_same }
 }
 
@@ -177,20 +177,20 @@ fn Cluster.accept(edit self, letter: Letter) -> Reply {
   name = shard_names[letter.shard]
   if not letter.is_same { return @finder.accept(name, letter.report, @now()) }
 
-  Report { session, number, ticket, .. } = letter.report
-  report = @finder.expand_same(name, Report { session, number, ticket })
+  report = @finder.expand_same(name, letter.report.heading)
   expect report == letter.report
   @sames += 1
   @finder.accept(name, report, @now())
 }
 
 fn Cluster.deliver(edit self, letter: Letter) -> Answer? {
-  session = letter.report.session
-  is_current = session == @truth[letter.shard].session
+  session = letter.report.heading.session
+  is_current = session == @headings[letter.shard].session
   is_fresh = is_current
     and not @dropped.has(session)
     and letter.taken_at > (@newest.get(session)?.taken_at else 0)
-  has_gap = letter.is_same and @newest.get(session)?.report.number != letter.report.number - 1
+  has_gap = letter.is_same
+    and @newest.get(session)?.report.heading.number != letter.report.heading.number - 1
   reply = @accept(letter) catch refusal {
     if is_fresh and has_gap {
       expect refusal is :resend
@@ -207,16 +207,16 @@ fn Cluster.deliver(edit self, letter: Letter) -> Answer? {
   expect is_fresh and not has_gap
   @check_withdrawals(letter.report, reply)
   @newest[session] = letter
-  @protecting[shard_names[letter.shard]] = letter.report
-  for id, _ in letter.report.waits { _ = @arrived_at.get_or_insert((session, id), @step) }
+  @protecting[shard_names[letter.shard]] = letter.report.list
+  for id, _ in letter.report.list.waits { _ = @arrived_at.get_or_insert((session, id), @step) }
   @check_reply(session, reply)
   Answer { shard: letter.shard, session, reply }
 }
 
 fn Cluster.obey(edit self, answer: Answer) {
-  edit list = @truth[answer.shard]
-  if answer.session != list.session { return }
-  list.ticket = max(list.ticket, answer.reply.request?.ticket else 0)
+  edit heading = @headings[answer.shard]
+  if answer.session != heading.session { return }
+  heading.ticket = max(heading.ticket, answer.reply.request?.ticket else 0)
   for verdict in answer.reply.aborts {
     if not @truth[answer.shard].protected.has(verdict.victim()) { @end(verdict.victim()) }
   }
@@ -234,7 +234,7 @@ fn Cluster.run_round(edit self) {
   @step += 1
   for name in @finder.drop_silent_shards(@now()) {
     expect @has_outages
-    session = @truth[shard_names.find(name) else panic("it's a shard")].session
+    session = @headings[shard_names.find(name) else panic("it's a shard")].session
     @dropped.add(session)
     @newest.swap_remove(session)
     @protecting.swap_remove(name)
@@ -263,13 +263,15 @@ fn Cluster.run_round(edit self) {
 
 // The newest lists of all the sessions that are going on.
 fn Cluster.newest_lists(self) -> List<Report> {
-  @truth.filter_map(list => @newest.get(list.session)?.report)
+  @headings.filter_map(heading => @newest.get(heading.session)?.report)
 }
 
 fn Cluster.is_listed(self, cycle: [Step]) -> Bool {
   lists = @newest_lists()
   cycle.all(
-    step => lists.any(list => list.session == step.link.session and list.waits.has(step.link.id))
+    step => lists.any(
+      report => report.heading.session == step.link.session and report.list.waits.has(step.link.id)
+    )
   )
 }
 
@@ -278,7 +280,7 @@ fn Cluster.is_stalemate(self, cycle: [Step]) -> Bool {
 }
 
 fn Cluster.protected_waits(self) -> List<Wait> {
-  waits = @newest_lists().flat_map(list => list.waits.values())
+  waits = @newest_lists().flat_map(report => report.list.waits.values())
   waits.filter(wait => @is_known_as_protected(wait.waiter))
 }
 
@@ -302,7 +304,7 @@ fn Cluster.check(self, cycle: [Step]) {
   links = cycle.map(step => step.link)
   for at, link in links {
     list = @newest[link.session]
-    expect list.report.waits.get(link.id) == link.wait
+    expect list.report.list.waits.get(link.id) == link.wait
     expect links.all(other => list.taken_at > @arrived_at[(other.session, other.id)])
     expect link.wait.holder == links[(at + 1) % links.size].wait.waiter
   }
@@ -314,7 +316,7 @@ fn Cluster.check_costs(self, verdict: Verdict) {
   expect not @is_known_as_protected(verdict.victim())
   costs = verdict.cycle.filter_map(step => {
     waiter = step.link.wait.waiter
-    work = lists.sum(list => Int(list.work.get(waiter) else 0))
+    work = lists.sum(report => Int(report.list.work.get(waiter) else 0))
     expect step.work == work
     expect step.is_protected == @is_known_as_protected(waiter)
     if step.is_protected { none } else { (work + 1) * waiter.attempt * waiter.attempt }
@@ -326,7 +328,7 @@ fn Cluster.check_costs(self, verdict: Verdict) {
 // A sent order's timeout starts when a protection withdraws it, and ends at once if it's refused.
 fn Cluster.check_withdrawals(edit self, report: Report, reply: Reply) {
   var withdrawn = Set<Transaction>()
-  for victim in report.protected {
+  for victim in report.list.protected {
     if @standing.swap_remove(victim) is some(order)
         and @is_listed(order.cycle)
         and @told_in.has(victim) {
@@ -334,7 +336,7 @@ fn Cluster.check_withdrawals(edit self, report: Report, reply: Reply) {
       @told_at[victim] = @now()
     }
 
-    if @told_in.get(victim) == report.session { @told_at.swap_remove(victim) }
+    if @told_in.get(victim) == report.heading.session { @told_at.swap_remove(victim) }
   }
 
   expect Set.of(reply.withdrawn.map(verdict => copy verdict.victim())) == withdrawn

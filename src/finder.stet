@@ -25,7 +25,7 @@ import ./shard { Request, Shard }
 import ./verdict { Step, Verdict, Weights }
 import ./victims
 import ./wait_graph
-import ./waits { Link, LinkKey, Report, Session, Transaction }
+import ./waits { Heading, Link, LinkKey, Report, Session, Transaction }
 
 const max_aborts_per_reply = 100  // Any others follow as these are carried out.
 

@@ -1,21 +1,24 @@
-import ./samples { report_of, transactions_of, wait_of, work_of }
+import ./samples { list_of, transactions_of, wait_of, work_of }
+import ./waits { WaitingList }
 
 // A finder with a clock, and shards that send the same list again until they're given another.
 type Scene {
   finder: Finder = Finder(10s),
   now: MonotonicTime = MonotonicTime.distant_past(),
-  lists: Map<Text, Report> = Map(),
+  headings: Map<Text, Heading> = Map(),  // Of each shard's last report.
+  lists: Map<Text, WaitingList> = Map(),
   stalemates: List<Text> = [],  // The waiters of each that a round has told of.
 }
 
 fn Scene.join(edit self, shard: Str) {
-  @lists[shard] = Report { session: @finder.join(shard, @now), number: 0 }
+  @headings[shard] = Heading { session: @finder.join(shard, @now), number: 0 }
+  @lists[shard] = WaitingList {}
 }
 
 // Reports a new list, and then runs a round.
 fn Scene.list(edit self, shard: Str, listed: [Str]) {
   if not @lists.has(shard) { @join(shard) }
-  @lists[shard].waits = report_of(0, listed).waits
+  @lists[shard].waits = list_of(listed).waits
   _ = @call(shard)
 }
 
@@ -26,10 +29,15 @@ fn Scene.protect(edit self, shard: Str, names: [Str]) {
   _ = @call(shard)
 }
 
+// Reports the last list again, and runs no round.
+fn Scene.report(edit self, shard: Str) -> Reply {
+  @headings[shard].number += 1
+  @finder.accept(shard, Report { heading: @headings[shard], list: @lists[shard] }, @now)
+}
+
 // Reports the last list again, and then runs a round.
 fn Scene.call(edit self, shard: Str) -> Reply {
-  @lists[shard].number += 1
-  reply = @finder.accept(shard, @lists[shard], @now)
+  reply = @report(shard)
   for cycle in @finder.run_round(@now).stalemates {
     @stalemates.push(cycle.map(step => step.link.wait.waiter.name).sorted().join(" "))
   }
@@ -40,7 +48,7 @@ fn Scene.call(edit self, shard: Str) -> Reply {
 // Has each shard fetch its request and answer it.
 fn Scene.confirm(edit self, shards: [Str]) {
   for shard in shards {
-    if @call(shard).request is some(request) { @lists[shard].ticket = request.ticket }
+    if @call(shard).request is some(request) { @headings[shard].ticket = request.ticket }
     _ = @call(shard)
   }
 }
@@ -251,8 +259,7 @@ test "a victim's timeout runs from the last reply that named it, even if no roun
   scene.confirm(["east", "west", "north"])
 
   scene.now += 9s
-  scene.lists["west"].number += 1
-  expect scene.finder.accept("west", scene.lists["west"], scene.now).aborts.size == 1
+  expect scene.report("west").aborts.size == 1
   scene.list("west", [])
 
   scene.now += 10s
@@ -303,7 +310,7 @@ test "a cycle that shares a wait with an open knot is found once that closes" {
 // Lists a cheap newcomer that `waiter` waits for, and that waits for `holder`.
 fn Scene.add_newcomer(edit self, shard: Str, waiter: Str, holder: Str) {
   edit list = @lists[shard]
-  id = 2 * list.number + 2
+  id = 2 * @headings[shard].number + 2
   list.waits[id] = wait_of(waiter, "{shard}-{id}")
   list.waits[id + 1] = wait_of("{shard}-{id}", holder)
 }
@@ -311,7 +318,7 @@ fn Scene.add_newcomer(edit self, shard: Str, waiter: Str, holder: Str) {
 // Has a shard report, take its ticket and abort its victims, whom it returns.
 fn Scene.obey(edit self, shard: Str) -> List<Text> {
   reply = @call(shard)
-  if reply.request is some(request) { @lists[shard].ticket = request.ticket }
+  if reply.request is some(request) { @headings[shard].ticket = request.ticket }
   aborted = reply.aborts.map(verdict => verdict.victim())
   for _, edit list in @lists {
     list.waits.retain((_, wait) => not aborted.has(wait.waiter) and not aborted.has(wait.holder))
@@ -378,20 +385,17 @@ test "a shard is dropped only once the whole timeout has passed" {
   expect scene.finder.drop_silent_shards(scene.now + 9s + 1ms).sorted() == ["east", "west"]
 }
 
-test "the lines that memory is kept for are the waits and amounts of the latest lists" {
+test "memory is kept for each wait, amount and protection in the latest lists" {
   var scene = with_cycle()
   scene.lists["east"].work = work_of([("a", 1), ("b", 2)])
   scene.list("east", ["2 c d"])
   expect scene.finder.lines_of("east") == 3 and scene.finder.lines_of("north") == 0
   expect scene.finder.total_lines() == 4
-}
 
-test "memory is kept for the latest list's protections too" {
-  var scene = with_cycle()
-  scene.protect("east", ["a", "x"])
-  expect scene.finder.lines_of("east") == 3
-  scene.protect("east", ["y"])
-  expect scene.finder.lines_of("east") == 2
+  scene.protect("west", ["a", "x"])
+  expect scene.finder.lines_of("west") == 3 and scene.finder.total_lines() == 6
+  scene.protect("west", ["y"])
+  expect scene.finder.lines_of("west") == 2 and scene.finder.total_lines() == 5
 }
 
 test "a reply has a hundred orders at most, and the rest follow" {
@@ -409,9 +413,8 @@ test "a reply has a hundred orders at most, and the rest follow" {
 
 // Reports the last list with just these protections, and runs no round.
 fn Scene.protect_between_rounds(edit self, shard: Str, names: [Str]) -> Reply {
-  @lists[shard].number += 1
   @lists[shard].protected = transactions_of(names)
-  @finder.accept(shard, @lists[shard], @now)
+  @report(shard)
 }
 
 // West has been told to abort `b`, and north has joined.
@@ -461,7 +464,8 @@ test "an order is withdrawn for good, even by a protection that no round sees" {
 
 test "a late report withdraws no order" {
   var scene = with_sent_order()
-  late = Report { ..scene.lists["west"], protected: transactions_of(["b"]) }
+  list = WaitingList { ..scene.lists["west"], protected: transactions_of(["b"]) }
+  late = Report { heading: scene.headings["west"], list }
   expect scene.finder.accept("west", late, scene.now) fails :late
   expect scene.victims() == ["b"]
 }

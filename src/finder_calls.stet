@@ -14,13 +14,13 @@ pub data Reply {
 pub fn Finder.join(edit self, name: Str, now: MonotonicTime) -> Session {
   claim Int(result) > old @last_session and Int(result) == @last_session
   claim @shards.get(name) is some(shard)
-    and shard.waits.is_empty()
-    and shard.work.is_empty()
+    and shard.list.waits.is_empty()
+    and shard.list.work.is_empty()
     and shard.report_number == 0
 
   @last_session += 1
   session = Session(@last_session)
-  protected = @shards.get(name)?.protected else Set()
+  protected = @shards.get(name)?.list.protected else Set()
   @shards.put(name, Shard(session, now, protected))
   session
 }
@@ -42,8 +42,8 @@ pub fn Finder.accept(edit self, name: Str, report: Report, now: MonotonicTime) -
     (old @shards).get(name) is some(was)
       and @shards.get(name) is some(shard)
       and shard.ticket_sent == max(was.ticket_sent, result.request?.ticket else 0)
-      and shard.ticket_quoted == max(was.ticket_quoted, report.ticket)
-      and report.ticket <= was.ticket_sent
+      and shard.ticket_quoted == max(was.ticket_quoted, report.heading.ticket)
+      and report.heading.ticket <= was.ticket_sent
   }
 
   // A reply only has orders that a round has made for this shard, and whose waits are all listed.
@@ -76,7 +76,7 @@ pub fn Finder.accept(edit self, name: Str, report: Report, now: MonotonicTime) -
   claim if succeeds {
     every shard: Text {
       every verdict in (old self).orders_of(shard) {
-        if report.protected.has(verdict.victim()) and (old self).is_under_way(verdict) {
+        if report.list.protected.has(verdict.victim()) and (old self).is_under_way(verdict) {
           result.withdrawn.has(verdict) and @set_aside.get(verdict.victim())?.last_wanted == now
         }
       }
@@ -96,7 +96,7 @@ pub fn Finder.accept(edit self, name: Str, report: Report, now: MonotonicTime) -
   // victims changes.
   claim every victim: Transaction {
     if succeeds and result.aborts.any(verdict => verdict.victim() == victim) {
-      @has_told(old self, victim, report.session, now)
+      @has_told(old self, victim, report.heading.session, now)
     } else if succeeds {
       @set_aside.get(victim)
         == after_protections((old @set_aside).get(victim), victim, report, result.withdrawn, now)
@@ -107,7 +107,7 @@ pub fn Finder.accept(edit self, name: Str, report: Report, now: MonotonicTime) -
 
   // This looks at the old list, since the new one may also end a wait of an order that it
   // withdraws.
-  withdrawn = @sent_orders_against(report.protected)
+  withdrawn = @sent_orders_against(report.list.protected)
   edit shard = @shards.get_to_edit(name) else fail Refusal.session
   highest_before = shard.highest_wait
   shard.accept(report, now)
@@ -119,12 +119,12 @@ pub fn Finder.accept(edit self, name: Str, report: Report, now: MonotonicTime) -
 
   aborts = @orders_for(name)
   new_aborts = aborts.filter(verdict => not @set_aside.at(verdict.victim()).was_told())
-  @note_sent(aborts, report.session, now)
+  @note_sent(aborts, report.heading.session, now)
   Reply { request, aborts, new_aborts, withdrawn }
 }
 
 // Returns the report that a shard's `SAME` stands for.
-pub fn Finder.expand_same(self, name: Str, heading: Report) -> Report {
+pub fn Finder.expand_same(self, name: Str, heading: Heading) -> Report {
   // **The same list.** It's this session's list with the number just before, and `accept` takes it.
   claim succeeds == (@shards.get(name) is some(shard) and shard.would_expand(heading))
   claim if succeeds {
@@ -175,17 +175,14 @@ pub fn Finder.drop_silent_shards(edit self, now: MonotonicTime) -> List<Text> {
 fn Finder.is_listed(self, link: Link) -> Bool {
   @shards.get(link.shard) is some(shard)
     and shard.session == link.session
-    and shard.waits.get(link.id) == link.wait
+    and shard.list.waits.get(link.id) == link.wait
 }
 
 fn Finder.is_protected(self, transaction: Transaction) -> Bool {
-  @shards.any((_, shard) => shard.protected.has(transaction))
+  @shards.any((_, shard) => shard.list.protected.has(transaction))
 }
 
 // How many lines a shard's latest list has.
-pub fn Finder.lines_of(self, name: Str) -> Int {
-  shard = @shards.get(name) else return 0
-  shard.waits.size + shard.work.size + shard.protected.size
-}
+pub fn Finder.lines_of(self, name: Str) -> Int { @shards.get(name)?.list.line_count() else 0 }
 
 pub fn Finder.total_lines(self) -> Int { @shards.keys().sum(name => @lines_of(name)) }

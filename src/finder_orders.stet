@@ -200,7 +200,7 @@ fn note_protections(
   }
 
   wanted_until_now = Set.of(withdrawn.map(verdict => copy verdict.victim()))
-  protected = report.protected.filter(transaction => set_aside.has(transaction))
+  protected = report.list.protected.filter(transaction => set_aside.has(transaction))
   for transaction in protected {
     invariant every other: Transaction {
       set_aside.get(other)
@@ -212,7 +212,7 @@ fn note_protections(
     }
 
     edit victim = set_aside.at_to_edit(transaction)
-    victim.stage = victim.stage.after_protection_by(report.session)
+    victim.stage = victim.stage.after_protection_by(report.heading.session)
     if wanted_until_now.has(transaction) { victim.last_wanted = now }
   }
 

@@ -126,7 +126,7 @@ fn Finder.links_where(self, is_wanted: pure fn(LinkKey, Transaction) -> Bool) ->
   var links = List<Link>()
   for name in @shards.keys().sorted() {
     shard = @shards.at(name)
-    for id, wait in shard.waits {
+    for id, wait in shard.list.waits {
       if is_wanted((shard.session, id), wait.waiter) {
         links.push(Link { shard: name, session: shard.session, id, wait })
       }

@@ -123,11 +123,11 @@ fn Finder.total_work(self) -> Map<Transaction, Int> {
 
     spec before = totals
     shard = @shards.at(name)
-    for transaction, work in shard.work {
+    for transaction, work in shard.list.work {
       invariant every other: Transaction {
         (totals.get(other) else 0)
           == (before.get(other) else 0)
-            + (if _rest.has(other) { 0 } else { Int(shard.work.get(other) else 0) })
+            + (if _rest.has(other) { 0 } else { Int(shard.list.work.get(other) else 0) })
       }
 
       totals.get_or_insert(transaction, 0) += work
@@ -149,10 +149,10 @@ fn Finder.all_protected(self) -> Set<Transaction> {
   for at, name in names {
     invariant every transaction in protected { @protects(transaction) }
     invariant every done in names[..at] {
-      every transaction in @shards.at(done).protected { protected.has(transaction) }
+      every transaction in @shards.at(done).list.protected { protected.has(transaction) }
     }
 
-    protected.add_all(@shards.at(name).protected)
+    protected.add_all(@shards.at(name).list.protected)
   }
 
   protected

@@ -14,8 +14,8 @@ spec fn Finder.has_heard_the_same(self, other: Finder) -> Bool {
   @last_session == other.last_session and every name: Text {
     match (@shards.get(name), other.shards.get(name)) {
       (some(ours), some(theirs)) => ours.session == theirs.session
-        and identical(ours.waits, theirs.waits)
-        and identical(ours.protected, theirs.protected)
+        and identical(ours.list.waits, theirs.list.waits)
+        and identical(ours.list.protected, theirs.list.protected)
         and ours.highest_wait == theirs.highest_wait
         and ours.ticket_sent == theirs.ticket_sent
         and ours.ticket_quoted == theirs.ticket_quoted
@@ -64,7 +64,7 @@ spec fn Finder.confirms(self, knot: Knot, verdict: Verdict) -> Bool {
   every step in verdict.cycle {
     @shards.get(step.link.shard) is some(shard)
       and shard.session == step.link.session
-      and shard.waits.get(step.link.id) == step.link.wait
+      and shard.list.waits.get(step.link.id) == step.link.wait
       and any question in knot.questions {
         question.link == step.link and shard.ticket_quoted >= question.ticket
       }
@@ -115,7 +115,7 @@ spec fn Finder.protects(self, transaction: Transaction) -> Bool {
 }
 
 spec fn Finder.is_protected_by(self, name: Str, transaction: Transaction) -> Bool {
-  @shards.get(name) is some(shard) and shard.protected.has(transaction)
+  @shards.get(name) is some(shard) and shard.list.protected.has(transaction)
 }
 
 spec fn Finder.was_protected(self, victim: Transaction) -> Bool {
@@ -138,12 +138,12 @@ spec fn after_protections(
   now: MonotonicTime,
 ) -> Victim? {
   was = try record
-  if not report.protected.has(transaction) { return was }
+  if not report.list.protected.has(transaction) { return was }
   is_withdrawn = withdrawn.any(verdict => verdict.victim() == transaction)
   stage: Stage = match was.stage {
     :chosen => :protected_unsent
-    :sent(told, _) | :overdue(told) | :protected_once_sent(told) if told == report.session =>
-      :refused
+    :sent(told, _) | :overdue(told) | :protected_once_sent(told)
+      if told == report.heading.session => :refused
     :sent(told, _) | :overdue(told) => :protected_once_sent(told)
     :protected_unsent | :protected_once_sent(_) | :refused => was.stage
   }
@@ -216,5 +216,5 @@ spec fn Finder.has_weighed(self, verdict: Verdict) -> Bool {
 
 // What the latest lists of these shards say that a transaction has done.
 spec fn Finder.work_on(self, names: [Text], transaction: Transaction) -> Int {
-  names.sum(name => Int(@shards.get(name)?.work.get(transaction) else 0))
+  names.sum(name => Int(@shards.get(name)?.list.work.get(transaction) else 0))
 }

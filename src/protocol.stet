@@ -2,16 +2,15 @@
 import ./finder { Reply }
 import ./refusal { Refusal }
 import ./verdict { Step }
-import ./waits { Attempt, Name, Report, Session, Transaction, Wait, WaitId, Work }
+import ./waits { Attempt, Heading, Name, Session, Transaction, Wait, WaitId, WaitingList, Work }
 
 pub const max_waits = 100_000  // In one report.
 pub const max_work_lines = 2 * max_waits
 const max_protections = 200_000
 const max_explained_waits = 100  // Of one cycle.
 
-// A report is empty at first, and `add_line` fills it from the lines that follow. A `SAME` has only
-// that heading.
-pub type Command = hello(token: Text) | join | report(Report) | same(Report)
+// A call's first line. Only a report has more, which `add_line` reads.
+pub type Command = hello(token: Text) | join | report(Heading) | same(Heading)
 
 // How many lines of each kind a report has had so far, even if they weren't kept.
 pub data LineCount { waits: Int = 0, work: Int = 0, protections: Int = 0 }
@@ -28,36 +27,36 @@ pub fn parse_command(line: [u8]) -> Command {
   }
 }
 
-fn parse_heading(session: Str, number: Str, ticket: Str) -> Report {
-  Report {
+fn parse_heading(session: Str, number: Str, ticket: Str) -> Heading {
+  Heading {
     session: Session(parse_number(session)),
     number: parse_number(number),
     ticket: parse_number(ticket),
   }
 }
 
-// Adds one of a report's lines to it, and returns whether there are more to come.
-pub fn add_line(edit report: Report, edit count: LineCount, line: [u8]) -> Bool {
+// Adds one of a report's lines to its list, and returns whether there are more to come.
+pub fn add_line(edit list: WaitingList, edit count: LineCount, line: [u8]) -> Bool {
   match words_of(line) {
     ["WAIT", id, waiter, holder] => {
       wait_id = WaitId.of(parse_number(id)) else fail Refusal.malformed
-      if report.waits.has(wait_id) { fail Refusal.malformed }
+      if list.waits.has(wait_id) { fail Refusal.malformed }
       if count.waits >= max_waits { fail Refusal.too_large }
       count.waits += 1
-      report.waits[wait_id] = Wait {
+      list.waits[wait_id] = Wait {
         waiter: parse_transaction(waiter),
         holder: parse_transaction(holder),
       }
     }
     ["WORK", name, amount] => {
       transaction = parse_transaction(name)
-      if report.work.has(transaction) { fail Refusal.malformed }
+      if list.work.has(transaction) { fail Refusal.malformed }
       if count.work >= max_work_lines { fail Refusal.too_large }
       count.work += 1
-      report.work[transaction] = Work.of(parse_number(amount)) else fail Refusal.malformed
+      list.work[transaction] = Work.of(parse_number(amount)) else fail Refusal.malformed
     }
     ["PROTECT", name] => {
-      if not report.protected.put(parse_transaction(name)) { fail Refusal.malformed }
+      if not list.protected.put(parse_transaction(name)) { fail Refusal.malformed }
       if count.protections >= max_protections { fail Refusal.too_large }
       count.protections += 1
     }

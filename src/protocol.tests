@@ -1,28 +1,28 @@
-import ./samples { links_of, report_of, transaction_of, transactions_of }
+import ./samples { links_of, list_of, transaction_of, transactions_of }
 import ./verdict { Step, Verdict }
 
 test "a report's lines are read up to END" {
-  var report = report_of(1, []), count = LineCount {}
-  expect add_line(edit report, edit count, "WAIT 4 pay/2 ship/1")
-  expect add_line(edit report, edit count, "PROTECT pay/2")
-  expect add_line(edit report, edit count, "WORK pay/2 30")
-  expect add_line(edit report, edit count, "PROTECT pay/3")
-  expect not add_line(edit report, edit count, "END")
-  expect report.waits == report_of(1, ["4 pay/2 ship/1"]).waits
-  expect report.work == Map.of_pairs([(transaction_of("pay/2"), 30)])
-  expect report.protected == transactions_of(["pay/2", "pay/3"])
+  var list = WaitingList {}, count = LineCount {}
+  expect add_line(edit list, edit count, "WAIT 4 pay/2 ship/1")
+  expect add_line(edit list, edit count, "PROTECT pay/2")
+  expect add_line(edit list, edit count, "WORK pay/2 30")
+  expect add_line(edit list, edit count, "PROTECT pay/3")
+  expect not add_line(edit list, edit count, "END")
+  expect list.waits == list_of(["4 pay/2 ship/1"]).waits
+  expect list.work == Map.of_pairs([(transaction_of("pay/2"), 30)])
+  expect list.protected == transactions_of(["pay/2", "pay/3"])
 }
 
 test "whatever a wait is, it's read as it was written" (id: WaitId, wait: Wait) {
-  var report = report_of(1, []), count = LineCount {}
-  expect add_line(edit report, edit count, "WAIT {id} {wait.waiter} {wait.holder}")
-  expect report.waits.get(id) == wait
+  var list = WaitingList {}, count = LineCount {}
+  expect add_line(edit list, edit count, "WAIT {id} {wait.waiter} {wait.holder}")
+  expect list.waits.get(id) == wait
 }
 
 test "a line that's out of range, misspelled or repeated is refused" {
-  var report = report_of(1, ["1 a b"]), count = LineCount { waits: 1 }
-  expect add_line(edit report, edit count, "WORK a/1 1000000000000")
-  expect add_line(edit report, edit count, "PROTECT a/1")
+  var list = list_of(["1 a b"]), count = LineCount { waits: 1 }
+  expect add_line(edit list, edit count, "WORK a/1 1000000000000")
+  expect add_line(edit list, edit count, "PROTECT a/1")
   line = each(
     "WAIT 0 a/1 b/1",
     "WAIT -2 a/1 b/1",
@@ -43,20 +43,18 @@ test "a line that's out of range, misspelled or repeated is refused" {
     "JOIN",
     "SAME 7 2",
   )
-  expect add_line(edit report, edit count, line) fails :malformed
+  expect add_line(edit list, edit count, line) fails :malformed
 }
 
 test "a report holds just as many lines as its limits say" {
-  var report = report_of(1, []), count = LineCount {}
-  for id in 1..=100_000 {
-    expect add_line(edit report, edit count, "WAIT {id} a/1 b/1")
-  }
+  var list = WaitingList {}, count = LineCount {}
+  for id in 1..=100_000 { expect add_line(edit list, edit count, "WAIT {id} a/1 b/1") }
 
-  expect add_line(edit report, edit count, "WAIT 100001 a/1 b/1") fails :too_large
-  for n in 1..=200_000 { expect add_line(edit report, edit count, "WORK t{n}/1 1") }
-  expect add_line(edit report, edit count, "WORK t0/1 1") fails :too_large
-  for n in 1..=200_000 { expect add_line(edit report, edit count, "PROTECT t{n}/1") }
-  expect add_line(edit report, edit count, "PROTECT t0/1") fails :too_large
+  expect add_line(edit list, edit count, "WAIT 100001 a/1 b/1") fails :too_large
+  for n in 1..=200_000 { expect add_line(edit list, edit count, "WORK t{n}/1 1") }
+  expect add_line(edit list, edit count, "WORK t0/1 1") fails :too_large
+  for n in 1..=200_000 { expect add_line(edit list, edit count, "PROTECT t{n}/1") }
+  expect add_line(edit list, edit count, "PROTECT t0/1") fails :too_large
 }
 
 test "an order gives a long cycle's length, and explains its first hundred waits" {

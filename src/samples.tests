@@ -1,5 +1,7 @@
 // Short ways for tests to write transactions, waits and reports.
-import ./waits { Attempt, Link, Name, Report, Session, Transaction, Wait, WaitId, Work }
+import ./waits {
+  Attempt, Heading, Link, Name, Report, Session, Transaction, Wait, WaitId, WaitingList, Work,
+}
 
 pub const session = Session(7)
 
@@ -25,14 +27,20 @@ pub fn transactions_of(names: [Str]) -> Set<Transaction> {
 }
 
 // Each wait is written "ID WAITER HOLDER".
-pub fn report_of(number: Int, listed: [Str]) -> Report {
-  var report = Report { session, number }
+pub fn list_of(listed: [Str]) -> WaitingList {
+  var list = WaitingList {}
   for line in listed {
     [id, waiter, holder] = line.words().list() else panic("bad wait")
-    report.waits[WaitId.of(id.to_int() else 0) else panic("bad id")] = wait_of(waiter, holder)
+    list.waits[WaitId.of(id.to_int() else 0) else panic("bad id")] = wait_of(waiter, holder)
   }
 
-  report
+  list
+}
+
+pub fn heading_of(number: Int, ticket: Int = 0) -> Heading { Heading { session, number, ticket } }
+
+pub fn report_of(number: Int, listed: [Str], ticket: Int = 0) -> Report {
+  Report { heading: heading_of(number, ticket), list: list_of(listed) }
 }
 
 // Each pair is written "WAITER HOLDER". They're all on one shard, with ids that count from 1.

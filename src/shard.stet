@@ -1,15 +1,13 @@
 // What the server knows about one session of a shard, and the rules for believing its reports.
 import ./refusal { Refusal }
-import ./waits { Report, Session, Transaction, Wait, WaitId, Work }
+import ./waits { Heading, Report, Session, Transaction, WaitId, WaitingList }
 
 pub type Shard {
   pub readonly session: Session,
   pub readonly last_heard: MonotonicTime,  // When it joined, or last reported as it was asked to.
   pub readonly report_number: Int = 0,
-  pub readonly waits: Map<WaitId, Wait> = Map(),
-  pub readonly work: Map<Transaction, Work> = Map(),
-  pub readonly protected: Set<Transaction>,  // Until its first report, an earlier session's.
-  pub readonly highest_wait: Int = 0,        // The highest id that any accepted report has had.
+  pub readonly list: WaitingList,  // Until its first report, just an earlier session's protections.
+  pub readonly highest_wait: Int = 0,  // The highest id that any accepted report has had.
 
   // Tickets count up from 1. A report that quotes one was taken after the shard received it.
   pub readonly ticket_issued: Int = 0,
@@ -18,7 +16,7 @@ pub type Shard {
   unconfirmed: Map<Int, WaitId> = Map(),  // The wait that each unanswered ticket is for.
 }
   claim 0 <= @ticket_quoted <= @ticket_sent <= @ticket_issued
-  claim every id, _ in @waits { id <= @highest_wait }
+  claim every id, _ in @list.waits { id <= @highest_wait }
 
   // **No revival.** A wait that has ended stays ended, whatever reports arrive.
   claim every method {
@@ -31,53 +29,49 @@ pub type Shard {
   claim every method { @ticket_sent >= old @ticket_sent }
 
   // Only a report changes the list that's held, or its number.
-  claim every method except [accept] {
-    @report_number == old @report_number
-      and @waits == old @waits
-      and @work == old @work
-      and @protected == old @protected
-  }
+  claim every method except [accept] { @report_number == old @report_number and @list == old @list }
 
 // Asks a shard to send a fresh list, which confirms those of these waits that it still has.
 pub data Request { ticket: Int, waits: List<WaitId> }
 
 pub fn Shard.new(session: Session, now: MonotonicTime, take protected: Set<Transaction>) -> Shard {
-  Shard { session, last_heard: now, protected }
+  Shard { session, last_heard: now, list: WaitingList { protected } }
 }
 
 // This includes a wait that began and ended without being in any report that arrived in time.
-pub spec fn Shard.has_ended(self, id: WaitId) -> Bool { id <= @highest_wait and not @waits.has(id) }
+pub spec fn Shard.has_ended(self, id: WaitId) -> Bool {
+  id <= @highest_wait and not @list.waits.has(id)
+}
 
 // Whether a report is this session's newest, quotes no ticket that wasn't sent, and reuses no id.
 pub spec fn Shard.would_accept(self, report: Report) -> Bool {
-  report.session == @session
-    and report.number > @report_number
-    and report.ticket <= @ticket_sent
-    and every id, wait in report.waits { id > @highest_wait or @waits.get(id) == wait }
+  report.heading.session == @session
+    and report.heading.number > @report_number
+    and report.heading.ticket <= @ticket_sent
+    and every id, wait in report.list.waits { id > @highest_wait or @list.waits.get(id) == wait }
 }
 
 // Whether this is the latest report, with nothing left over from an earlier one.
 pub spec fn Shard.holds(self, report: Report) -> Bool {
-  @session == report.session
-    and @report_number == report.number
-    and @waits == report.waits
-    and @work == report.work
-    and @protected == report.protected
+  @session == report.heading.session
+    and @report_number == report.heading.number
+    and @list == report.list
 }
 
 // Whether a heading passes a report's checks, and comes straight after the list that's held.
-pub spec fn Shard.would_expand(self, heading: Report) -> Bool {
+pub spec fn Shard.would_expand(self, heading: Heading) -> Bool {
   heading.session == @session
     and heading.ticket <= @ticket_sent
     and @report_number >= 1
     and heading.number == @report_number + 1
 }
 
-// Whether a report is the list that's held, under this heading.
-pub spec fn Shard.is_repeated_by(self, report: Report, heading: Report) -> Bool {
-  @holds(Report { ..report, number: heading.number - 1 })
-    and report.number == heading.number
-    and report.ticket == heading.ticket
+// Whether a report is the list that's held, under this heading, which comes straight after it.
+pub spec fn Shard.is_repeated_by(self, report: Report, heading: Heading) -> Bool {
+  report.heading == heading
+    and report.list == @list
+    and heading.session == @session
+    and heading.number == @report_number + 1
 }
 
 // Replaces the waiting list with a newer one.
@@ -86,26 +80,29 @@ pub fn Shard.accept(edit self, report: Report, now: MonotonicTime) {
   claim succeeds == (old self).would_accept(report)
   claim if fails { identical(self, old self) }
   claim if succeeds { @holds(report) }
-  claim if succeeds { @ticket_quoted == max(old @ticket_quoted, report.ticket) }
+  claim if succeeds {
+    @ticket_quoted == max(old @ticket_quoted, report.heading.ticket)
+  }
+
   claim @ticket_sent == old @ticket_sent
 
   // A wait that the new list leaves out has ended for good.
-  claim every id, _ in old @waits { @waits.has(id) or @has_ended(id) }
+  claim every id, _ in old @list.waits { @list.waits.has(id) or @has_ended(id) }
 
   // An id never comes to stand for another wait.
-  claim every id, wait in old @waits { @waits.get(id) is none or @waits.get(id) == wait }
+  claim every id, wait in old @list.waits {
+    @list.waits.get(id) is none or @list.waits.get(id) == wait
+  }
 
-  @check_heading(report)
+  @check_heading(report.heading)
   if not @agrees_with(report) { fail Refusal.reused }
 
-  has_answered = report.ticket > @ticket_quoted
-  @highest_wait = max(@highest_wait, report.waits.keys().max() else 0)
-  @report_number = report.number
-  @waits = report.waits
-  @work = report.work
-  @protected = report.protected
-  @ticket_quoted = max(@ticket_quoted, report.ticket)
-  @unconfirmed.retain((ticket, id) => ticket > @ticket_quoted and report.waits.has(id))
+  has_answered = report.heading.ticket > @ticket_quoted
+  @highest_wait = max(@highest_wait, report.list.waits.keys().max() else 0)
+  @report_number = report.heading.number
+  @list = report.list
+  @ticket_quoted = max(@ticket_quoted, report.heading.ticket)
+  @unconfirmed.retain((ticket, id) => ticket > @ticket_quoted and report.list.waits.has(id))
 
   // A shard that calls but never confirms would hold up its knots just as a silent one does.
   owes_answer = @unconfirmed.any((ticket, _) => ticket <= @ticket_sent)
@@ -113,7 +110,7 @@ pub fn Shard.accept(edit self, report: Report, now: MonotonicTime) {
 }
 
 // Returns the report that a `SAME` with this heading stands for.
-pub fn Shard.expand_same(self, heading: Report) -> Report {
+pub fn Shard.expand_same(self, heading: Heading) -> Report {
   claim succeeds == @would_expand(heading)
   claim if succeeds { @is_repeated_by(result, heading) and @would_accept(result) }
 
@@ -122,24 +119,20 @@ pub fn Shard.expand_same(self, heading: Report) -> Report {
   // If a number was skipped, the shard means a list that never got here, and that may differ.
   has_previous = @report_number > 0 and @report_number == heading.number - 1
   if not has_previous { fail Refusal.resend }
-  Report { ..heading, waits: @waits, work: @work, protected: @protected }
+  Report { heading, list: @list }
 }
 
 // However many calls are lost, a SAME never passes an old list off as a fresh one. `taken` is all
 // the lists that the shard took, in order, and the server holds one of them or none.
 pub proof fn same_is_never_stale(shard: Shard, taken: [Report], at: Int) {
-  require every index in 0..taken.size { taken[index].number == index + 1 }
-  require shard.report_number == 0 or taken.any(list => shard.holds(list))
+  require every index in 0..taken.size { taken[index].heading.number == index + 1 }
+  require shard.report_number == 0 or taken.any(report => shard.holds(report))
   require 1 <= at < taken.size
-  require taken[at] == Report { ..taken[at - 1], number: at + 1, ticket: taken[at].ticket }
-  claim if shard.would_expand(taken[at]) {
-    shard.waits == taken[at].waits
-      and shard.work == taken[at].work
-      and shard.protected == taken[at].protected
-  }
+  require taken[at].list == taken[at - 1].list
+  claim if shard.would_expand(taken[at].heading) { shard.list == taken[at].list }
 }
 
-fn Shard.check_heading(self, heading: Report) {
+fn Shard.check_heading(self, heading: Heading) {
   if heading.session != @session { fail Refusal.session }
   if heading.number <= @report_number { fail Refusal.late }
   if heading.ticket > @ticket_sent { fail Refusal.ticket }
@@ -147,7 +140,7 @@ fn Shard.check_heading(self, heading: Report) {
 
 // Whether each of a report's waits is either new or just as it was in the last one.
 fn Shard.agrees_with(self, report: Report) -> Bool {
-  report.waits.all((id, wait) => id > @highest_wait or @waits.get(id) == wait)
+  report.list.waits.all((id, wait) => id > @highest_wait or @list.waits.get(id) == wait)
 }
 
 // Returns the ticket that a report has to quote to confirm this wait.

@@ -12,7 +12,7 @@ import ./protocol { LineCount }
 import ./refusal { Refusal }
 import ./refusal_log
 import ./verdict { Verdict }
-import ./waits { Report }
+import ./waits { Report, WaitingList }
 
 const max_line_size = 512
 const round_memory_per_line = 3_000  // What a round may need, with the longest names.
@@ -76,12 +76,12 @@ fn answer_call(edit connection: Connection, shard: Str) {
       give_way(edit connection, shard)
     }
     :report(heading) => {
-      report = read_report(edit connection, shard, heading) catch EndReason.full {
+      list = read_list(edit connection, shard) catch EndReason.full {
         refusal_log.note(shard, :busy)  // The listener wants the room, and `send_goodbye` says so.
         fail EndReason.full
       }
 
-      connection.send(protocol.format_reply(accept_report(shard, report)))
+      connection.send(protocol.format_reply(accept_report(shard, Report { heading, list })))
     }
     :same(heading) => {
       sit_out(edit connection, shard, turns: 0)  // Its last call may still be giving way.
@@ -145,28 +145,29 @@ fn describe_victim(verdict: Verdict) -> LogLine {
 
 // Reads the lines that follow a heading. A few large reports could use up the server's memory
 // before they end, so once one is found not to fit, its lines are only counted.
-fn read_report(edit connection: Connection, shard: Str, heading: Report) -> Report {
-  var report = heading, count = LineCount {}, fits = true
-  while protocol.add_line(edit report, edit count, read_line(edit connection, shard)) {
-    if (count.waits + count.work + count.protections) % lines_per_room_check == 0 {
-      fits = fits and has_room_for(shard, report)
-      if not fits { report = heading }
+fn read_list(edit connection: Connection, shard: Str) -> WaitingList {
+  var list = WaitingList {}, count = LineCount {}, lines_read = 0, fits = true
+  while protocol.add_line(edit list, edit count, read_line(edit connection, shard)) {
+    lines_read += 1
+    if lines_read % lines_per_room_check == 0 {
+      fits = fits and has_room_for(shard, list)
+      if not fits { list = WaitingList {} }
     }
   }
 
-  if not (fits and has_room_for(shard, report)) { fail Refusal.busy }
-  report
+  if not (fits and has_room_for(shard, list)) { fail Refusal.busy }
+  list
 }
 
 // A list may only grow if that leaves room for a round over all the lists, or no deadlock could be
 // found. One that doesn't grow is always let in, since it may be a confirmation.
-fn has_room_for(shard: Str, report: Report) -> Bool {
+fn has_room_for(shard: Str, list: WaitingList) -> Bool {
   claim any shared_state.read<Finder, (Int, Int)>(_, _) returned lines {
-    report.waits.size + report.work.size + report.protected.size > lines.0 or result
+    list.waits.size + list.work.size + list.protected.size > lines.0 or result
   }
 
   (own, total) = shared_state.read(Shared, finder => (finder.lines_of(shard), finder.total_lines()))
-  growth = report.waits.size + report.work.size + report.protected.size - own
+  growth = list.line_count() - own
   growth <= 0
     or config.has_memory_for_growth((total + growth) * round_memory_per_line + memory_in_calls())
 }

@@ -30,15 +30,24 @@ pub type WaitId = Int where it >= 1
 // What a transaction has done on one shard, in any unit that the shards share.
 pub type Work = Int where 0 <= it <= 1_000_000_000_000
 
-// A shard's whole waiting list. Its number is higher than that of any list that was taken earlier.
-pub data Report {
-  session: Session,
-  number: Int,
-  ticket: Int = 0,  // The latest one that the shard had received before it took this list.
+// All that a shard has to say at one moment.
+pub data WaitingList {
   waits: Map<WaitId, Wait> = Map(),
   work: Map<Transaction, Work> = Map(),
   protected: Set<Transaction> = Set(),  // Those that can't be aborted.
 }
+
+// How many lines it takes to send.
+pub fn WaitingList.line_count(self) -> Int { @waits.size + @work.size + @protected.size }
+
+// The first line of a `REPORT`, or all of a `SAME`.
+pub data Heading {
+  session: Session,
+  number: Int,      // It's higher than that of any list that was taken earlier.
+  ticket: Int = 0,  // The latest one that the shard had received before it took this list.
+}
+
+pub data Report { heading: Heading, list: WaitingList }
 
 // A wait, and where it was reported.
 pub data Link { shard: Text, session: Session, id: WaitId, wait: Wait }
