@@ -34,12 +34,11 @@ pub fn choose(links: [Link], weights: Weights) -> List<Verdict> {
 fn find_cycles(joined: WaitGraph, weights: Weights) -> List<List<Int>> {
   is_protected = joined.transactions.map(transaction => weights.protected.has(transaction))
   order = dearest_first(joined.transactions, weights.work).sorted_by(node => not is_protected[node])
-  var rank_of = List.filled(order.size, 0), link_at = Map<(Int, Int), Int>()
+  var rank_of = List.filled(order.size, 0)
   for rank, node in order { rank_of[node] = rank }
-  for at, edge in joined.edges { _ = link_at.get_or_insert(edge, at) }
 
-  var remaining = joined.graph, cycles = List<List<Int>>()
-  while cycles.size < max_victims and cycles.sum(cycle => cycle.size) < max_steps {
+  var remaining = joined.graph, paths = List<List<Int>>()
+  while paths.size < max_victims and paths.sum(path => path.size - 1) < max_steps {
     spared = order.partition_point(node => {
       not has_breakable_cycle(down_to(node, remaining, rank_of), is_protected)
     })
@@ -47,11 +46,11 @@ fn find_cycles(joined: WaitGraph, weights: Weights) -> List<List<Int>> {
     victim = order.get(spared) else break
     path = down_to(victim, remaining, rank_of).shortest_path(victim, node => node == victim)
       else panic("the victim closes a cycle")
-    cycles.push(List.filled_by(path.size - 1, at => link_at[(path[at], path[at + 1])]))
+    paths.push(path)
     remaining = remaining.filter_edges((waiter, _) => waiter != victim)
   }
 
-  cycles
+  joined.links_along(paths)
 }
 
 // Returns the nodes in order of cost. Equal costs go by name.

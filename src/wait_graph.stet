@@ -28,6 +28,14 @@ pub fn WaitGraph.new(links: [Link]) -> WaitGraph {
   WaitGraph { transactions: nodes.keys(), edges, graph: joined }
 }
 
+// Turns each path of nodes into the positions of its links. Where several links join the same two
+// nodes, it takes the first. The paths come all at once, as this goes through every link.
+pub fn WaitGraph.links_along(self, paths: [List<Int>]) -> List<List<Int>> {
+  var link_at = Map<(Int, Int), Int>()
+  for at, edge in @edges { _ = link_at.get_or_insert(edge, at) }
+  paths.map(path => List.filled_by(path.size - 1, at => link_at[(path[at], path[at + 1])]))
+}
+
 // Returns the links that lie on cycles, as tangles. A tangle has the links of a cycle, and of all
 // the cycles that are joined to it by shared transactions.
 pub fn find_tangles(links: [Link]) -> List<List<Link>> {
@@ -61,9 +69,7 @@ pub fn find_tangles(links: [Link]) -> List<List<Link>> {
 pub fn find_cycle(tangle: [Link]) -> List<Link> {
   joined = WaitGraph(tangle)
   path = joined.graph.shortest_path(0, node => node == 0) else panic("a tangle is made of cycles")
-  var link_at = Map<(Int, Int), Int>()
-  for at, edge in joined.edges { _ = link_at.get_or_insert(edge, at) }
-  List.filled_by(path.size - 1, at => tangle[link_at[(path[at], path[at + 1])]])
+  joined.links_along([path])[0].map(at => tangle[at])
 }
 
 // Whether no link is in two of the tangles.

@@ -18,3 +18,6 @@ expect tangles_among(["a b", "b a", "b x", "x c", "c d", "d c"]) == [[1, 2], [5,
 
 // Cycles that share a transaction are one tangle.
 expect tangles_among(["a b", "b a", "b c", "c b"]) == [[1, 2, 3, 4]]
+
+// A tangle's cycle is a shortest one, and takes the first of two links between the same pair.
+expect find_cycle(links_of(["a b", "b c", "c a", "b a", "b a"])).map(link => link.id) == [1, 4]
