@@ -1,23 +1,20 @@
 // Handles one connection: it signs the shard in, and then answers its calls in order.
 import net
-import runtime
 import shared_state
 import tasks
 import server/auth_throttle
 import server/config
 import server/listener { Connection, EndReason }
-import server/slots
 import ./finder { Finder, Reply, Shared }
-import ./protocol { LineCount }
+import ./protocol
 import ./refusal { Refusal }
 import ./refusal_log
+import ./room
+import ./turns
 import ./verdict { Verdict }
-import ./waits { Report, WaitingList }
+import ./waits { Report }
 
 const max_line_size = 512
-const round_memory_per_line = 3_000  // What a round may need, with the longest names.
-const lines_per_room_check = 1_000
-const lines_per_turn = 1_000  // About how many are read in the millisecond before others may run.
 
 pub const options: listener.Options = listener.Options {
   files_per_connection: 0,
@@ -73,10 +70,10 @@ fn answer_call(edit connection: Connection, shard: Str) {
     :join => {
       session = shared_state.change(Shared, (finder, _) => finder.join(shard, Clock.monotonic()))
       connection.send("OK {session}\n")
-      give_way(edit connection, shard)
+      turns.give_way(edit connection, shard)
     }
     :report(heading) => {
-      list = read_list(edit connection, shard) catch EndReason.full {
+      list = room.read_list(shard, () => read_line(edit connection, shard)) catch EndReason.full {
         refusal_log.note(shard, :busy)  // The listener wants the room, and `send_goodbye` says so.
         fail EndReason.full
       }
@@ -84,13 +81,13 @@ fn answer_call(edit connection: Connection, shard: Str) {
       connection.send(protocol.format_reply(accept_report(shard, Report { heading, list })))
     }
     :same(heading) => {
-      sit_out(edit connection, shard, turns: 0)  // Its last call may still be giving way.
+      turns.wait_for_earlier_calls(edit connection, shard)
 
       // The list doesn't grow, so it needs no room. If another call replaced it between these two
       // lines, this one would be refused as `late` or `session`.
       report = shared_state.read(Shared, finder => finder.expand_same(shard, heading))
       connection.send(protocol.format_reply(accept_report(shard, report)))
-      give_way(edit connection, shard)
+      turns.give_way(edit connection, shard)
     }
   }
 }
@@ -100,27 +97,6 @@ fn read_line(edit connection: Connection, shard: Str) -> List<u8> {
     refusal_log.note(shard, :malformed)  // That's what `send_goodbye` tells the shard.
     fail EndReason.too_long
   }
-}
-
-// Connections take turns, and a long report needs many to be read. A call of one line that goes
-// through the shard's whole list does so in a single turn, and a few shards could crowd that report
-// out. So the call then sits out the turns that reading the list would have taken, which is almost
-// no time unless others are busy.
-fn give_way(edit connection: Connection, shard: Str) {
-  turns = shared_state.read(Shared, finder => finder.lines_of(shard)) / lines_per_turn
-  if turns > 0 { sit_out(edit connection, shard, turns) }
-}
-
-// A shard's calls do this one at a time, or it could skip the wait by using another connection.
-fn sit_out(edit connection: Connection, shard: Str, turns: Int) {
-  // A reply's orders could be withdrawn during the wait. This is outside the slot, so that a dead
-  // connection can't hold up the shard's others.
-  connection.flush()
-  _ = slots.run_when_free(shard, () => 1, forever, () => {
-    for _ in 0..turns {
-      if tasks.sleep(0s) is not :woke { break }
-    }
-  })
 }
 
 // The log is written with the change, so a victim is in it just if its order has been noted as
@@ -141,40 +117,6 @@ fn accept_report(shard: Str, report: Report) -> Reply {
 
 fn describe_victim(verdict: Verdict) -> LogLine {
   protocol.with_explanation("the victim is {verdict.victim()}:", verdict.cycle)
-}
-
-// Reads the lines that follow a heading. A few large reports could use up the server's memory
-// before they end, so once one is found not to fit, its lines are only counted.
-fn read_list(edit connection: Connection, shard: Str) -> WaitingList {
-  var list = WaitingList {}, count = LineCount {}, lines_read = 0, fits = true
-  while protocol.add_line(edit list, edit count, read_line(edit connection, shard)) {
-    lines_read += 1
-    if lines_read % lines_per_room_check == 0 {
-      fits = fits and has_room_for(shard, list)
-      if not fits { list = WaitingList {} }
-    }
-  }
-
-  if not (fits and has_room_for(shard, list)) { fail Refusal.busy }
-  list
-}
-
-// A list may only grow if that leaves room for a round over all the lists, or no deadlock could be
-// found. One that doesn't grow is always let in, since it may be a confirmation.
-fn has_room_for(shard: Str, list: WaitingList) -> Bool {
-  claim any shared_state.read<Finder, (Int, Int)>(_, _) returned lines {
-    list.waits.size + list.work.size + list.protected.size > lines.0 or result
-  }
-
-  (own, total) = shared_state.read(Shared, finder => (finder.lines_of(shard), finder.total_lines()))
-  growth = list.line_count() - own
-  growth <= 0
-    or config.has_memory_for_growth((total + growth) * round_memory_per_line + memory_in_calls())
-}
-
-// What the calls that are under way hold, which `has_memory_for_growth` leaves out.
-fn memory_in_calls() -> Int {
-  max((runtime.read(:memory) else 0) - (runtime.read(:memory_long_lived) else 0), 0)
 }
 
 pub fn send_goodbye(socket: net.Conn, reason: EndReason) {
