@@ -93,6 +93,8 @@ pub fn format_reply(reply: Reply) -> Text {
   text + "OK\n"
 }
 
+pub fn format_refusal(refusal: Refusal) -> Text { "ERR {refusal.name}\n" }
+
 pub fn with_explanation(take line: LogLine, cycle: [Step]) -> LogLine {
   // The log cuts each interpolated text at 1,000 bytes, so the reasons are added one at a time.
   for reason in explain(cycle) { line.add(" {reason}") }

@@ -32,18 +32,11 @@ pub fn handle_connection(edit connection: Connection, tokens: config.Tokens) {
   claim before Finder.expand_same(_, name, _) { is_signed_in_as(name) }
 
   shard = sign_in(edit connection, tokens) catch Refusal(refusal) {
-    return connection.send("ERR {refusal.name}\n")
+    return connection.send(protocol.format_refusal(refusal))
   }
 
   connection.send("OK {shard}\n")
-  loop {
-    connection.mark_idle()  // A shutdown doesn't wait for a connection that is between calls.
-    answer_call(edit connection, shard) catch Refusal(refusal) {
-      refusal_log.note(shard, refusal)
-      connection.send("ERR {refusal.name}\n")
-      if refusal.is_fatal { return }
-    }
-  }
+  answer_calls(edit connection, shard)
 }
 
 spec fn is_signed_in_as(name: Str) -> Bool {
@@ -64,8 +57,31 @@ fn sign_in(edit connection: Connection, tokens: config.Tokens) -> Text {
   }
 }
 
+// A read that failed partway through a call. The listener then ends the connection, and calls
+// `send_goodbye`.
+data CutOff { reason: EndReason }
+
+// Answers calls until the connection ends. This is the only place where a refusal is logged.
+fn answer_calls(edit connection: Connection, shard: Str) {
+  loop {
+    connection.mark_idle()  // A shutdown doesn't wait for a connection that is between calls.
+    answer_call(edit connection, shard) catch failure {
+      refusal = match failure {
+        Refusal(ours) => ours
+        CutOff(cut) => refusal_for(cut.reason) else fail cut.reason
+        EndReason(reason) => fail reason
+      }
+
+      refusal_log.note(shard, refusal)
+      if failure is CutOff(cut) { fail cut.reason }
+      connection.send(protocol.format_refusal(refusal))
+      if refusal.is_fatal { return }
+    }
+  }
+}
+
 fn answer_call(edit connection: Connection, shard: Str) {
-  match protocol.parse_command(read_line(edit connection, shard)) {
+  match protocol.parse_command(read_first_line(edit connection)) {
     :hello(_) => fail Refusal.malformed
     :join => {
       session = shared_state.change(Shared, (finder, _) => finder.join(shard, Clock.monotonic()))
@@ -73,11 +89,7 @@ fn answer_call(edit connection: Connection, shard: Str) {
       turns.give_way(edit connection, shard)
     }
     :report(heading) => {
-      list = room.read_list(shard, () => read_line(edit connection, shard)) catch EndReason.full {
-        refusal_log.note(shard, :busy)  // The listener wants the room, and `send_goodbye` says so.
-        fail EndReason.full
-      }
-
+      list = room.read_list(shard, () => read_later_line(edit connection))
       connection.send(protocol.format_reply(accept_report(shard, Report { heading, list })))
     }
     :same(heading) => {
@@ -92,11 +104,13 @@ fn answer_call(edit connection: Connection, shard: Str) {
   }
 }
 
-fn read_line(edit connection: Connection, shard: Str) -> List<u8> {
-  connection.read_line(max_line_size) catch EndReason.too_long {
-    refusal_log.note(shard, :malformed)  // That's what `send_goodbye` tells the shard.
-    fail EndReason.too_long
-  }
+// This read also waits between calls, so only a line that's too long shows that one had begun.
+fn read_first_line(edit connection: Connection) -> List<u8> {
+  connection.read_line(max_line_size) catch EndReason.too_long { fail CutOff { reason: :too_long } }
+}
+
+fn read_later_line(edit connection: Connection) -> List<u8> {
+  connection.read_line(max_line_size) catch reason { fail CutOff { reason } }
 }
 
 // The log is written with the change, so a victim is in it just if its order has been noted as
@@ -120,9 +134,16 @@ fn describe_victim(verdict: Verdict) -> LogLine {
 }
 
 pub fn send_goodbye(socket: net.Conn, reason: EndReason) {
+  if refusal_for(reason) is some(refusal) {
+    _ = Net.write(socket, protocol.format_refusal(refusal))
+  }
+}
+
+// What a shard is told, if anything, when the listener ends its connection.
+fn refusal_for(reason: EndReason) -> Refusal? {
   match reason {
-    :full => _ = Net.write(socket, "ERR {Refusal.busy.name}\n")
-    :too_long => _ = Net.write(socket, "ERR {Refusal.malformed.name}\n")
-    :draining | :idle | :stopped(_) | :closed | :aborted => {}
+    :full => :busy
+    :too_long => :malformed
+    :draining | :idle | :stopped(_) | :closed | :aborted => none
   }
 }
