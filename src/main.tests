@@ -11,16 +11,11 @@ with scenarios
 const tokens =
   "TOKENS=east:east-0123456789abcdef,west:west-0123456789abcdef,north:north-0123456789abcdef"
 
-fn with_server(scenario: fn()) {
-  scenarios.run(main, settings: ["--listen", "127.0.0.1:8090", tokens], scenario)
-}
-
-fn with_timeout(timeout: Str, scenario: fn()) {
-  scenarios.run(
-    main,
-    settings: ["--listen", "127.0.0.1:8090", "--timeout", timeout, tokens],
-    scenario,
-  )
+// Without a timeout, the server uses its default.
+fn with_server(timeout: Str? = none, scenario: fn()) {
+  var settings: List<Str> = ["--listen", "127.0.0.1:8090", tokens]
+  if timeout is some(given) { settings.extend(["--timeout", given]) }
+  scenarios.run(main, settings: settings, scenario)
 }
 
 // The lines of the log that have all of these words.
@@ -102,7 +97,7 @@ test "a confirmed cycle's victim is named and explained, until its wait is gone"
 }
 
 test "a transaction that waits for itself is a victim, and a reply's request comes before orders" {
-  with_timeout("1m", () => {
+  with_server(timeout: "1m", () => {
     var east = Client("east")
     expect east.report("WAIT 1 a/1 a/1") == "OK"
     expect east.same() == "CONFIRM 1 1\nOK"
@@ -208,7 +203,7 @@ test "the log names no victim whose order was withdrawn before any reply had it"
 }
 
 test "an order that's never carried out is logged as overdue, once, and is still repeated" {
-  with_timeout("2s", () => {
+  with_server(timeout: "2s", () => {
     var (east, west) = confirm_a_and_b()
     began = checkpoint().at
     while checkpoint().at - began < 7_000 {
@@ -225,7 +220,7 @@ test "an order that's never carried out is logged as overdue, once, and is still
 }
 
 test "an order is overdue just if it outlasts the timeout from its first reply, however it ends" {
-  with_timeout("2s", () => {
+  with_server(timeout: "2s", () => {
     var (east, west) = confirm_a_and_b()
     wait(each(0s, 1s))  // The time before any reply has the order doesn't count.
     (began, lasts_ms) = (checkpoint().at, each(100, 1_600, 2_200, 5_000))
@@ -246,40 +241,39 @@ test "an order is overdue just if it outlasts the timeout from its first reply, 
   })
 }
 
-// A shard whose waits begin and end at random, whatever it's told.
-type Wanderer {
-  client: Client,
-  waits: List<Text> = [],
-  ticket: Int = 0,
-  orders: List<Text> = [],  // Those in its last reply, each worded as the log should have it.
+// Now and then adds a wait to a shard's list, which has two at most, whatever the shard was told.
+fn wander(edit shard: Reporter, edit rng: random.Rng) {
+  if rng.below(4) > 0 { return }
+
+  var waits = shard.list.lines().map(line => copy line)
+  if waits.size == 2 { _ = waits.remove(rng.below(2)) }
+  waits.push("WAIT {shard.client.number + 1} t{rng.below(3)}/1 t{rng.below(3)}/1")
+  shard.list = waits.join("\n")
 }
 
-// Reports, and returns the orders that its last reply didn't have.
-fn Wanderer.call(edit self, edit rng: random.Rng) -> List<Text> {
-  if rng.below(4) == 0 {
-    if @waits.size == 2 { _ = @waits.remove(rng.below(2)) }
-    @waits.push("WAIT {@client.number + 1} t{rng.below(3)}/1 t{rng.below(3)}/1")
-  }
-
-  before = replace(edit @orders, [])
-  for line in @client.report(@waits.join("\n"), @ticket).lines() {
+// The orders in a shard's last reply, each worded as the log should have it.
+fn orders_as_logged(shard: Reporter) -> List<Text> {
+  var orders = List<Text>()
+  for line in shard.orders {
     match line.words().list() {
-      ["CONFIRM", ticket, ..] => @ticket = ticket.to_int() else panic("it's a number")
-      ["ABORT", victim, ..] => @orders.push("the victim is {victim}:")
-      ["BECAUSE", ..] => @orders[@orders.size - 1].add(" \"{line.trim_prefix("BECAUSE ")}\"")
-      else => expect line == "OK"
+      ["ABORT", victim, ..] => orders.push("the victim is {victim}:")
+      else => orders[orders.size - 1].add(" \"{line.trim_prefix("BECAUSE ")}\"")
     }
   }
 
-  @orders.filter(order => not before.has(order))
+  orders
 }
 
 test "whatever the traffic, the log explains each order once, when a reply first has it" {
-  with_timeout("2s", () => {
+  with_server(timeout: "2s", () => {
     var rng = random.new(each(0..4)), sent = List<Text>()
-    var shards = [Wanderer { client: Client("east") }, Wanderer { client: Client("west") }]
+    var shards = [Reporter { client: Client("east") }, Reporter { client: Client("west") }]
     for _ in 0..300 {
-      sent += shards[rng.below(2)].call(edit rng)
+      edit shard = shards[rng.below(2)]
+      wander(edit shard, edit rng)
+      before = orders_as_logged(shard)
+      shard.call()
+      sent += orders_as_logged(shard).filter(order => not before.has(order))
       expect logged(["the victim is"]) == sent
     }
 
@@ -326,7 +320,7 @@ test "a shard that stops answering holds up the others only until the timeout" {
 }
 
 test "--timeout sets how long a shard may be silent" {
-  with_timeout("2s", () => {
+  with_server(timeout: "2s", () => {
     var east = Client("east")
     wait(1.5s)
     expect east.report("") == "OK"
@@ -352,7 +346,7 @@ fn send_to_full_server(shard: Str, session: Str) {
 
 test "the log names each shard whose report is too large, but not each time" {
   set_time_limit(120s)
-  with_timeout("1m", () => {
+  with_server(timeout: "1m", () => {
     for shard in ["east", "east", "east", "west"] { send_too_much(shard) }
     expect logged(["east", "too_large"]).size == 1
     expect logged(["west", "too_large"]).size == 1
@@ -387,7 +381,7 @@ fn send_refused_call(shard: Str, session: Str, edit rng: random.Rng) -> Text {
 }
 
 test "however shards come and go, each one's refusals are logged once per timeout" {
-  with_timeout("2s", () => {
+  with_server(timeout: "2s", () => {
     var rng = random.new(each(0..12)), logged_at = Map<Text, Int>(), expected = List<Text>()
     for _ in 0..60 {
       shard = if rng.below(2) == 0 { "east" } else { "west" }
@@ -416,7 +410,7 @@ test "however shards come and go, each one's refusals are logged once per timeou
 }
 
 test "a shard that's refused for both reasons still gets one line per timeout" {
-  with_timeout("1m", () => {
+  with_server(timeout: "1m", () => {
     send_too_much("east")
     send_to_full_server("east", Client("east").session)
     expect logged(["refused"]) == ["a report from shard east was refused as too_large"]
@@ -424,7 +418,7 @@ test "a shard that's refused for both reasons still gets one line per timeout" {
 }
 
 test "the log says that a shard's reports are malformed, but never what they said" {
-  with_timeout("2s", () => {
+  with_server(timeout: "2s", () => {
     var east = Client("east")
     began = checkpoint().at
     while checkpoint().at - began < 3_000 {
@@ -529,7 +523,7 @@ test "a late report is refused, even on another connection, and the next one is 
 }
 
 test "a report that's late, quotes an unsent ticket or reuses an id changes nothing" {
-  with_timeout("1m", () => {
+  with_server(timeout: "1m", () => {
     session = Client("east").session
     log = logged([])
     expect send("east", "REPORT {session} 1\nWAIT 1 a/1 b/1\nEND") == "OK"
@@ -543,7 +537,7 @@ test "a report that's late, quotes an unsent ticket or reuses an id changes noth
 }
 
 test "a wait is the same wait whatever its line endings, spaces and leading zeros" {
-  with_timeout("1m", () => {
+  with_server(timeout: "1m", () => {
     session = Client("east").session
     expect send("east", "REPORT  {session}  01\r\n WAIT 007 a/01 b/1 \r\nEND\r") == "OK"
     expect send("east", "REPORT {session} 2\nWAIT 7 a/1 b/1\nEND") == "OK"
@@ -693,7 +687,7 @@ fn has_order_for_a(shards: Trio) -> Bool { shards.west.orders.has("ABORT a/1 1 2
 fn has_order_for_b(shards: Trio) -> Bool { shards.east.orders == order_for_b }
 
 test "the largest costs are exact, so one unit of work decides" {
-  with_timeout("1m", () => {
+  with_server(timeout: "1m", () => {
     var shards = Trio()
     shards.west.list = """
       WAIT 1 a/1000000 b/1000000
@@ -717,7 +711,7 @@ test "the largest costs are exact, so one unit of work decides" {
 }
 
 test "a transaction that any shard protects is passed over, and the order outlasts that" {
-  with_timeout("1m", () => {
+  with_server(timeout: "1m", () => {
     var shards = Trio()
     shards.north.list = "PROTECT a/1"
     expect shards.run_until(2s, has_order_for_b)
@@ -729,7 +723,7 @@ test "a transaction that any shard protects is passed over, and the order outlas
 }
 
 test "protecting one attempt doesn't protect another" {
-  with_timeout("1m", () => {
+  with_server(timeout: "1m", () => {
     var shards = Trio()
     shards.north.list = "PROTECT a/2"
     expect shards.run_until(2s, has_order_for_a)
@@ -737,7 +731,7 @@ test "protecting one attempt doesn't protect another" {
 }
 
 test "where cycles share transactions, the protected are spared first and then the dearest" {
-  with_timeout("1m", () => {
+  with_server(timeout: "1m", () => {
     var shards = Trio()
     shards.west.list += "\nWAIT 2 a/1 e/2"
     shards.east.list += "\nWAIT 2 b/1 c/1\nWAIT 3 c/1 a/1\nWAIT 4 e/2 a/1\nWAIT 5 d/1 a/1\nWORK c/1 2"
@@ -759,7 +753,7 @@ fn withdrawn_by(shard: Str) -> Text {
 fn story_of_a() -> List<Text> { logged(["a/1"]).map(line => copy line.cut(':').0) }
 
 test "an order that's refused goes to the next cheapest at once" {
-  with_timeout("1m", () => {
+  with_server(timeout: "1m", () => {
     var shards = Trio()
     expect shards.run_until(2s, has_order_for_a)
     shards.west.list += "\nPROTECT a/1"
@@ -773,7 +767,7 @@ test "an order that's refused goes to the next cheapest at once" {
 }
 
 test "an order that another shard withdraws is waited for, until the timeout or its refusal" {
-  with_timeout("3s", () => {
+  with_server(timeout: "3s", () => {
     var shards = Trio()
     expect shards.run_until(2s, has_order_for_a)
     shards.north.list = "PROTECT a/1"
@@ -789,7 +783,7 @@ test "an order that another shard withdraws is waited for, until the timeout or 
 }
 
 test "an order that's withdrawn before any reply has it isn't waited for, or logged" {
-  with_timeout("1m", () => {
+  with_server(timeout: "1m", () => {
     var shards = Trio()
     shards.west.call()
     for _ in 0..3 { shards.east.call() }
@@ -805,7 +799,7 @@ test "an order that's withdrawn before any reply has it isn't waited for, or log
 }
 
 test "an attempt that's no longer protected gets a new order, which is logged and timed anew" {
-  with_timeout("3s", () => {
+  with_server(timeout: "3s", () => {
     var shards = Trio()
     shards.run_for(4s)
     shards.west.list += "\nPROTECT a/1"
@@ -842,7 +836,7 @@ fn with_stalemate() -> Trio {
 }
 
 test "a cycle that's all protected is logged once, and is broken when a protection goes" {
-  with_timeout("1m", () => {
+  with_server(timeout: "1m", () => {
     var shards = with_stalemate()
     shards.north.list = ""
     shards.run_for(1s)
@@ -853,7 +847,7 @@ test "a cycle that's all protected is logged once, and is broken when a protecti
 }
 
 test "a cycle that's all protected doesn't keep one that shares its wait from being broken" {
-  with_timeout("1m", () => {
+  with_server(timeout: "1m", () => {
     var shards = with_stalemate()
     shards.north.list = "WAIT 31 b/1 c/1\nWAIT 32 c/1 a/1\nWORK c/1 50"
     expect shards.run_until(2s, has_any_order)
@@ -871,7 +865,7 @@ test "a cycle that's all protected doesn't keep one that shares its wait from be
 }
 
 test "a transaction that's queued inside an all-protected deadlock is aborted, and nobody else" {
-  with_timeout("1m", () => {
+  with_server(timeout: "1m", () => {
     var shards = Trio()
     lasting = "WAIT 2 a/1 b/1\nPROTECT a/1\nPROTECT b/1"
     shards.east.list = "WAIT 1 q/1 b/1\n{lasting}\nWAIT 3 a/1 q/1"
@@ -934,7 +928,7 @@ fn with_stalemate_after_join() -> Trio {
 }
 
 test "protections are kept through several JOINs, until the next report" {
-  with_timeout("1m", () => {
+  with_server(timeout: "1m", () => {
     var shards = with_stalemate_after_join()
     shards.north.join_again()
     expect shards.north.client.same() == "ERR resend"
@@ -948,7 +942,7 @@ test "protections are kept through several JOINs, until the next report" {
 }
 
 test "a JOIN keeps a shard's protections, but not its work" {
-  with_timeout("1m", () => {
+  with_server(timeout: "1m", () => {
     var shards = Trio()
     expect shards.north.client.report("PROTECT a/1\nWORK b/1 100") == "OK"
     shards.north.join_again()
@@ -958,7 +952,7 @@ test "a JOIN keeps a shard's protections, but not its work" {
 }
 
 test "protections that a JOIN kept go when their shard is dropped" {
-  with_timeout("3s", () => {
+  with_server(timeout: "3s", () => {
     var shards = with_stalemate_after_join()
     expect not shards.run_until(2.5s, has_any_order)
     expect shards.run_until(2.5s, has_order_for_a)
@@ -967,7 +961,7 @@ test "protections that a JOIN kept go when their shard is dropped" {
 }
 
 test "a shard that only joins is kept, with its protections, until it goes silent" {
-  with_timeout("2s", () => {
+  with_server(timeout: "2s", () => {
     var shards = Trio()
     expect shards.north.client.report("PROTECT a/1") == "OK"
     shards.north.is_quiet = true
@@ -988,7 +982,7 @@ test "a shard that only joins is kept, with its protections, until it goes silen
 // ## Lists that haven't changed
 
 test "SAME needs a list from its own session, and its refusals aren't logged" {
-  with_timeout("1m", () => {
+  with_server(timeout: "1m", () => {
     sign_in("east")
     first = join("east")
     log = logged([])
@@ -1005,7 +999,7 @@ test "SAME needs a list from its own session, and its refusals aren't logged" {
 }
 
 test "SAME is numbered with the reports, on any connection, and a bad one closes its connection" {
-  with_timeout("1m", () => {
+  with_server(timeout: "1m", () => {
     sign_in("east")
     session = join("east")
     expect send("east", "REPORT {session} 1\nEND") == "OK"
@@ -1050,7 +1044,7 @@ test "SAME doesn't confirm a wait whose end was in a report that never arrived" 
 }
 
 test "a refused SAME doesn't keep its shard from being dropped" {
-  with_timeout("2s", () => {
+  with_server(timeout: "2s", () => {
     var east = Client("east")
     expect east.report("") == "OK"
     wait(1.5s)
@@ -1077,7 +1071,7 @@ test "a full server takes SAME, but not for a refusal that it had no room for" {
 }
 
 test "a deadlock is confirmed and broken by SAME alone" {
-  with_timeout("1m", () => {
+  with_server(timeout: "1m", () => {
     var east = Client("east"), west = Client("west")
     expect west.report(a_list) == "OK" and east.report(b_list) == "OK"
     expect west.same() == "CONFIRM 1 1\nOK" and east.same() == "CONFIRM 1 1\nOK"
@@ -1099,7 +1093,7 @@ test "a deadlock is confirmed and broken by SAME alone" {
 }
 
 test "a shard whose SAME never quotes its ticket is dropped" {
-  with_timeout("2s", () => {
+  with_server(timeout: "2s", () => {
     var east = Client("east")
     var west = Reporter { client: Client("west"), list: a_list, uses_same: true }
     began = checkpoint().at
@@ -1120,7 +1114,7 @@ test "a shard whose SAME never quotes its ticket is dropped" {
 }
 
 test "SAME keeps a shard and its protections for longer than the timeout" {
-  with_timeout("2s", () => {
+  with_server(timeout: "2s", () => {
     var north = Reporter { client: Client("north"), list: "PROTECT a/1", uses_same: true }
     began = checkpoint().at
     while checkpoint().at - began < 5_000 { north.call() }
