@@ -8,6 +8,6 @@ import sys
 
 sys.dont_write_bytecode = True
 sys.path.insert(0, str(pathlib.Path(__file__).resolve().parent.parent / "test"))
-from same import POOL_SIZE, check_crowds
+from support.crowds import POOL_SIZE, check_crowds
 
 check_crowds(POOL_SIZE)

@@ -4,91 +4,18 @@
 PROGRAM is its path, and PORT is a free port. WAITS may raise each shard's share, up to 100000.
 """
 import functools
-import itertools
 import os
 import random
-import socket
-import subprocess
+import sys
 import time
 from concurrent.futures import ThreadPoolExecutor
 
-PORT = int(os.environ["PORT"])
+sys.dont_write_bytecode = True
+from support.queues import LONGEST_QUEUE, check_queue, make_queue, waits_in
+from support.server import LONG_NAMES, NAMES, read_log, with_server
+from support.shards import PAUSE, Busy, Deadline, Shard, expect_one_victim, report_until
+
 WAITS = int(os.environ.get("WAITS", 1000))
-NAMES = [f"shard-{i}" for i in range(100)]
-LONG_NAMES = [f"{i:064}" for i in range(20)]
-
-
-def token_of(name):
-    return f"{name}-0123456789abcdef"
-
-
-class Busy(Exception):
-    pass
-
-
-def sign_in(name, connections):
-    """Opens them all before it reads a reply, which is far quicker on a busy server."""
-    sockets = [socket.create_connection(("127.0.0.1", PORT), 60) for _ in range(connections)]
-    pool = [opened.makefile("rw") for opened in sockets]
-    for stream in pool:
-        print(f"HELLO {token_of(name)}", file=stream, flush=True)
-    assert all(stream.readline() == f"OK {name}\n" for stream in pool)
-    return pool
-
-
-class Shard:
-    """One session, whose waits are (waiter, holder) pairs. It aborts whoever it's told to."""
-
-    def __init__(self, name, waits, work, protected=(), uses_same=False, connections=1):
-        self.waits = dict(enumerate(waits, 1))
-        self.work = work
-        self.protected = protected
-        self.uses_same = uses_same  # After its first list, which then mustn't change.
-        self.number = self.ticket = 0
-        self.last_orders = None  # The latest reply that named a victim.
-        self.pool = itertools.cycle(sign_in(name, connections))
-        self.session = self.call(["JOIN"])[0].removeprefix("OK ")
-
-    def call(self, lines):
-        self.stream = next(self.pool)
-        self.stream.write("\n".join(lines) + "\n")
-        self.stream.flush()
-        reply = []
-        while not reply or not reply[-1].startswith(("OK", "ERR")):
-            line = self.stream.readline()
-            assert line, "the server closed the connection"
-            reply.append(line.rstrip("\n"))
-        return reply
-
-    def send_list(self):
-        self.number += 1
-        if self.uses_same and self.number > 1:
-            return self.call([f"SAME {self.session} {self.number} {self.ticket}"])
-        return self.call(
-            [f"REPORT {self.session} {self.number} {self.ticket}"]
-            + [f"WAIT {id} {waiter} {holder}" for id, (waiter, holder) in self.waits.items()]
-            + [f"WORK {transaction} {amount}" for transaction, amount in self.work.items()]
-            + [f"PROTECT {transaction}" for transaction in self.protected]
-            + ["END"]
-        )
-
-    def report(self):
-        """Returns the victims that the reply names."""
-        reply = self.send_list()
-        if reply == ["ERR busy"]:
-            raise Busy
-        assert reply[-1] == "OK", reply[-1]
-        victims = []
-        for words in map(str.split, reply):
-            if words[0] == "CONFIRM":
-                self.ticket = int(words[1])
-            elif words[0] == "ABORT":
-                victims.append(words[1])
-                self.last_orders = reply
-        return victims
-
-    def forget(self, aborted):
-        self.waits = {id: wait for id, wait in self.waits.items() if aborted.isdisjoint(wait)}
 
 
 def expect_victims(title, shard_count, waits, work, expected):
@@ -109,7 +36,7 @@ def expect_victims(title, shard_count, waits, work, expected):
             for shard in shards:
                 shard.forget(aborted)
             calls_left -= aborted == expected
-            time.sleep(0.03)
+            time.sleep(PAUSE)
 
     for shard in shards:
         shard.call(["JOIN"])  # This drops its waits.
@@ -146,55 +73,20 @@ def longest_names(count):
     return [f"{i:064}/1000000" for i in range(count)]
 
 
-def waits_in(queue):
-    return [(waiter, ahead) for at, waiter in enumerate(queue) for ahead in ["b/1"] + queue[:at]]
-
-
-def check_queue(length, place, seconds=10):
-    """Queues for the row of `b`, which is deadlocked with `a`. At place 0, `a` isn't in line."""
-    queue = ["a/1" if at == place else f"q{at}/1" for at in range(1, length + 1)]
-    waits = [] if place else [("a/1", "b/1")]
-    waits += waits_in(queue)
-    east = Shard(NAMES[0], waits, {"a/1": 1, "b/1": 5})
-    west = Shard(NAMES[1], [("b/1", "a/1")], {})
-    deadline = time.monotonic() + seconds
-    while not east.report():
-        assert not west.report() and time.monotonic() < deadline, (length, place)
-        time.sleep(0.03)
-
-    assert east.last_orders == [
-        f"ABORT a/1 {waits.index(('a/1', 'b/1')) + 1} 2",
-        f"BECAUSE a/1 work 1 aborts 0 cost 2 waits for b/1 on {NAMES[0]}",
-        f"BECAUSE b/1 work 5 aborts 0 cost 6 waits for a/1 on {NAMES[1]}",
-        "OK",
-    ]
-    for _ in range(3):  # A needless victim would show in these.
-        assert east.report() == ["a/1"] and not west.report()
-        time.sleep(0.03)
-
-
-def check_protected_queue(begins_stuck, uses_same):
+def check_protected_queue(begins_as_stalemate, uses_same):
     """The longest queue for the row of `b`, who is the only one that can be aborted."""
-    queue = [f"q{at}/1" for at in range(445)] + ["a/1"]
+    queue = make_queue(LONGEST_QUEUE - 1) + ["a/1"]
     east = Shard(NAMES[0], waits_in(queue), {}, queue, uses_same)
-    west = Shard(NAMES[1], [("b/1", "a/1")], {"b/1": 5}, (), uses_same and not begins_stuck)
-    if begins_stuck:
+    west_uses_same = uses_same and not begins_as_stalemate  # Or else its list changes.
+    west = Shard(NAMES[1], [("b/1", "a/1")], {"b/1": 5}, (), west_uses_same)
+    if begins_as_stalemate:
         west.protected = ["b/1"]
-        deadline = time.monotonic() + 60
-        while west.ticket < 3:  # So it has been confirmed twice.
-            assert not west.report() and not east.report() and time.monotonic() < deadline
-        assert open("server.log").read().count("no victim") == 1
+        # By its third ticket, it has been confirmed twice.
+        assert not report_until(lambda _: west.ticket >= 3, [west, east], Deadline(60))
+        assert read_log().count("no victim") == 1
         west.protected = []
 
-    deadline = time.monotonic() + 10
-    while not west.report():
-        assert not east.report() and time.monotonic() < deadline
-        time.sleep(0.03)
-
-    assert west.last_orders[0] == "ABORT b/1 1 2"
-    for _ in range(3):  # A needless victim would show in these.
-        assert west.report() == ["b/1"] and not east.report()
-        time.sleep(0.03)
+    assert expect_one_victim("b/1", west, east, seconds=10)[0] == "ABORT b/1 1 2"
 
 
 def check_readers():
@@ -265,9 +157,9 @@ def check_full_memory(uses_same):
         pass
 
     assert 1 < len(shards) < len(NAMES)
-    deadline = time.monotonic() + 60
-    while shards:
-        assert time.monotonic() < deadline
+    deadline = Deadline(60)
+    while shards:  # Each stops calling once it has its victim.
+        deadline.check()
         shards = [shard for shard in shards if not shard.report()]
 
 
@@ -293,60 +185,35 @@ def check_full_memory_with_two_knots():
         shard.report()
 
     # A small knot closes while the ring's is open, and a newer cycle touches the ring.
-    deadline = time.monotonic() + 60
-    while not shards[0].ticket:
-        assert time.monotonic() < deadline
-        shards[0].report()
-
+    deadline = Deadline(60)
+    report_until(lambda _: shards[0].ticket, shards[:1], deadline)
     near.waits = {3: (ring[0], "near/1"), 4: ("near/1", ring[0])}
     near.report()
     side.waits = {3: ("self/1", "self/1")}
-    while not side.report():
-        assert time.monotonic() < deadline
-
-    aborted = set()
-    while aborted != {ring[-1], "near/1"}:
-        assert time.monotonic() < deadline
-        for shard in shards + [near]:
-            aborted.update(shard.report())
+    report_until(any, [side], deadline)
+    expected = {ring[-1], "near/1"}
+    report_until(lambda victims: victims == expected, shards + [near], deadline)
+    for shard in shards + [near]:  # A needless victim would show in these.
+        assert expected.issuperset(shard.report())
 
 
-def with_server(check, timeout="2m", **settings):
-    tokens = ",".join(f"{name}:{token_of(name)}" for name in NAMES + LONG_NAMES)
-    server = subprocess.Popen(
-        [os.environ["PROGRAM"], "--listen", f"127.0.0.1:{PORT}", "--timeout", timeout],
-        env={**os.environ, "TOKENS": tokens, **settings},
-        stdout=subprocess.PIPE,
-        stderr=open("server.log", "w"),
-    )
-    try:
-        assert server.stdout.readline().startswith(b"listening on")
-        result = check()
-        server.terminate()
-        assert server.wait(timeout=10) == 0
-        assert "a round failed" not in open("server.log").read()
-        return result
-    finally:
-        server.kill()
+with_server(check_loads)
+with_server(check_readers)
+with_server(check_limits)
+with_server(check_limits_without_room, STET_MEMORY=str(32 << 20))
 
+# The longest queue that fits, and some others.
+draw = random.Random(1)
+lengths = draw.sample(range(1, LONGEST_QUEUE), 4)
+drawn = [(length, draw.randint(0, length)) for length in lengths]
+for length, place in [(LONGEST_QUEUE, 0), (LONGEST_QUEUE, LONGEST_QUEUE)] + drawn:
+    with_server(lambda: check_queue(length, place))
 
-if __name__ == "__main__":
-    with_server(check_loads)
-    with_server(check_readers)
-    with_server(check_limits)
-    with_server(check_limits_without_room, STET_MEMORY=str(32 << 20))
-
-    # The longest queue that fits, and some others.
-    draw = random.Random(1)
-    drawn = [(length, draw.randint(0, length)) for length in draw.sample(range(1, 446), 4)]
-    for length, place in [(446, 0), (446, 446)] + drawn:
-        with_server(lambda: check_queue(length, place))
-
-    for begins_stuck in (False, True):
-        for uses_same in (False, True):
-            with_server(lambda: check_protected_queue(begins_stuck, uses_same))
-
+for begins_as_stalemate in (False, True):
     for uses_same in (False, True):
-        with_server(lambda: check_full_memory(uses_same), STET_MEMORY=str(300 << 20))
+        with_server(lambda: check_protected_queue(begins_as_stalemate, uses_same))
 
-    with_server(check_full_memory_with_two_knots, STET_MEMORY=str(300 << 20))
+for uses_same in (False, True):
+    with_server(lambda: check_full_memory(uses_same), STET_MEMORY=str(300 << 20))
+
+with_server(check_full_memory_with_two_knots, STET_MEMORY=str(300 << 20))
