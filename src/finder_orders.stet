@@ -11,9 +11,8 @@ part of finder
 //        v                                v
 //     protected_unsent           protected_once_sent ---the told session protects it---> refused
 //
-// If the session that was told is the first to protect it, it's refused at once. An order also ends
-// when its cycle comes apart or gets another victim. That's no stage, and `still_stands` looks for
-// it.
+// If the session that was told is the first to protect it, it's refused at once. At any stage, an
+// order also ends if its cycle comes apart or gets another victim, which `still_stands` checks.
 type Stage =
   | chosen
   | sent(session: Session, first_at: MonotonicTime)
@@ -28,10 +27,17 @@ data Victim {
 }
 
 // Whether a reply has had its order.
-fn Victim.was_told(self) -> Bool { @stage is not :chosen | :protected_unsent }
+fn Victim.was_told(self) -> Bool {
+  // The finder's claims use this too, so they wouldn't notice a slip in it.
+  claim result == (@stage is :sent(_, _) | :overdue(_) | :protected_once_sent(_) | :refused)
+
+  @stage is not :chosen | :protected_unsent
+}
 
 // Whether any report has protected it since it was chosen, which ends its order.
 fn Victim.was_protected(self) -> Bool {
+  claim result == (@stage is not :chosen | :sent(_, _) | :overdue(_))  // For the same reason.
+
   @stage is :protected_unsent | :protected_once_sent(_) | :refused
 }
 
