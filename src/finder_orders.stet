@@ -249,32 +249,10 @@ fn Finder.retire_victims(edit self, now: MonotonicTime) -> List<Transaction> {
   }
 
   @withdraw_orders()
-  wanted = @victims_with_orders()
-  for victim in wanted {
-    invariant @keeps_victims(old self, now)
-    invariant every done in wanted { _rest.has(done) or @set_aside.get(done)?.last_wanted == now }
-
-    @set_aside.get_or_insert(victim, Victim { last_wanted: now }).last_wanted = now
-  }
-
-  released = @set_aside.keys_where((transaction, victim) => {
-    not wanted.has(transaction) and not victim.may_be_aborted(now, @timeout)
-  })
-
+  wanted = @renew_victims(now)
+  released = @victims_to_release(wanted, now)
   let_off = released.filter(victim => not @set_aside.at(victim).was_told())
   spec renewed = @set_aside
-  prove every victim in released {
-    renewed.get(victim) is some(row)
-      and not wanted.has(victim)
-      and (not row.was_told() or row.stage is :refused or now - row.last_wanted > @timeout)
-  }
-
-  prove every victim: Transaction {
-    if renewed.get(victim) is some(row) {
-      row.was_told() or wanted.has(victim) or released.has(victim)
-    }
-  }
-
   for at, victim in released {
     invariant every other: Transaction {
       @set_aside.get(other) == if released[..at].has(other) { none } else { renewed.get(other) }
@@ -301,6 +279,48 @@ fn Finder.withdraw_orders(edit self) {
     standing = @orders.at(name).filter(verdict => @still_stands(verdict))
     if standing.is_empty() { @orders.remove(name) } else { @orders.put(name, standing) }
   }
+}
+
+// Starts the timeout again for each victim that still has an order, and returns those.
+fn Finder.renew_victims(edit self, now: MonotonicTime) -> Set<Transaction> {
+  claim identical(self, Finder { ..old self, set_aside: @set_aside })
+  claim @keeps_victims(old self, now) and @has_renewed_victims(now)
+  claim every victim in result { @has_order_for(victim) }
+  claim every name: Text {
+    every verdict in @orders_of(name) { result.has(verdict.victim()) }
+  }
+
+  wanted = @victims_with_orders()
+  for victim in wanted {
+    invariant @keeps_victims(old self, now)
+    invariant every done in wanted { _rest.has(done) or @set_aside.get(done)?.last_wanted == now }
+
+    @set_aside.get_or_insert(victim, Victim { last_wanted: now }).last_wanted = now
+  }
+
+  wanted
+}
+
+fn Finder.victims_to_release(
+  self,
+  wanted: Set<Transaction>,
+  now: MonotonicTime,
+) -> List<Transaction> {
+  claim every transaction in result {
+    @set_aside.get(transaction) is some(victim)
+      and not wanted.has(transaction)
+      and (not victim.was_told() or victim.stage is :refused or now - victim.last_wanted > @timeout)
+  }
+
+  claim every transaction: Transaction {
+    if @set_aside.get(transaction) is some(victim) {
+      victim.was_told() or wanted.has(transaction) or result.has(transaction)
+    }
+  }
+
+  @set_aside.keys_where((transaction, victim) => {
+    not wanted.has(transaction) and not victim.may_be_aborted(now, @timeout)
+  })
 }
 
 fn Finder.victims_with_orders(self) -> Set<Transaction> {
