@@ -100,6 +100,7 @@ pub fn Shard.accept(edit self, report: Report, now: MonotonicTime) {
   has_answered = report.heading.ticket > @ticket_quoted
   @highest_wait = max(@highest_wait, report.list.waits.keys().max() else 0)
   @report_number = report.heading.number
+  @list = WaitingList {}  // So the old one is freed before the new one is copied.
   @list = report.list
   @ticket_quoted = max(@ticket_quoted, report.heading.ticket)
   @unconfirmed.retain((ticket, id) => ticket > @ticket_quoted and report.list.waits.has(id))
