@@ -160,14 +160,14 @@ In short, the proofs are about when an abort may be ordered. That each deadlock 
 These are proved for every sequence of calls in one run of the server.
 
 - **Nobody is aborted for a cycle that wasn't confirmed.** Each shard in the cycle must first list its waits again, in the same session, quoting a ticket that it could only get after the cycle was found. No reply orders an abort for a cycle that the latest lists show to have come apart.
-- **A late report never brings back a wait that has ended.** A report that's late, or from another session, is refused and changes no list. Any other that keeps to the rules on tickets and ids replaces its shard's list. Only listed waits are searched, and in a new session they all count as new ones.
+- **A late report never brings back a wait that has ended.** A report that's late, or from another session, is refused and changes no list. Any other that keeps to the rules on tickets and ids replaces its shard's list. A wait that has left the lists, by a report, a `JOIN` or a timeout, never comes back, and only listed waits are searched. In a new session, a shard's waits count as new ones.
 - **A protected transaction is never ordered aborted,** not even by a repeat of an earlier order. What a shard protects changes only when its own report is accepted or it's dropped, and so never by a `JOIN`. It's dropped only a whole timeout after it was last heard from.
 - **A cycle gets one victim at a time.** No reply orders an abort for a cycle in which another transaction has a standing order, or was named in a reply within the timeout. That timeout starts again when a protection withdraws a sent order, and is cut short only if the session that was sent the order refuses it.
 - **An order's amounts are true.** Each transaction's work is the sum over all the latest lists when the victim was chosen, and it's called protected just if one of those lists said so. More work, or more earlier aborts, always makes a transaction dearer.
 - **`SAME` never passes an old list off as a fresh one,** whatever calls are lost. It's taken exactly when its session and ticket are good and the server holds the list numbered just before it, and it then stands for a valid report of that list.
 - **A shard can only speak for itself.** A connection joins, reports and sends `SAME` only as the shard whose token it gave.
 - **A slow shard can't make work pile up.** Each of its waits is held for confirmation twice at most at any time.
-- **Nobody is treated as a victim for no reason.** After each search, a transaction's waits are ignored only if there's an order to abort it, or a reply has had one.
+- **Nobody is treated as a victim for no reason.** After each search, a transaction still counts as one only if there's an order to abort it, or a reply has had one.
 - **A list that hasn't grown needs no more room.** A list that's no longer than the shard's last one passes the check on free memory. A longer one may be refused, even if it would confirm a cycle.
 
 Two more are checked each time that a victim is named, and it's proved that no order can skip the check.
